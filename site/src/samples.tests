@@ -1,5 +1,7 @@
 // Values that several files of tests share.
-import ./dishes { Dish, Table }
+import ./commands { Description }
+import ./dishes { Color, Dish, Table, Vessel }
+import ./grammar { Grammar }
 
 // The Fox has no room for more, the Hare has nothing, and there's only one jug.
 pub fn sample_table() -> Table {
@@ -11,4 +13,12 @@ pub fn sample_table() -> Table {
     Dish { vessel: :bowl, color: :blue, guest: :owl, is_full: true },
     Dish { vessel: :jug, color: :yellow, guest: :owl, is_full: true },
   ])
+}
+
+pub fn the(color: Color, vessel: Vessel) -> Description { Description { vessel, color } }
+pub fn just(vessel: Vessel) -> Description { Description { vessel } }
+
+// It goes as English does, apart from its endings.
+pub fn plain_grammar() -> Grammar {
+  Grammar { verb_place: :first, is_color_first: true, do_colors_agree: false }
 }

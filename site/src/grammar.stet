@@ -1,0 +1,97 @@
+// How a language puts tiles together. A sentence is a verb and two phrases, and the ending on each
+// phrase says whether it's what goes, or where it goes.
+import ./commands { Command, Description, Verb, all_commands }
+import ./dishes { Color, Guest, Vessel }
+
+pub type Role = what | goal
+
+// In the hardest languages the nouns fall into two families, each with its own pair of endings.
+pub type Family = first | second
+
+// The rules know a tile by its meaning. The player only ever sees its syllable.
+pub type Tile = verb(Verb) | color(Color) | vessel(Vessel) | guest(Guest) | ending(Role, Family)
+
+pub type VerbPlace = first | middle | last
+
+pub data Grammar {
+  verb_place: VerbPlace,
+  is_color_first: Bool,
+  // If colors agree, each word of a phrase takes the ending. Otherwise only its last word does.
+  do_colors_agree: Bool,
+  second_family: List<Tile> = [],
+}
+
+pub const longest_sentence = 9
+
+pub fn Grammar.family(self, noun: Tile) -> Family {
+  if @second_family.has(noun) { :second } else { :first }
+}
+
+fn Grammar.phrase(self, noun: Tile, color: Color?, role: Role) -> List<Tile> {
+  ending = Tile.ending(role, @family(noun))
+  adjective = Tile.color(color else return [noun, ending])
+  (first, second) = if @is_color_first { (adjective, noun) } else { (noun, adjective) }
+  if @do_colors_agree { [first, ending, second, ending] } else { [first, second, ending] }
+}
+
+fn Grammar.phrase_for(self, command: Command, role: Role) -> List<Tile> {
+  match (command, role) {
+    (:bring(_, guest), :goal) => @phrase(:guest(guest), none, role)
+    (:swap(_, goal) | :pour(_, goal), :goal) => @phrase(:vessel(goal.vessel), goal.color, role)
+    (_, :what) => @phrase(:vessel(command.what().vessel), command.what().color, role)
+  }
+}
+
+// The endings tell the two phrases apart, so either may lead.
+pub fn Grammar.say(self, command: Command, leading: Role) -> List<Tile> {
+  claim result.size <= longest_sentence
+
+  verb: List<Tile> = [:verb(command.verb())]
+  first = @phrase_for(command, leading)
+  second = @phrase_for(command, if leading == :what { :goal } else { :what })
+  match @verb_place {
+    :first => verb + first + second
+    :middle => first + verb + second
+    :last => first + second + verb
+  }
+}
+
+// No sentence can be read in two ways, in any grammar.
+pub proof fn has_one_meaning(
+  grammar: Grammar,
+  a: Command,
+  a_leading: Role,
+  b: Command,
+  b_leading: Role,
+) {
+  claim if grammar.say(a, a_leading) == grammar.say(b, b_leading) { a == b }
+}
+
+fn Grammar.can_mean(self, sentence: [Tile], command: Command) -> Bool {
+  @say(command, :what) == sentence or @say(command, :goal) == sentence
+}
+
+// A language has only 672 sentences, so the waiter simply knows them all.
+pub fn Grammar.understand(self, sentence: [Tile]) -> Command? {
+  claim every command: Command { (result == command) == @can_mean(sentence, command) }
+
+  all_commands().first_where(command => @can_mean(sentence, command))
+}
+
+// How many tiles make sense as the start of some sentence.
+pub fn Grammar.follows(self, sentence: [Tile]) -> Int {
+  var most = 0
+  for command in all_commands() {
+    for leading in Role.all {
+      most = max(most, shared_start(sentence, @say(command, leading)))
+    }
+  }
+
+  most
+}
+
+fn shared_start(a: [Tile], b: [Tile]) -> Int {
+  var count = 0
+  while count < min(a.size, b.size) and a[count] == b[count] { count += 1 }
+  count
+}
