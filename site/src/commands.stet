@@ -29,6 +29,13 @@ pub fn Command.what(self) -> Description {
   }
 }
 
+pub fn Command.descriptions(self) -> List<Description> {
+  match self {
+    :bring(what, _) => [what]
+    :swap(what, goal) | :pour(what, goal) => [what, goal]
+  }
+}
+
 fn all_descriptions() -> List<Description> {
   claim every description: Description { result.has(description) }
 

@@ -1,0 +1,131 @@
+// What the waiter does when he's spoken to.
+import ./commands { Command, Description }
+import ./dishes { Deed, Dish, Obstacle, Table }
+import ./grammar { Grammar, Role, Tile }
+
+pub type Response =
+  | does(Deed)
+  | balks(Deed, Obstacle)
+  | points(dishes: List<Size>)
+  | finds_nothing
+  | is_puzzled(followed: Int)
+
+// A sentence, and all that came of it.
+pub data Exchange { sentence: List<Tile>, before: Table, response: Response, after: Table }
+
+// Whether the command uses a description that fits this dish and at least one more.
+spec fn is_vague_about(command: Command, laid: Table, dish: Dish) -> Bool {
+  any description in command.descriptions() {
+    description.fits(dish) and laid.dishes.count(other => description.fits(other)) > 1
+  }
+}
+
+// Whether the deed is the one that the command asks for, done to dishes that it describes.
+spec fn obeys(deed: Deed, command: Command, dishes: [Dish]) -> Bool {
+  match (deed, command) {
+    (:bring(dish, guest), :bring(what, goal)) => what.fits(dishes[dish]) and guest == goal
+    (:swap(a, b), :swap(what, goal)) | (:pour(a, b), :pour(what, goal)) =>
+      what.fits(dishes[a]) and goal.fits(dishes[b])
+    else => false
+  }
+}
+
+pub fn hear(grammar: Grammar, laid: Table, sentence: [Tile]) -> Exchange {
+  claim result.before == laid and result.sentence == sentence
+  claim (result.after != laid) == (result.response is :does(_))
+  claim if result.response is :does(deed) { result.after == laid.after(deed) }
+  claim match grammar.understand(sentence) {
+    some(command) => result.response == respond(command, laid)
+    none => result.response is :is_puzzled(_)
+  }
+
+  response = match grammar.understand(sentence) {
+    some(command) => respond(command, laid)
+    none => Response.is_puzzled(grammar.follows(sentence))
+  }
+
+  after = if response is :does(deed) { laid.after(deed) } else { laid }
+  Exchange { sentence, before: laid, response, after }
+}
+
+fn respond(command: Command, laid: Table) -> Response {
+  claim (result is :points(_)) == (any dish in laid.dishes { is_vague_about(command, laid, dish) })
+  claim if result is :points(pointed) {
+    every i, dish in laid.dishes { pointed.has(i) == is_vague_about(command, laid, dish) }
+  }
+
+  claim if result is :does(deed) { laid.allows(deed) and obeys(deed, command, laid.dishes) }
+
+  candidates = in_doubt(command, laid)
+  if not candidates.is_empty() { return :points(candidates) }
+  deed = deed_for(command, laid) else return :finds_nothing
+  if laid.obstacle(deed) is some(obstacle) { :balks(deed, obstacle) } else { :does(deed) }
+}
+
+fn in_doubt(command: Command, laid: Table) -> List<Size> {
+  vague = command.descriptions()
+    .filter(description => laid.dishes.count(dish => description.fits(dish)) > 1)
+  var found = List<Size>()
+  for i, dish in laid.dishes {
+    if vague.any(description => description.fits(dish)) { found.push(i) }
+  }
+
+  found
+}
+
+fn deed_for(command: Command, laid: Table) -> Deed? {
+  match command {
+    :bring(what, guest) => :bring(try find(what, laid), guest)
+    :swap(what, goal) => :swap(try find(what, laid), try find(goal, laid))
+    :pour(what, goal) => :pour(try find(what, laid), try find(goal, laid))
+  }
+}
+
+fn find(description: Description, laid: Table) -> Size? {
+  laid.dishes.find_where(dish => description.fits(dish))
+}
+
+// Asks for a deed, and names each dish by its color and its vessel.
+pub fn command_for(deed: Deed, laid: Table) -> Command {
+  require laid.has_dishes_for(deed)
+
+  match deed {
+    :bring(dish, guest) => :bring(in_full(laid.dishes[dish]), guest)
+    :swap(a, b) => :swap(in_full(laid.dishes[a]), in_full(laid.dishes[b]))
+    :pour(a, b) => :pour(in_full(laid.dishes[a]), in_full(laid.dishes[b]))
+  }
+}
+
+fn in_full(dish: Dish) -> Description { Description { vessel: dish.vessel, color: dish.color } }
+
+proof fn singles_out(laid: Table, at: Size) {
+  require at < laid.dishes.size
+
+  spec description = in_full(laid.dishes[at])
+  claim find(description, laid) == at
+  claim laid.dishes.count(dish => description.fits(dish)) == 1
+
+  prove every i, dish in laid.dishes { description.fits(dish) == (i == at) }
+}
+
+proof fn is_obeyed(deed: Deed, laid: Table) {
+  require laid.allows(deed)
+  claim respond(command_for(deed, laid), laid) == :does(deed)
+
+  match deed {
+    :bring(dish, _) => singles_out(laid, dish)
+    :swap(a, b) | :pour(a, b) => {
+      singles_out(laid, a)
+      singles_out(laid, b)
+    }
+  }
+}
+
+// Whatever can be done to a table can be asked for in one sentence, in any grammar.
+pub proof fn can_ask_for(deed: Deed, laid: Table, grammar: Grammar, leading: Role) {
+  require laid.allows(deed)
+  claim hear(grammar, laid, grammar.say(command_for(deed, laid), leading)).after == laid.after(deed)
+
+  is_obeyed(deed, laid)
+  prove grammar.understand(grammar.say(command_for(deed, laid), leading)) == command_for(deed, laid)
+}
