@@ -27,6 +27,10 @@ pub fn Grammar.family(self, noun: Tile) -> Family {
   if @second_family.has(noun) { :second } else { :first }
 }
 
+pub fn Grammar.has_tile(self, tile: Tile) -> Bool {
+  tile is not :ending(_, :second) or not @second_family.is_empty()
+}
+
 fn Grammar.phrase(self, noun: Tile, color: Color?, role: Role) -> List<Tile> {
   ending = Tile.ending(role, @family(noun))
   adjective = Tile.color(color else return [noun, ending])
@@ -45,6 +49,7 @@ fn Grammar.phrase_for(self, command: Command, role: Role) -> List<Tile> {
 // The endings tell the two phrases apart, so either may lead.
 pub fn Grammar.say(self, command: Command, leading: Role) -> List<Tile> {
   claim result.size <= longest_sentence
+  claim every tile in result { @has_tile(tile) }
 
   verb: List<Tile> = [:verb(command.verb())]
   first = @phrase_for(command, leading)

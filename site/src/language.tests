@@ -1,0 +1,31 @@
+fn invented(meal: Meal, seed: Int) -> Language {
+  var rng = random.new(seed)
+  Language.invent(meal, edit rng)
+}
+
+test "every accent has enough syllables, with none twice" {
+  for accent in accents {
+    syllables = accent.words().list()
+    expect syllables.size >= all_tiles.size and Set.of(syllables).size == syllables.size
+  }
+}
+
+test "the rack is alphabetical, and has two more endings at a state banquet" (
+  meal: Meal,
+  seed: Int,
+) {
+  language = invented(meal, seed)
+  syllables = language.rack().map(tile => "{language.syllable(tile)}")
+  expect syllables == syllables.sorted()
+  expect syllables.size == (if meal == :banquet { 17 } else { 15 })
+}
+
+test "languages differ in their words and in their order" {
+  languages = List.filled_by(100, seed => invented(:supper, seed))
+  expect Set.of(languages.map(language => language.syllables)).size == 100
+  orders = languages.map(language => (language.grammar.verb_place, language.grammar.is_color_first))
+  expect Set.of(orders).size == 6
+}
+
+expect name_from("kalu") == "Kalunese"
+expect name_from("drovek") == "Drovekian"

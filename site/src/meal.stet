@@ -1,0 +1,17 @@
+// The three levels of difficulty.
+
+// A kind of remark that the player overhears. `:bring_again` sends the last dish on to another
+// guest, so it differs from the remark before it by one tile.
+pub type Cue = bring | bring_again | swap | pour | vague
+
+pub table Meal | title: Str      | experiments: Size {
+  supper       | "Supper"        | 8
+  dinner       | "Dinner"        | 8
+  banquet      | "State banquet" | 10
+}
+
+pub table cues(meal: Meal) -> List<Cue> {
+  :supper  => [:bring, :bring_again, :vague, :swap, :pour]
+  :dinner  => [:bring, :vague, :pour]
+  :banquet => [:bring, :vague, :swap, :pour]
+}
