@@ -72,7 +72,7 @@ pub proof fn has_one_meaning(
   claim if grammar.say(a, a_leading) == grammar.say(b, b_leading) { a == b }
 }
 
-fn Grammar.can_mean(self, sentence: [Tile], command: Command) -> Bool {
+pub fn Grammar.can_mean(self, sentence: [Tile], command: Command) -> Bool {
   @say(command, :what) == sentence or @say(command, :goal) == sentence
 }
 

@@ -1,0 +1,163 @@
+// All that's fixed before the player says a word: the language, what's overheard, and what the host
+// will ask for. A meal and a seed always give the same round.
+import random { Rng }
+import ./commands { Command, Description, Verb }
+import ./dishes { Color, Deed, Dish, Guest, Table, Vessel }
+import ./grammar { Grammar, Role, Tile, longest_sentence }
+import ./language { Language }
+import ./meal { Cue, Meal, cues }
+import ./waiter { Exchange, can_ask_for, command_for, hear }
+
+pub const request_count = 3
+
+// The overheard remarks are the most varied of this many conversations.
+const conversations_tried = 24
+
+pub data Remark { speaker: Guest, exchange: Exchange }
+
+// The table is laid afresh for each request, so one slip doesn't spoil the next.
+pub data Request { laid: Table, wanted: Table, solution: List<Tile> }
+
+spec fn can_be_met(request: Request, language: Language) -> Bool {
+  request.wanted != request.laid
+    and hear(language.grammar, request.laid, request.solution).after == request.wanted
+    and request.solution.size <= longest_sentence
+    and every tile in request.solution { language.rack().has(tile) }
+}
+
+pub type Round {
+  pub readonly language: Language,
+  pub readonly remarks: List<Remark>,
+  // This is how the guests left the table, and where the experiments begin.
+  pub readonly laid: Table,
+  pub readonly requests: List<Request>,
+}
+  claim @requests.size == request_count
+  claim every request in @requests { can_be_met(request, @language) }
+
+pub fn Round.new(meal: Meal, seed: Int) -> Round {
+  var rng = random.stream(seed, Int(meal))
+  language = Language.invent(meal, edit rng)
+  remarks = overhear(meal, language.grammar, edit rng)
+  laid = (remarks.last() else panic("every meal has cues")).exchange.after
+  requests: List<Request> = [
+    make_request(:bring, language, remarks, edit rng),
+    make_request(:swap, language, remarks, edit rng),
+    make_request(:pour, language, remarks, edit rng),
+  ]
+  Round { language, remarks, laid, requests }
+}
+
+fn pick<T: Copy>(options: [T], edit rng: Rng) -> T {
+  claim options.has(result)
+
+  if options.is_empty() { panic("there's nothing to pick from") }
+  options[rng.below(options.size)]
+}
+
+// Lays three of one vessel, two of another and one of the last, so that some need a color to single
+// them out and one doesn't. Half are full, and every guest has room for one more.
+fn lay_table(edit rng: Rng) -> Table {
+  var kinds = List<(Vessel, Color)>()
+  for i, vessel in rng.sample(Vessel.all, 3) {
+    for color in rng.sample(Color.all, i + 1) { kinds.push((vessel, color)) }
+  }
+
+  rng.shuffle(edit kinds)
+  guests = rng.sample(Guest.all, 4)
+  full = rng.sample([0, 1, 2, 3, 4, 5], 3)
+  Table(List.filled_by(kinds.size, i => Dish {
+    vessel: kinds[i].0,
+    color: kinds[i].1,
+    guest: guests[i % guests.size],
+    is_full: full.has(i),
+  }))
+}
+
+fn possible_deeds(verb: Verb, laid: Table) -> List<Deed> {
+  claim every deed in result { laid.allows(deed) }
+
+  places = List.filled_by(laid.dishes.size, i => i)
+  deeds = places.flat_map(a => match verb {
+    :bring => Guest.all.map(guest => Deed.bring(a, guest))
+    :swap => places.map(b => Deed.swap(a, b))
+    :pour => places.map(b => Deed.pour(a, b))
+  })
+
+  deeds.filter(deed => laid.allows(deed))
+}
+
+fn overhear(meal: Meal, grammar: Grammar, edit rng: Rng) -> List<Remark> {
+  var conversations = List<List<Remark>>()
+  for _ in 0..conversations_tried { conversations.push(converse(meal, grammar, edit rng)) }
+  conversations.max_by(remarks => variety(remarks)) else panic("no conversation was tried")
+}
+
+// How many different tiles the player sees the waiter act on.
+fn variety(remarks: [Remark]) -> Int {
+  obeyed = remarks.filter(remark => remark.exchange.response is :does(_))
+  Set.of(obeyed.flat_map(remark => remark.exchange.sentence)).size
+}
+
+fn converse(meal: Meal, grammar: Grammar, edit rng: Rng) -> List<Remark> {
+  var laid = lay_table(edit rng), remarks = List<Remark>()
+  speakers = rng.sample(Guest.all, 4)
+  habit = pick(Role.all, edit rng)
+  for i, cue in cues(meal) {
+    // At supper the same phrase always leads. Elsewhere only the endings can be trusted.
+    leading = if meal == :supper { habit } else { pick(Role.all, edit rng) }
+    command = command_on(cue, laid, remarks, edit rng)
+    exchange = hear(grammar, laid, grammar.say(command, leading))
+    laid = exchange.after
+    remarks.push(Remark { speaker: speakers[i % speakers.size], exchange })
+  }
+
+  remarks
+}
+
+fn command_on(cue: Cue, laid: Table, earlier: [Remark], edit rng: Rng) -> Command {
+  deeds = match cue {
+    :bring => possible_deeds(:bring, laid)
+    :bring_again => possible_deeds(:bring, laid).filter(deed => brings_again(deed, earlier))
+    :swap => possible_deeds(:swap, laid)
+    :pour => possible_deeds(:pour, laid)
+    :vague => return vague_command(laid, edit rng)
+  }
+
+  command_for(pick(deeds, edit rng), laid)
+}
+
+fn brings_again(deed: Deed, earlier: [Remark]) -> Bool {
+  :bring(dish, _) = deed else return false
+  earlier.any(remark => remark.exchange.response is :does(:bring(brought, _)) and brought == dish)
+}
+
+fn vague_command(laid: Table, edit rng: Rng) -> Command {
+  shared = Vessel.all.filter(vessel => laid.dishes.count(dish => dish.vessel == vessel) > 1)
+  :bring(Description { vessel: pick(shared, edit rng) }, pick(Guest.all, edit rng))
+}
+
+fn make_request(verb: Verb, language: Language, remarks: [Remark], edit rng: Rng) -> Request {
+  claim can_be_met(result, language)
+
+  laid = lay_table(edit rng)
+  deeds = possible_deeds(verb, laid)
+    .filter(deed => is_new(command_for(deed, laid), language.grammar, remarks))
+  deed = pick(deeds, edit rng)
+  proof can_ask_for(deed, laid, language.grammar, :what)
+  Request {
+    laid,
+    wanted: laid.after(deed),
+    solution: language.grammar.say(command_for(deed, laid), :what),
+  }
+}
+
+// Repeating the guests is never enough. A dish always goes to someone whose name wasn't overheard.
+fn is_new(command: Command, grammar: Grammar, remarks: [Remark]) -> Bool {
+  not remarks.any(remark => match command {
+    :bring(_, guest) => remark.exchange.sentence.has(:guest(guest))
+    :swap(a, b) => grammar.can_mean(remark.exchange.sentence, command)
+      or grammar.can_mean(remark.exchange.sentence, :swap(b, a))
+    :pour(_, _) => grammar.can_mean(remark.exchange.sentence, command)
+  })
+}
