@@ -5,7 +5,7 @@
 pub type Cue = bring | bring_again | swap | pour | vague
 
 pub table Meal | title: Str      | experiments: Size {
-  supper       | "Supper"        | 8
+  supper       | "Supper"        | 6
   dinner       | "Dinner"        | 8
   banquet      | "State banquet" | 10
 }
