@@ -1,7 +1,8 @@
 // What a sentence can mean, in any language.
+import json { Json }
 import ./dishes { Color, Dish, Guest, Vessel }
 
-pub type Verb = bring | swap | pour
+pub type Verb is Json = bring | swap | pour
 
 // "The cup", or "the red cup".
 pub data Description { vessel: Vessel, color: Color? = none }

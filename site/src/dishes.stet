@@ -1,8 +1,9 @@
 // The table, and the three things that can be done to it.
+import json { Json }
 
-pub type Vessel = cup | bowl | jug
-pub type Color = red | blue | yellow
-pub type Guest = fox | bear | owl | hare
+pub type Vessel is Json = cup | bowl | jug
+pub type Color is Json = red | blue | yellow
+pub type Guest is Json = fox | bear | owl | hare
 
 // This many dishes fit in front of one guest.
 pub const room_per_guest = 3

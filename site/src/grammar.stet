@@ -1,15 +1,21 @@
 // How a language puts tiles together. A sentence is a verb and two phrases, and the ending on each
 // phrase says whether it's what goes, or where it goes.
+import json { Json }
 import ./commands { Command, Description, Verb, all_commands }
 import ./dishes { Color, Guest, Vessel }
 
-pub type Role = what | goal
+pub type Role is Json = what | goal
 
 // In the hardest languages the nouns fall into two families, each with its own pair of endings.
-pub type Family = first | second
+pub type Family is Json = first | second
 
 // The rules know a tile by its meaning. The player only ever sees its syllable.
-pub type Tile = verb(Verb) | color(Color) | vessel(Vessel) | guest(Guest) | ending(Role, Family)
+pub type Tile is Json =
+  | verb(Verb)
+  | color(Color)
+  | vessel(Vessel)
+  | guest(Guest)
+  | ending(Role, Family)
 
 pub type VerbPlace = first | middle | last
 

@@ -1,4 +1,5 @@
 // The three levels of difficulty.
+import json { Json }
 
 // A kind of remark that the player overhears. `:bring_again` sends the last dish on to another
 // guest, so it differs from the remark before it by one tile.
@@ -9,6 +10,8 @@ pub table Meal | title: Str      | experiments: Size {
   dinner       | "Dinner"        | 8
   banquet      | "State banquet" | 10
 }
+
+pub Meal is Json
 
 pub table cues(meal: Meal) -> List<Cue> {
   :supper  => [:bring, :bring_again, :vague, :swap, :pour]

@@ -1,0 +1,147 @@
+// What the player has done in a round. This is all that's saved, and the rest is worked out from
+// it.
+import json { Json }
+import ./dishes { Table }
+import ./grammar { Tile }
+import ./meal { Meal }
+import ./round { Round, request_count }
+import ./waiter { Exchange, hear }
+
+// An invitation is all that a friend needs to play the same round.
+pub data Invitation is Json { meal: Meal, seed: Int }
+
+pub fn Invitation.code(self) -> Text { "{@meal.name}-{@seed}" }
+
+pub fn Invitation.read(code: Str) -> Invitation? {
+  (meal, seed) = code.cut('-')
+  Invitation { meal: try Meal.from_name(meal), seed: try (try seed).to_int() }
+}
+
+pub type Stage is Json = experimenting | asked | judged | over
+
+pub type Evening {
+  pub readonly invitation: Invitation,
+  pub readonly stage: Stage = :experimenting,
+  pub readonly experiments: List<List<Tile>> = [],
+  pub readonly answers: List<List<Tile>> = [],
+  // What the player thinks that each tile means.
+  pub readonly notes: Map<Tile, Tile> = Map(),
+}
+  claim @experiments.size <= @invitation.meal.experiments
+  claim match @stage {
+    :experimenting => @answers.size == 0
+    :asked => @answers.size < request_count
+    :judged => 1 <= @answers.size <= request_count
+    :over => @answers.size == request_count
+  }
+  // The language stays the same, and nothing that was said can be taken back.
+  claim every method { @invitation == old @invitation }
+  claim every method { @experiments.starts_with(old @experiments) }
+  claim every method { @answers.starts_with(old @answers) }
+  // Once the host has spoken, there are no more experiments.
+  claim every method {
+    old @stage == :experimenting or (@stage != :experimenting and @experiments == old @experiments)
+  }
+
+pub Evening is Json
+
+pub fn Evening.new(invitation: Invitation) -> Evening { Evening { invitation } }
+
+pub fn Evening.experiments_left(self) -> Int { @invitation.meal.experiments - @experiments.size }
+
+pub fn Evening.may_speak(self) -> Bool {
+  @stage == :asked or (@stage == :experimenting and @experiments_left() > 0)
+}
+
+pub fn Evening.is_under_way(self) -> Bool {
+  match @stage {
+    :experimenting => not @experiments.is_empty() or @notes.size > 0
+    :asked | :judged => true
+    :over => false
+  }
+}
+
+// Returns false if the player may not speak now.
+pub fn Evening.speak(edit self, sentence: [Tile]) -> Bool {
+  claim result == (old @may_speak() and not sentence.is_empty())
+  claim result or identical(self, old self)
+  claim if result and old @stage == :asked {
+    @stage == :judged and @answers == old @answers + [sentence]
+  }
+
+  claim if result and old @stage != :asked { @experiments == old @experiments + [sentence] }
+
+  if sentence.is_empty() or not @may_speak() { return false }
+  if @stage == :asked {
+    @answers.push(sentence)
+    @stage = :judged
+  } else {
+    @experiments.push(sentence)
+  }
+
+  true
+}
+
+// Goes on to the host's next request, or to the end. A request can't be skipped.
+pub fn Evening.move_on(edit self) {
+  if @stage is :experimenting | :judged {
+    @stage = if @answers.size < request_count { :asked } else { :over }
+  }
+}
+
+pub fn Evening.note(edit self, tile: Tile, guess: Tile?) {
+  if @stage == :over { return }
+  match guess {
+    some(meaning) => @notes[tile] = meaning
+    none => _ = @notes.swap_remove(tile)
+  }
+}
+
+// Which request is on the table, counting from 0.
+pub fn Evening.course(self) -> Int? {
+  claim if result is some(course) { 0 <= course < request_count }
+
+  match @stage {
+    :experimenting => none
+    :asked => @answers.size
+    :judged | :over => @answers.size - 1
+  }
+}
+
+// Each experiment starts from the table that the last one left.
+pub fn Evening.experiments_heard(self, round: Round) -> List<Exchange> {
+  var heard = List<Exchange>()
+  for sentence in @experiments {
+    laid = heard.last()?.after else round.laid
+    heard.push(hear(round.language.grammar, laid, sentence))
+  }
+
+  heard
+}
+
+pub data Answer { exchange: Exchange, is_right: Bool }
+
+// Any sentence that leaves the table as the host wanted it is right.
+pub fn Evening.answers_heard(self, round: Round) -> List<Answer> {
+  claim result.size == @answers.size
+  claim every i, answer in result {
+    answer.exchange == hear(round.language.grammar, round.requests[i].laid, @answers[i])
+      and answer.is_right == (answer.exchange.after == round.requests[i].wanted)
+  }
+
+  List.filled_by(@answers.size, i => {
+    request = round.requests[i]
+    exchange = hear(round.language.grammar, request.laid, @answers[i])
+    Answer { exchange, is_right: exchange.after == request.wanted }
+  })
+}
+
+// The table that the next sentence would act on, or that the last answer left.
+pub fn Evening.table_now(self, round: Round) -> Table {
+  course = @course() else return @experiments_heard(round).last()?.after else round.laid
+  if @stage == :asked {
+    round.requests[course].laid
+  } else {
+    @answers_heard(round)[course].exchange.after
+  }
+}
