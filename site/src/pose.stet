@@ -1,0 +1,58 @@
+// Where everything stands in the picture at one instant.
+import ./dishes { Guest, Table }
+
+pub const scene_width = 960.0
+pub const scene_height = 410.0
+
+// Dishes stand on this line.
+pub const cloth_y = 332.0
+
+const dish_spacing = 72.0
+const guest_spacing = 234.0
+
+pub data Point { x: F64, y: F64 }
+
+pub fn Point.moved(self, dx: F64, dy: F64) -> Point { Point { x: @x + dx, y: @y + dy } }
+
+// `tilt` is in degrees, and `tea` goes from 0 for empty to 1 for full.
+pub data DishPose { at: Point, tea: F64, tilt: F64 = 0.0 }
+
+pub type Mood = attentive | pointing | sorry | puzzled
+
+pub data Pose {
+  dishes: List<DishPose>,
+  waiter_x: F64,
+  left_hand: Point,
+  right_hand: Point,
+  mood: Mood = :attentive,
+  // The dishes that he has pointed to so far.
+  pointed: List<Size> = [],
+  // The dish that tea is running into.
+  filling: Size? = none,
+}
+
+pub fn guest_x(guest: Guest) -> F64 { scene_width / 2.0 + (F64(Int(guest)) - 1.5) * guest_spacing }
+
+// A guest's dishes are centered in front of them in a fixed order, so equal tables look the same.
+pub fn dish_poses(laid: Table) -> List<DishPose> {
+  List.filled_by(laid.dishes.size, i => {
+    dish = laid.dishes[i]
+    count = laid.dishes.count(other => other.guest == dish.guest)
+    rank = laid.dishes[..i].count(other => other.guest == dish.guest)
+    x = guest_x(dish.guest) + (F64(rank) - F64(count - 1) / 2.0) * dish_spacing
+    DishPose { at: Point { x, y: cloth_y }, tea: if dish.is_full { 1.0 } else { 0.0 } }
+  })
+}
+
+pub fn left_hand_at_rest(waiter_x: F64) -> Point { Point { x: waiter_x - 30.0, y: 205.0 } }
+pub fn right_hand_at_rest(waiter_x: F64) -> Point { Point { x: waiter_x + 30.0, y: 205.0 } }
+
+pub fn at_rest(laid: Table) -> Pose {
+  middle = scene_width / 2.0
+  Pose {
+    dishes: dish_poses(laid),
+    waiter_x: middle,
+    left_hand: left_hand_at_rest(middle),
+    right_hand: right_hand_at_rest(middle),
+  }
+}

@@ -1,0 +1,82 @@
+// The picture of the dining room.
+import ./crockery { PlacedDish, rim_height }
+import ./dishes { Guest, Table }
+import ./guests { SeatedGuest }
+import ./narration { describe_table, guest_name }
+import ./penguin
+import ./pose { Pose, cloth_y, guest_x, scene_height, scene_width }
+
+const face_y = 186.0
+
+pub view Scene(laid: Table, pose: Pose) {
+  <svg
+    class="scene"
+    viewBox="0 0 {scene_width} {scene_height}"
+    role="img"
+    aria-label={describe_table(laid)}
+  >
+    <Room/>
+    <penguin.Body pose={pose}/>
+    for guest in Guest.all {
+      <g transform="translate({guest_x(guest)} {face_y})"><SeatedGuest guest={guest}/></g>
+    }
+    <Cloth/>
+    for i, dish in laid.dishes key i {
+      <PlacedDish dish={dish} placed={pose.dishes[i]}/>
+    }
+    <penguin.Arms pose={pose}/>
+  </svg>
+}
+
+view Room() {
+  <defs>
+    <radialGradient id="lamplight">
+      <stop offset="0" stop-color="#ffe2a0" stop-opacity="0.55"/>
+      <stop offset="1" stop-color="#ffe2a0" stop-opacity="0"/>
+    </radialGradient>
+    <pattern id="wallpaper" width="39" height="52" patternUnits="userSpaceOnUse">
+      <path class="sprig" d="M 10 6 l 4 7 l -4 7 l -4 -7 Z M 29.5 32 l 4 7 l -4 7 l -4 -7 Z"/>
+    </pattern>
+  </defs>
+  <rect class="wall" width={scene_width} height={scene_height}/>
+  <rect fill="url(#wallpaper)" width={scene_width} height="214"/>
+  <rect class="wainscot" y="214" width={scene_width} height="200"/>
+  <path class="rail" d="M 0 214 H {scene_width}"/>
+  for x in [246, 714] { <ArchedWindow x={x}/> }
+  for x in [40, 480, 920] { <circle fill="url(#lamplight)" cx={x} cy="90" r="170"/> }
+  for x in [40, 920] { <Sconce x={x}/> }
+}
+
+view ArchedWindow(x: Int) {
+  <g transform="translate({x} 0)">
+    <path class="night" d="M -44 190 V 66 a 44 44 0 0 1 88 0 V 190 Z"/>
+    <path
+      class="stars"
+      d="M -24 60 h 0.1 M 16 100 h 0.1 M -14 150 h 0.1 M 30 138 h 0.1 M -30 104 h 0.1"
+    />
+    if x > 480 {
+      <path class="moon" d="M 20 42 a 13 13 0 1 0 11 21 a 14 14 0 0 1 -11 -21"/>
+    }
+    <path class="rail" d="M 0 22 V 190 M -44 78 H 44 M -44 130 H 44 M -50 190 H 50"/>
+  </g>
+}
+
+view Sconce(x: Int) {
+  <g transform="translate({x} 100)">
+    <path class="rail" d="M 0 0 v 22 M -10 0 h 20 M 0 22 q -10 10 0 16 q 10 -6 0 -16"/>
+    <rect class="candle" x="-4" y="-30" width="8" height="29" rx="2"/>
+    <path class="moon" d="M 0 -50 q 10 14 0 18 q -10 -4 0 -18"/>
+  </g>
+}
+
+view Cloth() {
+  <path class="cloth" d="M 24 262 H 936 L 960 356 H 0 Z"/>
+  <rect class="drape" y="356" width={scene_width} height="60"/>
+  for guest in Guest.all {
+    <g transform="translate({guest_x(guest)} 0)">
+      <ellipse class="mat" cy={cloth_y - 7.0} rx="110" ry="23"/>
+      <text class="place-name" y="391">{guest_name(guest)}</text>
+    </g>
+  }
+  <path class="hem" d="M 0 404 H {scene_width}"/>
+}
