@@ -1,14 +1,8 @@
 // Drawings of the dishes. Each stands on the origin, with any handle on its left.
 import ./dishes { Color, Dish, Vessel }
-import ./pose { DishPose }
+import ./pose { DishPose, rim_height }
 
-pub table rim_height(vessel: Vessel) -> F64 {
-  :cup  => 42.0
-  :bowl => 32.0
-  :jug  => 70.0
-}
-
-pub table rim_radius(vessel: Vessel) -> F64 {
+table rim_radius(vessel: Vessel) -> F64 {
   :cup  => 20.0
   :bowl => 33.0
   :jug  => 16.0
@@ -58,7 +52,7 @@ pub view PlacedDish(dish: Dish, placed: DishPose) {
   <g
     class="dish"
     data-dish="{dish.color.name} {dish.vessel.name}"
-    transform="translate({placed.at.x} {placed.at.y}) rotate({placed.tilt})"
+    transform="translate({placed.at.x} {placed.at.y}) scale({placed.facing} 1) rotate({placed.tilt})"
   >
     <Crockery vessel={dish.vessel} color={dish.color} tea={placed.tea}/>
   </g>

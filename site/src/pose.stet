@@ -1,5 +1,5 @@
 // Where everything stands in the picture at one instant.
-import ./dishes { Guest, Table }
+import ./dishes { Guest, Table, Vessel }
 
 pub const scene_width = 960.0
 pub const scene_height = 410.0
@@ -14,10 +14,14 @@ pub data Point { x: F64, y: F64 }
 
 pub fn Point.moved(self, dx: F64, dy: F64) -> Point { Point { x: @x + dx, y: @y + dy } }
 
-// `tilt` is in degrees, and `tea` goes from 0 for empty to 1 for full.
-pub data DishPose { at: Point, tea: F64, tilt: F64 = 0.0 }
+// `tilt` is in degrees, and `tea` goes from 0 for empty to 1 for full. `facing` is -1 for a dish
+// that's been turned round to pour to the left.
+pub data DishPose { at: Point, tea: F64, tilt: F64 = 0.0, facing: F64 = 1.0 }
 
 pub type Mood = attentive | pointing | sorry | puzzled
+
+// Tea on its way from one dish to another.
+pub data Stream { top: Point, bottom: Point }
 
 pub data Pose {
   dishes: List<DishPose>,
@@ -27,8 +31,13 @@ pub data Pose {
   mood: Mood = :attentive,
   // The dishes that he has pointed to so far.
   pointed: List<Size> = [],
-  // The dish that tea is running into.
-  filling: Size? = none,
+  stream: Stream? = none,
+}
+
+pub table rim_height(vessel: Vessel) -> F64 {
+  :cup  => 42.0
+  :bowl => 32.0
+  :jug  => 70.0
 }
 
 pub fn guest_x(guest: Guest) -> F64 { scene_width / 2.0 + (F64(Int(guest)) - 1.5) * guest_spacing }
@@ -54,5 +63,31 @@ pub fn at_rest(laid: Table) -> Pose {
     waiter_x: middle,
     left_hand: left_hand_at_rest(middle),
     right_hand: right_hand_at_rest(middle),
+  }
+}
+
+fn mix(a: F64, b: F64, share: F64) -> F64 { a + (b - a) * share }
+
+fn Point.toward(self, other: Point, share: F64) -> Point {
+  Point { x: mix(@x, other.x, share), y: mix(@y, other.y, share) }
+}
+
+fn DishPose.toward(self, other: DishPose, share: F64) -> DishPose {
+  DishPose {
+    at: @at.toward(other.at, share),
+    tea: mix(@tea, other.tea, share),
+    tilt: mix(@tilt, other.tilt, share),
+    facing: mix(@facing, other.facing, share),
+  }
+}
+
+// What can't change by degrees, such as a mood, changes at the start.
+pub fn Pose.toward(self, next: Pose, share: F64) -> Pose {
+  Pose {
+    ..next,
+    dishes: List.filled_by(@dishes.size, i => @dishes[i].toward(next.dishes[i], share)),
+    waiter_x: mix(@waiter_x, next.waiter_x, share),
+    left_hand: @left_hand.toward(next.left_hand, share),
+    right_hand: @right_hand.toward(next.right_hand, share),
   }
 }

@@ -1,10 +1,10 @@
 // The picture of the dining room.
-import ./crockery { PlacedDish, rim_height }
-import ./dishes { Guest, Table }
+import ./crockery { PlacedDish }
+import ./dishes { Dish, Guest, Table }
 import ./guests { SeatedGuest }
 import ./narration { describe_table, guest_name }
 import ./penguin
-import ./pose { Pose, cloth_y, guest_x, scene_height, scene_width }
+import ./pose { Point, Pose, cloth_y, guest_x, rim_height, scene_height, scene_width }
 
 const face_y = 186.0
 
@@ -24,8 +24,27 @@ pub view Scene(laid: Table, pose: Pose) {
     for i, dish in laid.dishes key i {
       <PlacedDish dish={dish} placed={pose.dishes[i]}/>
     }
+    if pose.stream is some(stream) {
+      <path
+        class="stream"
+        d="M {stream.top.x} {stream.top.y} Q {stream.bottom.x} {stream.top.y} {stream.bottom.x} {stream.bottom.y}"
+      />
+    }
+    for i in pose.pointed { <Marker dish={laid.dishes[i]} at={pose.dishes[i].at}/> }
     <penguin.Arms pose={pose}/>
   </svg>
+}
+
+// A marker stays over each dish that the waiter has pointed to.
+view Marker(dish: Dish, at: Point) {
+  <g
+    class="marker"
+    data-dish="{dish.color.name} {dish.vessel.name}"
+    transform="translate({at.x} {at.y - rim_height(dish.vessel) - 36.0})"
+  >
+    <circle cy="4" r="27"/>
+    <g transform="translate(2 -3) scale(0.9)"><penguin.PointingGlove/></g>
+  </g>
 }
 
 view Room() {

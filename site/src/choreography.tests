@@ -1,0 +1,33 @@
+import ./commands { Command, all_commands }
+import ./samples { just, plain_grammar, sample_table, the }
+import ./waiter { hear }
+
+fn exchange_for(command: Command) -> Exchange {
+  hear(plain_grammar(), sample_table(), plain_grammar().say(command, :what))
+}
+
+test "every performance starts at the table before, stays in the picture, and ends at the table after" {
+  for command in all_commands() {
+    exchange = exchange_for(command)
+    script = script_for(exchange)
+    expect script.pose_at(0.0) == at_rest(exchange.before)
+    expect script.pose_at(script.seconds() + 0.01).dishes == dish_poses(exchange.after)
+    expect script.seconds() < 7.0
+    for step in script.steps {
+      expect step.pose.dishes.all(dish => 0.0 < dish.at.x < scene_width)
+    }
+  }
+}
+
+test "while he points, no dish moves, and the markers stay afterward" {
+  script = script_for(exchange_for(:bring(just(:cup), :hare)))
+  expect script.steps.all(step => step.pose.dishes == script.start.dishes)
+  expect script.last_pose().pointed == [0, 1, 3]
+}
+
+test "tea runs from the dish that's tilted into the one that's named" {
+  script = script_for(exchange_for(:pour(just(:jug), the(:blue, :cup))))
+  [step] = script.steps.filter(step => step.pose.stream is not none) else panic("it runs once")
+  expect step.pose.dishes.map(dish => dish.tilt > 0.0) == [false, false, false, false, false, true]
+  expect step.pose.stream?.bottom.x == step.pose.dishes[1].at.x
+}
