@@ -1,6 +1,6 @@
 @import "stet/look";
 
-@palette { color: #1f5f5b; gray: warm }
+@palette { color: #e8be5e; gray: warm }
 
 :root {
   --font-heading: "Iowan Old Style", "Palatino Linotype", Palatino, Georgia, "Liberation Serif", serif;
@@ -11,8 +11,9 @@
   --gold: #e8be5e;
   --tea: #7a3f16;
   --night: #12292a;
+  --mist: #a9c4bf;
   --right: #27693f;
   --wrong: #ab3229;
 }
 
-body { background: var(--night) }
+html, body { background: var(--night) }

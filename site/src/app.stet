@@ -1,9 +1,21 @@
-import ./pose { at_rest }
-import ./round { Round }
-import ./scene { Scene }
+import ./composer { Composer }
+import ./draft
+import ./game
+import ./stage { Stage }
 
 view Page() {
-  live laid = Round(:supper, 1).laid
-
-  <main class="light"><Scene laid={@laid} pose={at_rest(@laid)}/></main>
+  <div class="page dark" on.keydown={if event.key == "Backspace" { draft.remove_last() }}>
+    <header>
+      <h1>"Until the Interpreter Returns"</h1>
+      <p class="allowance">
+        "{game.progress.experiments_left().with_noun("experiment", "experiments")} left"
+      </p>
+    </header>
+    <main>
+      <div class="dining-room">
+        <Stage/>
+        <Composer/>
+      </div>
+    </main>
+  </div>
 }

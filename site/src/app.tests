@@ -1,8 +1,89 @@
-import test_tabs { css, open_tab }
+import test_tabs { css, open_tab, wait }
+import ./playing { caption, compose, drawn_in, first_table, on_rail, say, sit_down, x_of }
 
 with test_tabs
 
-test "the table is laid with six dishes, three of them full" {
-  tab = open_tab("/")
-  expect tab.count(css(".scene .dish")) == 6 and tab.count(css(".scene .tea")) == 3
+test "the waiter brings, swaps and pours, and the picture shows it" {
+  tab = sit_down()
+  expect drawn_in(tab, ".scene") == first_table
+  say(tab, "jom pim gul tam nok yub")
+  expect caption(tab) == "He brings the red cup to the Fox."
+  say(tab, "kel gul sib fip pim yub")
+  expect caption(tab) == "He swaps the blue jug with the yellow cup."
+  say(tab, "wum ruk yub mub wum pim gul")
+  expect caption(tab) == "He pours the blue cup into the blue bowl."
+  expect drawn_in(tab, ".scene")
+    == "Fox: full blue bowl, Fox: red cup, Owl: full yellow bowl, Owl: blue jug, Hare: full yellow cup, Hare: blue cup"
+}
+
+test "he points to all the bowls, and moves nothing" {
+  tab = sit_down()
+  say(tab, "ruk gul tam teg yub")
+  expect caption(tab) == "He points to the blue bowl and the yellow bowl, and moves nothing."
+  expect drawn_in(tab, ".scene") == first_table
+  expect tab.count(css(".marker")) == 2
+  for bowl in ["[data-dish='blue bowl']", "[data-dish='yellow bowl']"] {
+    expect x_of(tab, ".marker{bowl}") == x_of(tab, ".dish{bowl}")
+  }
+}
+
+test "left alone, he acts the sentence out before the caption tells" {
+  tab = sit_down()
+  compose(tab, "jom pim gul tam nok yub")
+  tab.click("Say it")
+  expect caption(tab) == "You say jom pim gul tam nok yub"
+  expect drawn_in(tab, ".scene") == first_table
+  wait(4s)
+  expect caption(tab) == "He brings the red cup to the Fox."
+}
+
+test "a sentence spoken while he's still busy isn't lost" {
+  tab = sit_down()
+  for sentence in ["jom pim gul tam nok yub", "kel gul tam teg yub"] {
+    compose(tab, sentence)
+    tab.click("Say it")
+  }
+
+  wait(5s)
+  expect drawn_in(tab, ".scene").starts_with("Fox: blue bowl, Fox: red cup, Bear: blue jug, Owl")
+}
+
+test "tiles can be removed, reordered and cleared, and the rail holds nine" {
+  tab = sit_down()
+  expect tab.is_disabled("Say it")
+  compose(tab, "pim gul pim tam nok")
+  tab.click("Remove gul")
+  tab.press("backspace")
+  expect on_rail(tab) == "pim pim tam"
+  tab.press_in("Move tam", "space")
+  tab.press("left")
+  tab.press("space")
+  expect on_rail(tab) == "pim tam pim"
+  compose(tab, "bok bok bok bok bok bok")
+  expect tab.is_disabled("zeb")
+  tab.click("Clear")
+  expect on_rail(tab) == "" and not tab.is_disabled("zeb")
+}
+
+test "a tile can be dragged to another place" {
+  tab = sit_down()
+  compose(tab, "pim gul tam")
+  tab.drag("Remove tam", "Move pim")
+  expect on_rail(tab) == "tam pim gul"
+}
+
+test "a double click spends one experiment, and a reload doesn't give it back" {
+  tab = sit_down()
+  compose(tab, "jom pim gul tam nok yub")
+  tab.double_click("Say it")
+  tab.reload()
+  expect tab.is_visible("5 experiments left")
+  expect drawn_in(tab, ".scene").starts_with("Fox: blue bowl, Fox: red cup, Owl")
+}
+
+test "two tabs share one allowance" {
+  (tab, other) = (sit_down(), open_tab("/"))
+  compose(other, "bok")
+  for _ in 0..6 { say(tab, "pim") }
+  expect other.is_visible("0 experiments left") and on_rail(other) == ""
 }

@@ -1,5 +1,6 @@
 // Puts the table and the waiter's doings into English.
-import ./dishes { Dish, Guest, Table }
+import ./dishes { Deed, Dish, Guest, Obstacle, Table }
+import ./waiter { Exchange }
 
 pub table guest_name(guest: Guest) -> Str {
   :fox  => "Fox"
@@ -25,4 +26,47 @@ pub fn describe_table(laid: Table) -> Text {
   })
 
   places.join(" ")
+}
+
+fn name_of(dish: Dish) -> Text { "the {dish.color.name} {dish.vessel.name}" }
+
+pub fn narrate(exchange: Exchange) -> Text {
+  dishes = exchange.before.dishes
+  match exchange.response {
+    :does(deed) => "He {deed_verb(deed)}s {deed_objects(deed, dishes)}."
+    :balks(deed, obstacle) =>
+      "He would {deed_verb(deed)} {deed_objects(deed, dishes)}, but {excuse(obstacle)}."
+    :points(pointed) =>
+      "He points to {listed(pointed.map(i => name_of(dishes[i])))}, and moves nothing."
+    :finds_nothing => "He understands, but something you named isn’t on the table."
+    :is_puzzled(followed) => puzzlement(followed, exchange.sentence.size)
+  }
+}
+
+table deed_verb(deed: Deed) -> Str {
+  :bring(_, _) => "bring"
+  :swap(_, _)  => "swap"
+  :pour(_, _)  => "pour"
+}
+
+fn deed_objects(deed: Deed, dishes: [Dish]) -> Text {
+  match deed {
+    :bring(dish, guest) => "{name_of(dishes[dish])} to the {guest_name(guest)}"
+    :swap(a, b) => "{name_of(dishes[a])} with {if a == b { "itself" } else { name_of(dishes[b]) }}"
+    :pour(a, b) => "{name_of(dishes[a])} into {if a == b { "itself" } else { name_of(dishes[b]) }}"
+  }
+}
+
+table excuse(obstacle: Obstacle) -> Str {
+  :already_there   => "it’s there already"
+  :no_room         => "there’s no room"
+  :same_guest      => "that would change nothing"
+  :nothing_to_pour => "there’s nothing to pour"
+  :already_full    => "that’s full already"
+}
+
+fn puzzlement(followed: Int, spoken: Int) -> Text {
+  if followed == spoken { return "He follows every tile, and waits for the rest." }
+  if followed == 0 { return "He’s lost from the very first tile." }
+  "He follows {followed.with_noun("tile", "tiles")}, and then he’s lost."
 }

@@ -1,0 +1,7 @@
+.page { max-width: 84rem; min-height: 100dvh; margin: 0 auto; padding: 0 1.25rem 1.25rem; background: none }
+
+header { display: flex; align-items: center; gap: 0.25rem 1rem; min-height: 3.5rem }
+h1 { flex: 1; margin: 0; color: var(--gold); font: italic 400 1.6rem/1.1 var(--font-heading) }
+
+main { display: grid; grid-template-columns: minmax(0, 1fr) 27rem; gap: 1.25rem; align-items: start }
+.dining-room { display: grid; gap: 0.9rem }

@@ -1,0 +1,53 @@
+// Steps that the page tests share. They mostly play supper-1, whose language was read off by hand.
+// It goes "color vessel ending, verb, goal ending", and these are its words:
+//
+//   tam bring   pim cup    jom red      nok Fox    zeb Owl    gul what goes
+//   sib swap    ruk bowl   wum blue     teg Bear   bok Hare   yub where it goes
+//   mub pour    kel jug    fip yellow
+import test_tabs { BrowserTab, css, open_tab }
+
+pub fn sit_down() -> BrowserTab {
+  tab = open_tab("/")
+  tab.set_frame_rate(5)
+  tab
+}
+
+pub fn compose(tab: BrowserTab, sentence: Str) {
+  for syllable in sentence.words() { tab.click(syllable) }
+}
+
+pub fn say(tab: BrowserTab, sentence: Str) {
+  compose(tab, sentence)
+  tab.click("Say it")
+  tab.click("Skip")
+}
+
+pub fn on_rail(tab: BrowserTab) -> Text { tab.texts(css(".sentence .tile")).join(" ") }
+
+pub fn caption(tab: BrowserTab) -> Text { tab.texts(css("figcaption p")).join("") }
+
+// Reads the dishes off a drawing from left to right, by where they stand and whether they steam.
+pub fn drawn_in(tab: BrowserTab, picture: Str) -> Text {
+  var found = List<(F64, Text)>()
+  for color in ["red", "blue", "yellow"] {
+    for vessel in ["cup", "bowl", "jug"] {
+      dish = "{picture} .dish[data-dish='{color} {vessel}']"
+      if tab.count(css(dish)) == 0 { continue }
+      x = x_of(tab, dish)
+      guest = ["Fox", "Bear", "Owl", "Hare"][(x / 240.0).floor().to_int_clamped(0, 3)]
+      fullness = if tab.count(css("{dish} .tea")) == 1 { "full " } else { "" }
+      found.push((x, "{guest}: {fullness}{color} {vessel}"))
+    }
+  }
+
+  found.sort_with((a, b) => a.0 < b.0)
+  found.map(each => each.1).join(", ")
+}
+
+pub fn x_of(tab: BrowserTab, selector: Str) -> F64 {
+  transform = tab.attribute(css(selector), "transform") else panic("it has no transform")
+  (x, _) = (transform.strip_prefix("translate(") else "").cut(' ')
+  x.to_float() else panic("its transform has another form")
+}
+
+pub const first_table = "Fox: blue bowl, Bear: red cup, Owl: full yellow cup, Owl: full yellow bowl, Hare: blue jug, Hare: full blue cup"
