@@ -5,3 +5,4 @@ h1 { flex: 1; margin: 0; color: var(--gold); font: italic 400 1.6rem/1.1 var(--f
 
 main { display: grid; grid-template-columns: minmax(0, 1fr) 27rem; gap: 1.25rem; align-items: start }
 .dining-room { display: grid; gap: 0.9rem }
+aside { display: flex; flex-direction: column; gap: 0.9rem; max-height: calc(100dvh - 4.75rem) }

@@ -1,6 +1,8 @@
+import widgets/tooltips
 import ./composer { Composer }
 import ./draft
 import ./game
+import ./notebook { Notebook }
 import ./stage { Stage }
 
 view Page() {
@@ -16,6 +18,8 @@ view Page() {
         <Stage/>
         <Composer/>
       </div>
+      <aside><Notebook/></aside>
     </main>
+    <tooltips.Tooltips/>
   </div>
 }

@@ -5,7 +5,7 @@ import ./game
 
 pub view Composer() {
   <section class="composer" aria-label="Your sentence">
-    <div class="rail">
+    <div id="rail" class="rail">
       if draft.placed.is_empty() {
         <p class="prompt">"Pick tiles below to make a sentence."</p>
       } else {

@@ -17,6 +17,11 @@ pub fn add(tile: Tile) {
   @next_id += 1
 }
 
+pub fn replace_with(tiles: [Tile]) {
+  clear()
+  for tile in tiles { add(tile) }
+}
+
 pub fn remove(id: Int) { @placed.retain(each => each.id != id) }
 pub fn remove_last() { _ = @placed.pop() }
 pub fn clear() { @placed = [] }

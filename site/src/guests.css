@@ -4,6 +4,7 @@
 .hare { --fur: #dfcaa8; --coat: #7c3f55 }
 
 .head, .seated { stroke: var(--ink); stroke-width: 2; stroke-linejoin: round; stroke-linecap: round }
+.portrait { display: block; width: 2rem }
 .fur { fill: var(--fur) }
 .coat { fill: var(--coat) }
 .pale { fill: #fbf0dc }

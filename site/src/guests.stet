@@ -1,7 +1,7 @@
 // Drawings of the guests. Each is centered on its face.
 import ./dishes { Guest }
 
-pub view Head(guest: Guest) {
+view Head(guest: Guest) {
   <g class="head {guest.name}">
     match guest {
       :fox => <FoxHead/>
@@ -10,6 +10,18 @@ pub view Head(guest: Guest) {
       :hare => <HareHead/>
     }
   </g>
+}
+
+pub view Portrait(guest: Guest, label: Str? = none) {
+  <svg
+    class="portrait"
+    viewBox={if guest == :hare { "-60 -82 120 120" } else { "-50 -58 100 100" }}
+    role="img"
+    aria-label={label}
+    aria-hidden={label is none}
+  >
+    <Head guest={guest}/>
+  </svg>
 }
 
 pub view SeatedGuest(guest: Guest) {

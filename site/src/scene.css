@@ -17,3 +17,5 @@
 
 .stream { fill: none; stroke: var(--tea); stroke-width: 6; stroke-linecap: round }
 .marker circle { fill: var(--gold); stroke: var(--ink); stroke-width: 2 }
+.bubble { fill: #fffdf7; stroke: var(--ink); stroke-width: 2; stroke-linejoin: round; stroke-linecap: round }
+.dots { stroke-width: 6 }

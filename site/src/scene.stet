@@ -8,7 +8,7 @@ import ./pose { Point, Pose, cloth_y, guest_x, rim_height, scene_height, scene_w
 
 const face_y = 186.0
 
-pub view Scene(laid: Table, pose: Pose) {
+pub view Scene(laid: Table, pose: Pose, speaker: Guest?) {
   <svg
     class="scene"
     viewBox="0 0 {scene_width} {scene_height}"
@@ -20,6 +20,7 @@ pub view Scene(laid: Table, pose: Pose) {
     for guest in Guest.all {
       <g transform="translate({guest_x(guest)} {face_y})"><SeatedGuest guest={guest}/></g>
     }
+    if speaker is some(guest) { <SpeechBubble guest={guest}/> }
     <Cloth/>
     for i, dish in laid.dishes key i {
       <PlacedDish dish={dish} placed={pose.dishes[i]}/>
@@ -33,6 +34,13 @@ pub view Scene(laid: Table, pose: Pose) {
     for i in pose.pointed { <Marker dish={laid.dishes[i]} at={pose.dishes[i].at}/> }
     <penguin.Arms pose={pose}/>
   </svg>
+}
+
+view SpeechBubble(guest: Guest) {
+  <g class="bubble" transform="translate({guest_x(guest) - 72.0} 128)">
+    <path d="M -14 -17 h 28 a 17 17 0 0 1 6 33 l 9 14 l -21 -13 h -22 a 17 17 0 0 1 0 -34 Z"/>
+    <path class="dots" d="M -13 0 h 0.1 M 0 0 h 0.1 M 13 0 h 0.1"/>
+  </g>
 }
 
 // A marker stays over each dish that the waiter has pointed to.

@@ -9,12 +9,13 @@ import ./scene { Scene }
 pub view Stage() {
   live still = game.latest.map(exchange => script_for(exchange).last_pose()) else at_rest(game.laid)
 
-  <figure>
+  <figure id="stage">
     <Scene
+      speaker={performance.act?.speaker}
       laid={performance.act?.exchange.before else game.laid}
       pose={performance.pose else @still}
     />
-    <figcaption>
+    <figcaption class="light">
       <p role="status">
         if performance.act is some(act) {
           <Subtitle act={act}/>

@@ -1,0 +1,100 @@
+// The record of all that's been said, which the player reasons from.
+import icons { Icon }
+import ./draft
+import ./game
+import ./guests { Portrait }
+import ./narration { guest_name, narrate }
+import ./performance { Act }
+import ./waiter { Exchange }
+
+pub view Notebook() {
+  // The newest experiment is written up once the waiter has finished.
+  live written = game.experiments.size - (if performance.is_in_suspense { 1 } else { 0 })
+
+  <section
+    id="notebook"
+    class="notebook light"
+    aria-label="Notebook"
+    tabindex="0"
+    follow={@written}
+  >
+    <h2>"Overheard in {game.current.language.name}"</h2>
+    <ol class="remarks">
+      for i, remark in game.current.remarks key i {
+        <Entry
+          act={Act { exchange: remark.exchange, speaker: remark.speaker }}
+          name="remark {i + 1}"
+        >
+          <Portrait guest={remark.speaker} label="The {guest_name(remark.speaker)} said"/>
+        </Entry>
+      }
+    </ol>
+    <h2>"Your experiments"</h2>
+    if @written <= 0 {
+      <p class="hint">
+        "None yet. Borrow an overheard sentence, change one tile, and see what he does."
+      </p>
+    }
+    <ol class="experiments">
+      for i, exchange in game.experiments if i < @written key i {
+        <Entry act={Act { exchange }} name="experiment {i + 1}">
+          <span class="count">{i + 1}</span>
+        </Entry>
+      }
+    </ol>
+  </section>
+}
+
+view Entry(act: Act, name: Str, children: view()) {
+  <li class="entry" class.playing={performance.act == act}>
+    <div class="speaker">children()</div>
+    <Quotation exchange={act.exchange}/>
+    <p class="outcome">{narrate(act.exchange)}</p>
+    <div class="tools">
+      <button
+        class="ghost icon small"
+        aria-label="Replay {name}"
+        data-tip="Watch it again"
+        on.click={replay(act)}
+      >
+        <Icon name={icons.play}/>
+      </button>
+      <button
+        class="ghost icon small"
+        aria-label="Borrow {name}"
+        data-tip="Borrow this sentence"
+        disabled={not game.progress.may_speak()}
+        on.click={borrow(act.exchange)}
+      >
+        <Icon name={icons.corner_down_left}/>
+      </button>
+    </div>
+  </li>
+}
+
+// On a phone, the notebook is a long way below the picture and the rail.
+fn replay(act: Act) {
+  performance.play([act])
+  Window.scroll_into_view("stage")
+}
+
+fn borrow(exchange: Exchange) {
+  draft.replace_with(exchange.sentence)
+  Window.scroll_into_view("rail")
+}
+
+view Quotation(exchange: Exchange) {
+  live followed = if exchange.response is :is_puzzled(count) {
+    count
+  } else {
+    exchange.sentence.size
+  }
+
+  <div class="quotation">
+    for i, tile in exchange.sentence key i {
+      <span class="word" class.stumble={i == @followed} class.unheard={i > @followed}>
+        {game.syllable(tile)}
+      </span>
+    }
+  </div>
+}
