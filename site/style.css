@@ -17,3 +17,5 @@
 }
 
 html, body { background: var(--night) }
+
+.guesses [role="listbox"] { background: var(--paper) }

@@ -60,9 +60,9 @@ test "tiles can be removed, reordered and cleared, and the rail holds nine" {
   tab.press("space")
   expect on_rail(tab) == "pim tam pim"
   compose(tab, "bok bok bok bok bok bok")
-  expect tab.is_disabled("zeb")
+  expect tab.count(css(".rack .tile:enabled")) == 0
   tab.click("Clear")
-  expect on_rail(tab) == "" and not tab.is_disabled("zeb")
+  expect on_rail(tab) == "" and tab.count(css(".rack .tile:enabled")) == 15
 }
 
 test "a tile can be dragged to another place" {

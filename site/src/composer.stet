@@ -1,7 +1,11 @@
 // The rack of tiles, and the rail where they're strung into a sentence.
+import icons { Icon }
 import extra/sortable { Sortable }
 import ./draft
 import ./game
+import ./grammar { Tile }
+import ./narration { gloss }
+import ./notes { Glossed, GuessPicker, Pictogram, spotlight }
 
 pub view Composer() {
   <section class="composer" aria-label="Your sentence">
@@ -26,14 +30,34 @@ pub view Composer() {
     </div>
     <ul class="rack" aria-label="Tiles">
       for tile in game.current.language.rack() key tile {
-        <li>
-          <button class="plain tile" disabled={draft.is_full} on.click={draft.add(tile)}>
-            {game.syllable(tile)}
-          </button>
-        </li>
+        <RackTile tile={tile}/>
       }
     </ul>
   </section>
+}
+
+view RackTile(tile: Tile) {
+  live guess = game.guess(tile)
+
+  <li on.pointerenter={spotlight(tile)} on.pointerleave={spotlight(none)}>
+    <button class="plain tile" disabled={draft.is_full} on.click={draft.add(tile)}>
+      {game.syllable(tile)}
+    </button>
+    <GuessPicker
+      tile={tile}
+      class="plain guess"
+      class.noted={@guess is not none}
+      aria-label="Note on {game.syllable(tile)}"
+    >
+      if @guess is some(meaning) {
+        <Pictogram meaning={meaning}/>
+        {gloss(meaning)}
+      } else {
+        <Icon name={icons.pencil}/>
+        "guess"
+      }
+    </GuessPicker>
+  </li>
 }
 
 view Rail() {
@@ -48,11 +72,11 @@ view Rail() {
   >
     view row(placed) {
       <button
-        class="plain tile"
+        class="plain strung"
         aria-label="Remove {game.syllable(placed.tile)}"
         on.click={draft.remove(placed.id)}
       >
-        {game.syllable(placed.tile)}
+        <Glossed tile={placed.tile} meaning={game.guess(placed.tile)}/>
       </button>
     }
   </Sortable>

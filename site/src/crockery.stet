@@ -21,7 +21,7 @@ table handle(vessel: Vessel) -> Str {
 }
 
 // Each color has its own pattern too, so that nobody has to tell dishes apart by hue.
-pub table pattern(color: Color) -> Str {
+table pattern(color: Color) -> Str {
   :red    => "M -12 -3 H 12 M -10 3 H 10"
   :blue   => "M -10 0 h 0.1 M 0 0 h 0.1 M 10 0 h 0.1"
   :yellow => "M -13 3 l 5 -7 l 5 7 l 5 -7 l 5 7 l 5 -7"
@@ -46,6 +46,13 @@ pub view Crockery(vessel: Vessel, color: Color? = none, tea: F64 = 0.0) {
       </g>
     }
   </g>
+}
+
+pub view Swatch(color: Color) {
+  <svg class="crockery glaze-{color.name}" viewBox="-21 -21 42 42">
+    <circle class="body" r="19"/>
+    <path class="pattern" d={pattern(color)}/>
+  </svg>
 }
 
 pub view PlacedDish(dish: Dish, placed: DishPose) {

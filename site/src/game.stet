@@ -23,6 +23,10 @@ pub live latest = @experiments.last()
 
 pub fn syllable(tile: Tile) -> Text { @current.language.syllable(tile) }
 
+pub fn guess(tile: Tile) -> Tile? { @progress.notes.get(tile) }
+
+pub fn note(tile: Tile, meaning: Tile?) { @saved.change(it => it.note(tile, meaning)) }
+
 fn clear_the_stage() {
   draft.clear()
   performance.stop()

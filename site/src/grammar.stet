@@ -17,6 +17,11 @@ pub type Tile is Json =
   | guest(Guest)
   | ending(Role, Family)
 
+// Which family is called the first is arbitrary, so a player's guess at an ending leaves that out.
+pub fn Tile.gist(self) -> Tile {
+  if self is :ending(role, _) { :ending(role, :first) } else { self }
+}
+
 pub type VerbPlace = first | middle | last
 
 pub data Grammar {

@@ -1,5 +1,6 @@
 // Puts the table and the waiter's doings into English.
 import ./dishes { Deed, Dish, Guest, Obstacle, Table }
+import ./grammar { Tile }
 import ./waiter { Exchange }
 
 pub table guest_name(guest: Guest) -> Str {
@@ -7,6 +8,17 @@ pub table guest_name(guest: Guest) -> Str {
   :bear => "Bear"
   :owl  => "Owl"
   :hare => "Hare"
+}
+
+pub fn gloss(tile: Tile) -> Text {
+  match tile {
+    :verb(verb) => verb.name
+    :color(color) => color.name
+    :vessel(vessel) => vessel.name
+    :guest(guest) => guest_name(guest)
+    :ending(:what, _) => "-what"
+    :ending(:goal, _) => "-where"
+  }
 }
 
 fn listed(items: [Text]) -> Text {

@@ -13,3 +13,5 @@ ol { margin: 0; padding: 0; list-style: none }
 .quotation { grid-area: words; display: flex; flex-wrap: wrap; gap: 3px }
 .stumble { outline: 2px dashed var(--wrong); outline-offset: -1px }
 .unheard { opacity: 0.55 }
+.word { min-height: 0; border: 0; background: none; box-shadow: none; width: auto; min-width: 0; padding: 0; border-radius: 6px }
+.word::after { content: none }

@@ -4,6 +4,7 @@ import ./draft
 import ./game
 import ./guests { Portrait }
 import ./narration { guest_name, narrate }
+import ./notes { Glossed, GuessPicker }
 import ./performance { Act }
 import ./waiter { Exchange }
 
@@ -19,6 +20,7 @@ pub view Notebook() {
     follow={@written}
   >
     <h2>"Overheard in {game.current.language.name}"</h2>
+    <p class="hint">"Click a tile to note what you think it means."</p>
     <ol class="remarks">
       for i, remark in game.current.remarks key i {
         <Entry
@@ -92,9 +94,16 @@ view Quotation(exchange: Exchange) {
 
   <div class="quotation">
     for i, tile in exchange.sentence key i {
-      <span class="word" class.stumble={i == @followed} class.unheard={i > @followed}>
-        {game.syllable(tile)}
-      </span>
+      // The keyboard reaches the same picker under each tile in the rack.
+      <GuessPicker
+        tile={tile}
+        class="plain word"
+        class.stumble={i == @followed}
+        class.unheard={i > @followed}
+        tabindex="-1"
+      >
+        <Glossed tile={tile} meaning={game.guess(tile)}/>
+      </GuessPicker>
     }
   </div>
 }

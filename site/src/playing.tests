@@ -4,7 +4,7 @@
 //   tam bring   pim cup    jom red      nok Fox    zeb Owl    gul what goes
 //   sib swap    ruk bowl   wum blue     teg Bear   bok Hare   yub where it goes
 //   mub pour    kel jug    fip yellow
-import test_tabs { BrowserTab, css, open_tab }
+import test_tabs { BrowserTab, css, open_tab, role }
 
 pub fn sit_down() -> BrowserTab {
   tab = open_tab("/")
@@ -13,7 +13,7 @@ pub fn sit_down() -> BrowserTab {
 }
 
 pub fn compose(tab: BrowserTab, sentence: Str) {
-  for syllable in sentence.words() { tab.click(syllable) }
+  for syllable in sentence.words() { tab.click(css(".rack .tile", text: syllable)) }
 }
 
 pub fn say(tab: BrowserTab, sentence: Str) {
@@ -22,7 +22,12 @@ pub fn say(tab: BrowserTab, sentence: Str) {
   tab.click("Skip")
 }
 
-pub fn on_rail(tab: BrowserTab) -> Text { tab.texts(css(".sentence .tile")).join(" ") }
+pub fn note(tab: BrowserTab, syllable: Str, meaning: Str) {
+  tab.click("Note on {syllable}")
+  tab.click(role(:option, meaning))
+}
+
+pub fn on_rail(tab: BrowserTab) -> Text { tab.texts(css(".sentence .syllable")).join(" ") }
 
 pub fn caption(tab: BrowserTab) -> Text { tab.texts(css("figcaption p")).join("") }
 

@@ -48,7 +48,7 @@ view Marker(dish: Dish, at: Point) {
   <g
     class="marker"
     data-dish="{dish.color.name} {dish.vessel.name}"
-    transform="translate({at.x} {at.y - rim_height(dish.vessel) - 36.0})"
+    transform="translate({at.x} {at.y - rim_height(dish.vessel) - 36.0}) scale(0.8)"
   >
     <circle cy="4" r="27"/>
     <g transform="translate(2 -3) scale(0.9)"><penguin.PointingGlove/></g>

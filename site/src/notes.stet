@@ -1,0 +1,89 @@
+// The player's guesses at what the tiles mean. A guess shows wherever its tile does.
+import icons { Icon }
+import widgets/menus
+import ./crockery { Crockery, Swatch }
+import ./game
+import ./grammar { Tile }
+import ./guests { Portrait }
+import ./language { all_tiles }
+import ./narration { gloss }
+
+// Resting the pointer on a tile lights it up in every sentence.
+var spotlit: Tile? = none
+
+pub fn spotlight(tile: Tile?) { @spotlit = tile }
+
+pub table kind_of(meaning: Tile?) -> Literal {
+  some(:verb(_))      => "verb"
+  some(:vessel(_))    => "vessel"
+  some(:color(_))     => "color"
+  some(:guest(_))     => "guest"
+  some(:ending(_, _)) => "ending"
+  none                => "unknown"
+}
+
+// A tile's syllable, over its meaning if it's given one.
+pub view Glossed(tile: Tile, meaning: Tile?) {
+  <span
+    class="glossed kind-{kind_of(meaning)}"
+    class.spotlit={@spotlit == tile}
+    on.pointerenter={spotlight(tile)}
+    on.pointerleave={spotlight(none)}
+  >
+    <span class="syllable">{game.syllable(tile)}</span>
+    if meaning is some(known) { <span class="gloss">{gloss(known)}</span> }
+  </span>
+}
+
+pub view GuessPicker(tile: Tile, children: view(), ...menus.Select) {
+  <menus.Select popup_class="guesses light" popup_label="What {game.syllable(tile)} means" ...>
+    view label() { children() }
+    <Choices tile={tile}/>
+  </menus.Select>
+}
+
+view Choices(tile: Tile) {
+  live guess = game.guess(tile)
+
+  <div class="choices">
+    <p class="question" aria-hidden="true">"I think " <b>{game.syllable(tile)}</b> " means…"</p>
+    for meaning in all_tiles if meaning == meaning.gist() key meaning {
+      <menus.Option
+        class="choice kind-{kind_of(meaning)}"
+        class.taken={game.progress.notes.any((other, noted) => other != tile and noted == meaning)}
+        selected={@guess == meaning}
+        on.click={game.note(tile, meaning)}
+      >
+        <Pictogram meaning={meaning}/>
+        {gloss(meaning)}
+      </menus.Option>
+    }
+    <menus.Option
+      class="choice kind-unknown"
+      selected={@guess is none}
+      on.click={game.note(tile, none)}
+    >
+      <Icon name={icons.eraser}/>
+      "no idea"
+    </menus.Option>
+  </div>
+}
+
+pub view Pictogram(meaning: Tile) {
+  <span class="pictogram" aria-hidden="true">
+    match meaning {
+      :verb(:bring) => <Icon name={icons.hand_platter}/>
+      :verb(:swap) => <Icon name={icons.arrow_left_right}/>
+      :verb(:pour) => <Icon name={icons.droplet}/>
+      :ending(:what, _) => <Icon name={icons.arrow_right_from_line}/>
+      :ending(:goal, _) => <Icon name={icons.arrow_right_to_line}/>
+      :guest(guest) => <Portrait guest={guest}/>
+      :vessel(vessel) => <svg
+        viewBox={if vessel == :jug { "-44 -82 84 84" } else { "-37 -60 74 74" }}
+      >
+        <Crockery vessel={vessel}/>
+      </svg>
+      :color(color) => <Swatch color={color}/>
+    }
+  </span>
+}

@@ -1,0 +1,37 @@
+import test_tabs { css, role }
+import ./playing { caption, compose, note, say, sit_down }
+
+with test_tabs
+
+test "a guess shows wherever its tile does, survives a reload, and can be rubbed out" {
+  tab = sit_down()
+  note(tab, "ruk", "bowl")
+  tab.reload()
+  compose(tab, "ruk pim")
+  expect tab.texts(css(".notebook .gloss")) == ["bowl", "bowl"]
+  expect tab.texts(css(".sentence .gloss")) == ["bowl"]
+  expect tab.texts(css(".rack .noted")) == ["bowl"]
+  note(tab, "ruk", "no idea")
+  expect tab.count(css(".gloss")) == 0
+}
+
+test "a guess can be made from the notebook" {
+  tab = sit_down()
+  tab.click(css(".notebook .word", text: "bok"))
+  tab.click(role(:option, "Hare"))
+  expect tab.texts("Note on bok") == ["Hare"]
+}
+
+test "a wrong guess is kept as it is, and doesn't change what the tile means" {
+  tab = sit_down()
+  note(tab, "nok", "Bear")
+  say(tab, "jom pim gul tam nok yub")
+  expect caption(tab) == "He brings the red cup to the Fox."
+  expect tab.texts(css(".experiments .gloss")) == ["Bear"]
+}
+
+test "resting on a tile lights it up in each sentence" {
+  tab = sit_down()
+  tab.hover(css(".rack .tile", text: "tam"))
+  expect tab.texts(css(".notebook .spotlit")) == ["tam", "tam", "tam"]
+}
