@@ -1,7 +1,8 @@
+import widgets/dialog
 import widgets/tooltips
 import ./composer { Composer }
 import ./draft
-import ./game
+import ./host { HostCard }
 import ./notebook { Notebook }
 import ./stage { Stage }
 
@@ -9,17 +10,15 @@ view Page() {
   <div class="page dark" on.keydown={if event.key == "Backspace" { draft.remove_last() }}>
     <header>
       <h1>"Until the Interpreter Returns"</h1>
-      <p class="allowance">
-        "{game.progress.experiments_left().with_noun("experiment", "experiments")} left"
-      </p>
     </header>
     <main>
       <div class="dining-room">
         <Stage/>
         <Composer/>
       </div>
-      <aside><Notebook/></aside>
+      <aside><HostCard/><Notebook/></aside>
     </main>
+    <dialog.ConfirmDialog/>
     <tooltips.Tooltips/>
   </div>
 }

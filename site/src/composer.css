@@ -1,6 +1,6 @@
 .composer { display: grid; gap: 0.9rem }
 
-.rail { display: flex; flex-wrap: wrap; align-items: center; gap: 0.5rem; min-height: 4.75rem; padding: 0.5rem 0.75rem; border-radius: 12px; background: #0b1c1d; box-shadow: inset 0 0 0 1px #2e5250 }
+.rail { display: flex; flex-wrap: wrap; align-items: center; gap: 0.5rem; min-height: 5rem; padding: 0.5rem 0.75rem; border-radius: 12px; background: #0b1c1d; box-shadow: inset 0 0 0 1px #2e5250 }
 .prompt { flex: 1; margin: 0; color: var(--mist); font: italic 1.05rem var(--font-heading) }
 .sentence { flex: 1 1 14rem; gap: 0.3rem }
 .sentence :global(li) { display: flex; flex-direction: column-reverse; align-items: stretch; gap: 0; padding: 0; border: 0; background: none }

@@ -8,10 +8,17 @@ import ./narration { gloss }
 import ./notes { Glossed, GuessPicker, Pictogram, spotlight }
 
 pub view Composer() {
+  live prompt = match game.progress.stage {
+    :experimenting if game.progress.may_speak() => "Pick tiles below to make a sentence."
+    :experimenting => "That was your last experiment. Finish your notes, and face the host."
+    :asked => "Choose your words. You have one sentence for this request."
+    :judged | :over => "You’ve had your say on this request."
+  }
+
   <section class="composer" aria-label="Your sentence">
     <div id="rail" class="rail">
       if draft.placed.is_empty() {
-        <p class="prompt">"Pick tiles below to make a sentence."</p>
+        <p class="prompt">{@prompt}</p>
       } else {
         <Rail/>
       }
@@ -40,7 +47,11 @@ view RackTile(tile: Tile) {
   live guess = game.guess(tile)
 
   <li on.pointerenter={spotlight(tile)} on.pointerleave={spotlight(none)}>
-    <button class="plain tile" disabled={draft.is_full} on.click={draft.add(tile)}>
+    <button
+      class="plain tile"
+      disabled={draft.is_full or not game.progress.may_speak()}
+      on.click={draft.add(tile)}
+    >
       {game.syllable(tile)}
     </button>
     <GuessPicker

@@ -16,10 +16,15 @@ live invitation = @progress.invitation
 pub live current = Round(@invitation.meal, @invitation.seed)
 
 pub live experiments = @progress.experiments_heard(@current)
+pub live answers = @progress.answers_heard(@current)
 pub live laid = @progress.table_now(@current)
 
 // What was last said to the table as it's now laid.
-pub live latest = @experiments.last()
+pub live latest = match @progress.stage {
+  :experimenting => @experiments.last()
+  :asked => none
+  :judged | :over => @answers.last()?.exchange
+}
 
 pub fn syllable(tile: Tile) -> Text { @current.language.syllable(tile) }
 
@@ -30,6 +35,12 @@ pub fn note(tile: Tile, meaning: Tile?) { @saved.change(it => it.note(tile, mean
 fn clear_the_stage() {
   draft.clear()
   performance.stop()
+}
+
+// The half-made sentence and the replay both belong to the table that's being cleared.
+pub fn move_on() {
+  @saved.change(it => it.move_on())
+  clear_the_stage()
 }
 
 pub fn speak() {

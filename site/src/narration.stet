@@ -42,6 +42,20 @@ pub fn describe_table(laid: Table) -> Text {
 
 fn name_of(dish: Dish) -> Text { "the {dish.color.name} {dish.vessel.name}" }
 
+// Says how the wanted table differs from the one that's laid, and not how to get there.
+pub fn describe_wish(laid: Table, wanted: Table) -> Text {
+  var changes = List<Text>()
+  for i, dish in wanted.dishes {
+    if dish.guest != laid.dishes[i].guest {
+      changes.push("{name_of(dish)} in front of the {guest_name(dish.guest)}")
+    } else if dish.is_full != laid.dishes[i].is_full {
+      changes.push("{name_of(dish)} {if dish.is_full { "full" } else { "empty" }}")
+    }
+  }
+
+  listed(changes)
+}
+
 pub fn narrate(exchange: Exchange) -> Text {
   dishes = exchange.before.dishes
   match exchange.response {

@@ -7,7 +7,7 @@ ol { margin: 0; padding: 0; list-style: none }
 .entry.playing { background: #ffedb8 }
 .speaker { grid-area: speaker; align-self: start }
 .count { display: grid; place-content: center; width: 1.9rem; height: 1.9rem; border: 1px solid var(--faint-ink); border-radius: 50%; font: italic 1rem var(--font-heading) }
-.outcome { grid-area: outcome; margin: 0; font: 0.97rem/1.2 var(--font-heading) }
+.outcome { grid-area: outcome; margin: 0.2rem 0; font: 0.97rem/1.2 var(--font-heading) }
 .tools { grid-area: tools; display: flex; color: var(--faint-ink) }
 
 .quotation { grid-area: words; display: flex; flex-wrap: wrap; gap: 3px }
@@ -15,3 +15,6 @@ ol { margin: 0; padding: 0; list-style: none }
 .unheard { opacity: 0.55 }
 .word { min-height: 0; border: 0; background: none; box-shadow: none; width: auto; min-width: 0; padding: 0; border-radius: 6px }
 .word::after { content: none }
+
+.mark { display: grid; flex: none; place-content: center; width: 1.9rem; height: 1.9rem; border-radius: 50%; background: var(--wrong); color: white }
+.mark.right { background: var(--right) }

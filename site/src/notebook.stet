@@ -9,8 +9,10 @@ import ./performance { Act }
 import ./waiter { Exchange }
 
 pub view Notebook() {
-  // The newest experiment is written up once the waiter has finished.
-  live written = game.experiments.size - (if performance.is_in_suspense { 1 } else { 0 })
+  // The newest sentence is written up once the waiter has finished with it.
+  live written =
+    game.experiments.size + game.answers.size - (if performance.is_in_suspense { 1 } else { 0 })
+  live answers_written = @written - game.experiments.size
 
   <section
     id="notebook"
@@ -31,8 +33,10 @@ pub view Notebook() {
         </Entry>
       }
     </ol>
-    <h2>"Your experiments"</h2>
-    if @written <= 0 {
+    if game.progress.stage == :experimenting or not game.experiments.is_empty() {
+      <h2>"Your experiments"</h2>
+    }
+    if game.progress.stage == :experimenting and @written <= 0 {
       <p class="hint">
         "None yet. Borrow an overheard sentence, change one tile, and see what he does."
       </p>
@@ -44,7 +48,26 @@ pub view Notebook() {
         </Entry>
       }
     </ol>
+    if @answers_written > 0 { <h2>"Your answers"</h2> }
+    <ol class="answers">
+      for i, answer in game.answers if i < @answers_written key i {
+        <Entry act={Act { exchange: answer.exchange }} name="answer {i + 1}">
+          <Mark is_right={answer.is_right}/>
+        </Entry>
+      }
+    </ol>
   </section>
+}
+
+pub view Mark(is_right: Bool) {
+  <span
+    class="mark"
+    class.right={is_right}
+    role="img"
+    aria-label={if is_right { "Right" } else { "Wrong" }}
+  >
+    <Icon name={if is_right { icons.check } else { icons.x }}/>
+  </span>
 }
 
 view Entry(act: Act, name: Str, children: view()) {

@@ -56,3 +56,8 @@ pub fn x_of(tab: BrowserTab, selector: Str) -> F64 {
 }
 
 pub const first_table = "Fox: blue bowl, Bear: red cup, Owl: full yellow cup, Owl: full yellow bowl, Hare: blue jug, Hare: full blue cup"
+
+pub fn face_the_host(tab: BrowserTab) {
+  tab.click("Face the host")
+  tab.click("I’m ready")
+}

@@ -1,4 +1,6 @@
-.scene { display: block; width: 100% }
+.scene, .sketch { display: block; width: 100% }
+.sketch { border-radius: 6px }
+.halo { fill: #ffe9a0; stroke: #d99a1c; stroke-width: 4 }
 
 .wall { fill: #3a6f6c }
 .sprig { fill: #457c77 }

@@ -4,7 +4,7 @@ import ./dishes { Dish, Guest, Table }
 import ./guests { SeatedGuest }
 import ./narration { describe_table, guest_name }
 import ./penguin
-import ./pose { Point, Pose, cloth_y, guest_x, rim_height, scene_height, scene_width }
+import ./pose { Point, Pose, cloth_y, dish_poses, guest_x, rim_height, scene_height, scene_width }
 
 const face_y = 186.0
 
@@ -17,9 +17,7 @@ pub view Scene(laid: Table, pose: Pose, speaker: Guest?) {
   >
     <Room/>
     <penguin.Body pose={pose}/>
-    for guest in Guest.all {
-      <g transform="translate({guest_x(guest)} {face_y})"><SeatedGuest guest={guest}/></g>
-    }
+    <Guests/>
     if speaker is some(guest) { <SpeechBubble guest={guest}/> }
     <Cloth/>
     for i, dish in laid.dishes key i {
@@ -34,6 +32,34 @@ pub view Scene(laid: Table, pose: Pose, speaker: Guest?) {
     for i in pose.pointed { <Marker dish={laid.dishes[i]} at={pose.dishes[i].at}/> }
     <penguin.Arms pose={pose}/>
   </svg>
+}
+
+// The table as the host wants it, with a halo behind each dish that has to change.
+pub view Sketch(laid: Table, wanted: Table) {
+  live poses = dish_poses(wanted)
+
+  <svg
+    class="sketch"
+    viewBox="0 126 {scene_width} 236"
+    role="img"
+    aria-label="Wanted: {describe_table(wanted)}"
+  >
+    <rect class="wall" width={scene_width} height={scene_height}/>
+    <Guests/>
+    <Cloth/>
+    for i, dish in wanted.dishes key i {
+      if dish != laid.dishes[i] {
+        <circle class="halo" cx={@poses[i].at.x} cy={cloth_y - 30.0} r="45"/>
+      }
+    }
+    for i, dish in wanted.dishes key i { <PlacedDish dish={dish} placed={@poses[i]}/> }
+  </svg>
+}
+
+view Guests() {
+  for guest in Guest.all {
+    <g transform="translate({guest_x(guest)} {face_y})"><SeatedGuest guest={guest}/></g>
+  }
 }
 
 view SpeechBubble(guest: Guest) {

@@ -21,6 +21,8 @@ pub view Stage() {
           <Subtitle act={act}/>
         } else if game.latest is some(exchange) {
           {narrate(exchange)}
+        } else if game.progress.stage == :asked {
+          "The table has been laid afresh. Everyone is looking at you."
         } else {
           "The waiter is listening."
         }

@@ -1,0 +1,98 @@
+// The card that says what's expected of the player: experiments at first, and then the host's
+// requests.
+import widgets/dialog
+import ./game
+import ./guests { Portrait }
+import ./narration { describe_wish }
+import ./performance
+import ./round { Request, request_count }
+import ./scene { Sketch }
+
+const praise: List<Text> = [
+  "“Splendid. And such an accent!”",
+  "“Exactly so. Where did you study?”",
+  "“Like a native!”",
+]
+
+const regrets: List<Text> = [
+  "“Ah. That isn’t what I asked for.”",
+  "“A regional dialect, perhaps?”",
+  "“How very… original.”",
+]
+
+pub view HostCard() {
+  <section class="host light" aria-label="The host">
+    if game.progress.course() is some(course) {
+      <RequestCard course={course} request={game.current.requests[course]}/>
+    } else {
+      <Allowance/>
+    }
+  </section>
+}
+
+fn move_on() {
+  game.move_on()
+  Window.focus("request")
+}
+
+action face_the_host() {
+  skip if running
+
+  left = game.progress.experiments_left()
+  detail =
+    "You’ll give up {left.with_noun("experiment", "experiments")}, but you’ll keep your notebook."
+  if left == 0
+      or await dialog.confirm(
+        "Face the host now?",
+        detail: detail,
+        accept: "I’m ready",
+        decline: "Not yet",
+      ) {
+    move_on()
+  }
+}
+
+view Allowance() {
+  live left = game.progress.experiments_left()
+
+  <div class="heading">
+    <div>
+      <h2>"{@left.with_noun("experiment", "experiments")} left"</h2>
+      <div class="candles" aria-hidden="true">
+        for i in 0..game.progress.invitation.meal.experiments {
+          <span class="candle" class.lit={i < @left}></span>
+        }
+      </div>
+    </div>
+    <button class.primary={@left == 0} on.click={face_the_host()}>"Face the host"</button>
+  </div>
+  <p class="aside">
+    "Next, the host will ask for three arrangements of the table, with one sentence allowed for each."
+  </p>
+}
+
+view RequestCard(course: Int, request: Request) {
+  live verdict = if performance.is_in_suspense { none } else { game.answers.get(course)?.is_right }
+
+  <div class="heading">
+    <Portrait guest={:bear} label="The host"/>
+    <h2 id="request" tabindex="-1">"Request {course + 1} of {request_count}"</h2>
+    <span class="aside">"One sentence only"</span>
+  </div>
+  <Sketch laid={request.laid} wanted={request.wanted}/>
+  <div class="heading" aria-live="polite">
+    if @verdict is some(is_right) {
+      <p class="verdict" class.right={is_right}>
+        <b>
+          if is_right { "Right. " } else { "Wrong. " }
+        </b>
+        {if is_right { praise[course] } else { regrets[course] }}
+      </p>
+      <button class="primary" autofocus on.click={move_on()}>
+        if course + 1 < request_count { "Next request" } else { "Finish the meal" }
+      </button>
+    } else {
+      <p class="wish">"“I should like {describe_wish(request.laid, request.wanted)}.”"</p>
+    }
+  </div>
+}

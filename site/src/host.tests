@@ -1,0 +1,68 @@
+import test_tabs { css, wait }
+import ./playing { compose, drawn_in, face_the_host, on_rail, say, sit_down }
+
+with test_tabs
+
+test "giving up experiments takes a yes, and clears the rail" {
+  tab = sit_down()
+  say(tab, "pim")
+  compose(tab, "pim gul")
+  tab.click("Face the host")
+  expect tab.is_visible("You’ll give up 5 experiments, but you’ll keep your notebook.")
+  tab.click("Not yet")
+  expect tab.is_visible("5 experiments left") and tab.count(css(".candle.lit")) == 5
+  expect on_rail(tab) == "pim gul"
+  face_the_host(tab)
+  expect tab.is_visible("Request 1 of 3") and on_rail(tab) == ""
+}
+
+test "after the last experiment, the tiles rest until the host asks" {
+  tab = sit_down()
+  for _ in 0..6 { say(tab, "pim") }
+  expect tab.count(css(".rack .tile:enabled")) == 0 and tab.is_disabled("Borrow remark 1")
+  tab.click("Face the host")
+  expect tab.count(css(".rack .tile:enabled")) == 15
+}
+
+test "a request is drawn and told, and the verdict waits for the waiter" {
+  tab = sit_down()
+  face_the_host(tab)
+  wanted = "Fox: red bowl, Fox: full blue bowl, Bear: full red cup, Bear: yellow cup, Owl: full blue jug, Owl: blue cup"
+  expect drawn_in(tab, ".sketch") == wanted
+  expect drawn_in(tab, ".scene").ends_with("Hare: full blue bowl")
+  expect tab.texts(css(".wish")) == ["“I should like the blue bowl in front of the Fox.”"]
+  expect tab.count(css(".halo")) == 1
+  compose(tab, "wum ruk gul tam nok yub")
+  tab.click("Say it")
+  expect tab.count(css(".verdict")) == 0 and tab.count(css(".answers .entry")) == 0
+  wait(5s)
+  expect tab.texts(css(".verdict b")) == ["Right."] and drawn_in(tab, ".scene") == wanted
+}
+
+test "a wrong answer stands, even after a reload" {
+  tab = sit_down()
+  face_the_host(tab)
+  compose(tab, "ruk gul tam nok yub")
+  tab.click("Say it")
+  tab.reload()
+  expect tab.texts(css(".verdict b")) == ["Wrong."]
+  expect tab.count(css(".rack .tile:enabled")) == 0
+}
+
+test "a swap may be asked for either way round, but tea poured the wrong way is wrong" {
+  tab = sit_down()
+  face_the_host(tab)
+  say(tab, "pim")
+  tab.click("Next request")
+  expect tab.texts(css(".wish"))
+    == ["“I should like the red bowl in front of the Owl and the yellow bowl in front of the Fox.”"]
+  say(tab, "jom ruk yub sib fip ruk gul")
+  tab.click("Next request")
+  expect tab.texts(css(".wish")) == ["“I should like the yellow bowl empty and the red cup full.”"]
+  say(tab, "fip ruk yub mub jom pim gul")
+  expect tab.texts(css(".answers .outcome"))[2]
+    == "He would pour the red cup into the yellow bowl, but there’s nothing to pour."
+  marks =
+    List.filled_by(3, i => tab.attribute(css(".answers li:nth-child({i + 1}) .mark"), "aria-label"))
+  expect marks == [some("Wrong"), some("Right"), some("Wrong")]
+}
