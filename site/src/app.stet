@@ -1,24 +1,71 @@
+import icons { Icon }
 import widgets/dialog
+import widgets/toasts
 import widgets/tooltips
 import ./composer { Composer }
 import ./draft
+import ./game
 import ./host { HostCard }
+import ./lobby { Lobby }
 import ./notebook { Notebook }
+import ./rules { Rules, blurb }
+import ./sharing
 import ./stage { Stage }
 
+// A newcomer sees the waiter at work before choosing a meal.
+task set_the_scene {
+  if not game.has_begun { game.play_remarks() }
+}
+
 view Page() {
-  <div class="page dark" on.keydown={if event.key == "Backspace" { draft.remove_last() }}>
+  <div
+    class="page dark"
+    on.keydown={if event.key == "Backspace" and not lobby.is_open { draft.remove_last() }}
+  >
     <header>
       <h1>"Until the Interpreter Returns"</h1>
+      if not lobby.is_open { <Toolbar/> }
     </header>
     <main>
       <div class="dining-room">
         <Stage/>
-        <Composer/>
+        if lobby.is_open { <Lobby/> } else { <Composer/> }
       </div>
-      <aside><HostCard/><Notebook/></aside>
+      <aside>
+        if lobby.is_open {
+          <div class="sheet light"><Rules/></div>
+        } else {
+          <HostCard/>
+          <Notebook/>
+        }
+      </aside>
     </main>
     <dialog.ConfirmDialog/>
+    <toasts.ToastList/>
     <tooltips.Tooltips/>
   </div>
+}
+
+view Toolbar() {
+  var shows_help = false
+  live meal = game.progress.invitation.meal
+
+  <nav aria-label="Game">
+    <button class="ghost" aria-label="How to play" on.click={@shows_help = true}>
+      <Icon name={icons.book_open}/><span class="wide-only">"How to play"</span>
+    </button>
+    <button class="ghost" aria-label="Invite a friend" on.click={sharing.copy_invitation()}>
+      <Icon name={icons.mail}/><span class="wide-only">"Invite a friend"</span>
+    </button>
+    <button class="ghost" aria-label="New language" on.click={lobby.open()}>
+      <Icon name={icons.utensils}/><span class="wide-only">"New language"</span>
+    </button>
+  </nav>
+  if @shows_help {
+    <dialog.Dialog class="sheet light" aria-label="How to play" on.close={@shows_help = false}>
+      <Rules/>
+      <p class="tonight"><b>"Tonight’s {@meal.title.lower_ascii()}. "</b>{blurb(@meal)}</p>
+      <button class="primary" on.click={@shows_help = false}>"Back to the table"</button>
+    </dialog.Dialog>
+  }
 }

@@ -71,8 +71,8 @@ fn Director.stand_at(edit self, x: F64) {
 fn Director.hold(edit self, hand: Hand, dish: Size, at: Point) {
   @pose.dishes[dish].at = at
   match hand {
-    :left => @pose.left_hand = at.moved(22.0, -12.0)
-    :right => @pose.right_hand = at.moved(-22.0, -12.0)
+    :left => @pose.left_hand = at.moved(25.0, -12.0)
+    :right => @pose.right_hand = at.moved(-25.0, -12.0)
   }
 }
 

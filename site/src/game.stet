@@ -11,6 +11,7 @@ const rehearsal = Invitation { meal: :supper, seed: 1 }
 
 live saved = storage.slot("evening", Evening(rehearsal), on.outside_change: clear_the_stage())
 
+pub live has_begun = @saved.found is not none
 pub live progress = @saved.value
 live invitation = @progress.invitation
 pub live current = Round(@invitation.meal, @invitation.seed)
@@ -35,6 +36,19 @@ pub fn note(tile: Tile, meaning: Tile?) { @saved.change(it => it.note(tile, mean
 fn clear_the_stage() {
   draft.clear()
   performance.stop()
+}
+
+pub fn begin(chosen: Invitation) {
+  @saved.set(Evening(chosen))
+  draft.clear()
+  play_remarks()
+}
+
+pub fn play_remarks() {
+  performance.play(@current.remarks.map(remark => Act {
+    exchange: remark.exchange,
+    speaker: remark.speaker,
+  }))
 }
 
 // The half-made sentence and the replay both belong to the table that's being cleared.

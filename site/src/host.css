@@ -13,4 +13,3 @@ p { margin: 0 }
 .wish, .verdict { align-content: center; min-height: 2.6rem; font: 1.05rem/1.2 var(--font-heading) }
 .verdict b { color: var(--wrong) }
 .verdict.right b { color: var(--right) }
-button:not(.primary) { border: 1px solid var(--faint-ink); background: #fffdf7 }

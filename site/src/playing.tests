@@ -7,8 +7,10 @@
 import test_tabs { BrowserTab, css, open_tab, role }
 
 pub fn sit_down() -> BrowserTab {
-  tab = open_tab("/")
+  tab = open_tab("/?invitation=supper-1")
   tab.set_frame_rate(5)
+  tab.click("Accept the invitation")
+  tab.click("Skip")
   tab
 }
 

@@ -20,6 +20,7 @@ pub view Scene(laid: Table, pose: Pose, speaker: Guest?) {
     <Guests/>
     if speaker is some(guest) { <SpeechBubble guest={guest}/> }
     <Cloth/>
+    <penguin.Arms pose={pose}/>
     for i, dish in laid.dishes key i {
       <PlacedDish dish={dish} placed={pose.dishes[i]}/>
     }
@@ -30,7 +31,6 @@ pub view Scene(laid: Table, pose: Pose, speaker: Guest?) {
       />
     }
     for i in pose.pointed { <Marker dish={laid.dishes[i]} at={pose.dishes[i].at}/> }
-    <penguin.Arms pose={pose}/>
   </svg>
 }
 

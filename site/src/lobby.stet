@@ -1,0 +1,84 @@
+// The first screen, where the player chooses a meal or accepts a friend's invitation.
+import router
+import widgets/dialog
+import ./evening { Invitation }
+import ./game
+import ./meal { Meal }
+import ./rules { blurb }
+
+const seed_limit = 1_000_000
+
+var is_choosing = false
+
+live code = router.query("invitation")
+live invitation = Invitation.read(@code else "")
+
+// An invitation to the evening that's already being played just carries on with it.
+pub live is_open = @is_choosing
+  or not game.has_begun
+  or (@code is not none and @invitation != game.progress.invitation)
+
+pub fn open() { @is_choosing = true }
+
+fn leave() {
+  @is_choosing = false
+  router.replace("/")
+  Window.scroll_into_view("stage")
+}
+
+action attend(chosen: Invitation) {
+  skip if running
+
+  if game.progress.is_under_way() {
+    is_sure = await dialog.confirm(
+      "Leave this table?",
+      detail: "Your notebook for {game.current.language.name} will be lost.",
+      accept: "Leave",
+      decline: "Stay",
+      is_destructive: true,
+    )
+    if not is_sure { return }
+  }
+
+  game.begin(chosen)
+  leave()
+}
+
+pub view Lobby() {
+  <section class="lobby" aria-label="Choose a meal">
+    if @invitation is some(offered) {
+      <div class="invitation">
+        <p>
+          "A friend has saved you a seat at their {offered.meal.title.lower_ascii()}. You’ll face the same language, and the same requests."
+        </p>
+        <button class="primary" on.click={attend(offered)}>"Accept the invitation"</button>
+      </div>
+    } else if @code is not none {
+      <p class="invitation" role="alert">
+        "That invitation is too smudged to read, but there’s room at these tables."
+      </p>
+    }
+    <div class="heading">
+      <h2>"Choose a meal. A new language is invented for each."</h2>
+      if game.has_begun {
+        <button class="ghost" on.click={leave()}>"Back to my table"</button>
+      }
+    </div>
+    <div class="meals">
+      for meal in Meal.all { <MealCard meal={meal}/> }
+    </div>
+  </section>
+}
+
+view MealCard(meal: Meal) {
+  <div class="meal light">
+    <h3>{meal.title} <small>"{meal.experiments} experiments"</small></h3>
+    <p>{blurb(meal)}</p>
+    <button
+      class.primary={meal == :supper and @invitation is none}
+      on.click={attend(Invitation { meal, seed: Random.below(seed_limit) })}
+    >
+      "Sit down to {if meal == :banquet { "the banquet" } else { meal.name }}"
+    </button>
+  </div>
+}

@@ -1,0 +1,90 @@
+import test_tabs { css, open_tab, role, wait }
+import ./playing { caption, drawn_in, first_table, say, sit_down }
+
+with test_tabs
+
+test "each meal starts with its own allowance, remarks and tiles" {
+  (button, allowance, remarks, tiles) = each(
+    ("Sit down to supper", "6 experiments left", 5, 15),
+    ("Sit down to dinner", "8 experiments left", 3, 15),
+    ("Sit down to the banquet", "10 experiments left", 4, 17),
+  )
+  tab = open_tab("/")
+  tab.click(button)
+  tab.reload()
+  expect tab.is_visible(allowance)
+  expect tab.count(css(".remarks .entry")) == remarks and tab.count(css(".rack .tile")) == tiles
+}
+
+test "the guests' remarks play one after another, and leave the table for the player" {
+  tab = open_tab("/?invitation=supper-1")
+  tab.set_frame_rate(5)
+  tab.click("Accept the invitation")
+  expect caption(tab) == "Earlier, the Fox said fip pim gul tam bok yub"
+  wait(6s)
+  expect caption(tab) == "Earlier, the Owl said fip pim gul tam zeb yub"
+  wait(30s)
+  expect caption(tab) == "The waiter is listening." and drawn_in(tab, ".scene") == first_table
+}
+
+test "an evening under way is only abandoned after a yes" {
+  tab = sit_down()
+  say(tab, "pim")
+  tab.click("New language")
+  tab.click("Sit down to dinner")
+  tab.click("Stay")
+  tab.click("Back to my table")
+  expect tab.is_visible("5 experiments left")
+  tab.click("New language")
+  tab.click("Sit down to dinner")
+  tab.click("Leave")
+  expect tab.is_visible("8 experiments left") and tab.count(css(".experiments .entry")) == 0
+}
+
+test "an invitation gives a friend the same language, and doesn't restart it for its sender" {
+  tab = sit_down()
+  say(tab, "pim")
+  tab.click("Invite a friend")
+  link = tab.copied() else panic("nothing was copied")
+  expect link.starts_with("http") and link.ends_with("/?invitation=supper-1")
+  friend = open_tab("/?invitation=supper-1", browser: "friend")
+  friend.click("Accept the invitation")
+  expect friend.texts(css(".remarks .word")) == tab.texts(css(".remarks .word"))
+  expect friend.is_visible("6 experiments left")
+  tab.visit("/?invitation=supper-1")
+  expect tab.is_visible("5 experiments left")
+}
+
+test "another invitation can be turned down" {
+  tab = sit_down()
+  say(tab, "pim")
+  tab.visit("/?invitation=banquet-9")
+  tab.click("Back to my table")
+  tab.reload()
+  expect tab.is_visible("5 experiments left")
+}
+
+test "a broken invitation says so, and a broken save starts afresh" {
+  tab = open_tab("/?invitation=elevenses")
+  expect tab.has_text(role(:alert), "too smudged")
+  tab.store(:local, "evening", "[1, 2")
+  tab.visit("/")
+  tab.click("Sit down to supper")
+  expect tab.is_visible("6 experiments left")
+}
+
+test "the rules can be read again at the table" {
+  tab = sit_down()
+  tab.click("How to play")
+  expect tab.is_visible("You did say you were fluent.")
+  tab.click("Back to the table")
+  expect not tab.is_visible("You did say you were fluent.")
+}
+
+test "the game can be played when nothing can be saved" {
+  tab = open_tab("/?invitation=supper-1")
+  tab.set_storage_full(true)
+  tab.click("Accept the invitation")
+  say(tab, "jom pim gul tam nok yub")
+  expect tab.is_visible("5 experiments left")
+}

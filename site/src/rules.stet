@@ -1,0 +1,37 @@
+// The story so far, and how to play.
+import ./meal { Meal }
+
+pub table blurb(meal: Meal) -> Str {
+  :supper  => "The gentlest. The guests are chatty, and a single ending closes each phrase."
+  :dinner  => "You overhear much less, and a color takes an ending as well as its noun."
+  :banquet => "Colors take endings, and the nouns fall into two families, each with endings of its own."
+}
+
+pub view Rules() {
+  <div class="rules">
+    <h2>"You did say you were fluent."</h2>
+    <p>
+      "Now the interpreter is ill, you don’t know a word, and the host is looking your way. Luckily, the waiter is very patient."
+    </p>
+    <ol>
+      <li>
+        <b>"Listen. "</b>
+        "The guests tell him to bring a dish to someone, to swap two, or to pour one into another. Each syllable has one meaning."
+      </li>
+      <li>
+        <b>"Experiment. "</b>
+        "String tiles into a sentence, and watch what he does. Order matters, and endings mark "
+        <i>"what"</i>
+        " goes "
+        <i>"where"</i>"."
+      </li>
+      <li>
+        <b>"Perform. "</b>
+        "The host asks for three arrangements of the table. You get one sentence for each."
+      </li>
+    </ol>
+    <p>
+      "If your words fit several dishes, he points to them all and moves nothing. If they aren’t a sentence, he shows you where he got lost. Both use up a turn."
+    </p>
+  </div>
+}
