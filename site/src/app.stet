@@ -4,6 +4,7 @@ import widgets/toasts
 import widgets/tooltips
 import ./composer { Composer }
 import ./draft
+import ./ending { Dictionary, Report }
 import ./game
 import ./host { HostCard }
 import ./lobby { Lobby }
@@ -29,13 +30,13 @@ view Page() {
     <main>
       <div class="dining-room">
         <Stage/>
-        if lobby.is_open { <Lobby/> } else { <Composer/> }
+        if lobby.is_open { <Lobby/> } else if game.is_over { <Dictionary/> } else { <Composer/> }
       </div>
       <aside>
         if lobby.is_open {
           <div class="sheet light"><Rules/></div>
         } else {
-          <HostCard/>
+          if game.is_over { <Report/> } else { <HostCard/> }
           <Notebook/>
         }
       </aside>

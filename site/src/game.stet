@@ -13,6 +13,7 @@ live saved = storage.slot("evening", Evening(rehearsal), on.outside_change: clea
 
 pub live has_begun = @saved.found is not none
 pub live progress = @saved.value
+pub live is_over = @progress.stage == :over
 live invitation = @progress.invitation
 pub live current = Round(@invitation.meal, @invitation.seed)
 

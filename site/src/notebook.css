@@ -13,8 +13,9 @@ ol { margin: 0; padding: 0; list-style: none }
 .quotation { grid-area: words; display: flex; flex-wrap: wrap; gap: 3px }
 .stumble { outline: 2px dashed var(--wrong); outline-offset: -1px }
 .unheard { opacity: 0.55 }
-.word { min-height: 0; border: 0; background: none; box-shadow: none; width: auto; min-width: 0; padding: 0; border-radius: 6px }
-.word::after { content: none }
+.word { display: grid; border-radius: 6px }
+.picker { min-height: 0; border: 0; background: none; box-shadow: none; width: auto; min-width: 0; padding: 0; border-radius: 6px }
+.picker::after { content: none }
 
 .mark { display: grid; flex: none; place-content: center; width: 1.9rem; height: 1.9rem; border-radius: 50%; background: var(--wrong); color: white }
 .mark.right { background: var(--right) }

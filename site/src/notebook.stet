@@ -2,6 +2,7 @@
 import icons { Icon }
 import ./draft
 import ./game
+import ./grammar { Tile }
 import ./guests { Portrait }
 import ./narration { guest_name, narrate }
 import ./notes { Glossed, GuessPicker }
@@ -22,7 +23,9 @@ pub view Notebook() {
     follow={@written}
   >
     <h2>"Overheard in {game.current.language.name}"</h2>
-    <p class="hint">"Click a tile to note what you think it means."</p>
+    if not game.is_over {
+      <p class="hint">"Click a tile to note what you think it means."</p>
+    }
     <ol class="remarks">
       for i, remark in game.current.remarks key i {
         <Entry
@@ -117,16 +120,21 @@ view Quotation(exchange: Exchange) {
 
   <div class="quotation">
     for i, tile in exchange.sentence key i {
-      // The keyboard reaches the same picker under each tile in the rack.
-      <GuessPicker
-        tile={tile}
-        class="plain word"
-        class.stumble={i == @followed}
-        class.unheard={i > @followed}
-        tabindex="-1"
-      >
-        <Glossed tile={tile} meaning={game.guess(tile)}/>
-      </GuessPicker>
+      <span class="word" class.stumble={i == @followed} class.unheard={i > @followed}>
+        <Word tile={tile}/>
+      </span>
     }
   </div>
+}
+
+// In the end, the true meanings take the place of the player's guesses.
+view Word(tile: Tile) {
+  if game.is_over {
+    <Glossed tile={tile} meaning={tile}/>
+  } else {
+    // The keyboard reaches the same picker under each tile in the rack.
+    <GuessPicker tile={tile} class="plain picker" tabindex="-1">
+      <Glossed tile={tile} meaning={game.guess(tile)}/>
+    </GuessPicker>
+  }
 }

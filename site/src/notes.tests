@@ -17,7 +17,7 @@ test "a guess shows wherever its tile does, survives a reload, and can be rubbed
 
 test "a guess can be made from the notebook" {
   tab = sit_down()
-  tab.click(css(".notebook .word", text: "bok"))
+  tab.click(css(".notebook .picker", text: "bok"))
   tab.click(role(:option, "Hare"))
   expect tab.texts("Note on bok") == ["Hare"]
 }

@@ -1,0 +1,57 @@
+import test_tabs { BrowserTab, css }
+import ./playing { face_the_host, note, say, sit_down }
+
+with test_tabs
+
+fn answer(tab: BrowserTab, first: Str, second: Str, third: Str) {
+  face_the_host(tab)
+  say(tab, first)
+  tab.click("Next request")
+  say(tab, second)
+  tab.click("Next request")
+  say(tab, third)
+  tab.click("Finish the meal")
+}
+
+test "three right answers win, and another language starts without a question" {
+  tab = sit_down()
+  answer(
+    tab,
+    "wum ruk gul tam nok yub",
+    "jom ruk gul sib fip ruk yub",
+    "fip ruk gul mub jom pim yub",
+  )
+  expect tab.texts(css(".report small")) == ["3 of 3 requests met"]
+  expect tab.count(css(".solution")) == 0
+  tab.click("Try another language")
+  tab.click("Sit down to dinner")
+  expect tab.is_visible("8 experiments left")
+}
+
+test "a missed request is shown with a sentence that would have met it" {
+  tab = sit_down()
+  answer(tab, "wum ruk gul tam nok yub", "jom ruk gul sib fip ruk yub", "pim")
+  tab.reload()
+  expect tab.texts(css(".report small")) == ["2 of 3 requests met"]
+  expect tab.texts(css(".solution .syllable")).join(" ") == "fip ruk gul mub jom pim yub"
+}
+
+test "the dictionary gives every word, and marks the player's notes" {
+  tab = sit_down()
+  note(tab, "pim", "cup")
+  note(tab, "yub", "-where")
+  note(tab, "nok", "Bear")
+  answer(tab, "nok", "pim", "pim")
+  expect tab.texts(css(".words .syllable")).join(" ")
+    == "tam sib mub pim ruk kel jom wum fip nok teg zeb bok gul yub"
+  expect tab.texts(css(".words .gloss")).join(" ")
+    == "bring swap pour cup bowl jug red blue yellow Fox Bear Owl Hare -what -where"
+  expect tab.texts(css(".words .noted")) == ["✓", "not Bear", "✓"]
+  expect tab.texts(css(".dictionary small")) == ["Your notes had 2 of 15 right"]
+  expect tab.texts(css(".answers .gloss")) == ["Fox", "cup", "cup"]
+  expect tab.texts(css(".primer li")) == [
+    "The verb goes between the two phrases. Either phrase may lead.",
+    "A color goes before its noun, and one ending follows the pair.",
+    "The endings are “gul” for what goes, and “yub” for where it goes.",
+  ]
+}

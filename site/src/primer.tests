@@ -1,0 +1,27 @@
+import random
+import ./meal { Meal }
+import ./samples { the }
+
+fn invented(meal: Meal, seed: Int) -> Language {
+  var rng = random.new(seed)
+  Language.invent(meal, edit rng)
+}
+
+test "the primer agrees with a sentence of its language" (meal: Meal, seed: Int) {
+  language = invented(meal, seed)
+  rules = primer(language).join(" ")
+  sentence = language.grammar.say(:bring(the(:red, :cup), :owl), :what)
+  expect rules.contains("verb comes first") == (sentence.first() == some(:verb(:bring)))
+  expect rules.contains("verb comes last") == (sentence.last() == some(:verb(:bring)))
+  expect rules.contains("before its noun")
+    == (place_of(:color(:red), sentence) < place_of(:vessel(:cup), sentence))
+  expect rules.contains("each takes the ending") == (sentence.size == 7)
+
+  owl_ending = language.syllable(sentence[place_of(:guest(:owl), sentence) + 1])
+  rule = primer(language).last_where(line => meal != :banquet or line.contains("Owl")) else ""
+  expect rule.contains("“{owl_ending}” for where it goes")
+}
+
+fn place_of(tile: Tile, sentence: [Tile]) -> Int {
+  sentence.find(tile) else panic("it isn't there")
+}
