@@ -18,13 +18,11 @@ table judgment(score: Int) -> Str {
 }
 
 pub view Report() {
-  live score = game.answers.count(answer => answer.is_right)
-
   <section class="report light" aria-label="Your score">
     <h2 id="request" tabindex="-1">
-      "The interpreter returns" <small>"{@score} of {request_count} requests met"</small>
+      "The interpreter returns" <small>"{game.score} of {request_count} requests met"</small>
     </h2>
-    <p class="judgment">{judgment(@score)}</p>
+    <p class="judgment">{judgment(game.score)}</p>
     <ol>
       for i, answer in game.answers key i {
         <Review request={game.current.requests[i]} is_right={answer.is_right}/>

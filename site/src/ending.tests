@@ -23,6 +23,7 @@ test "three right answers win, and another language starts without a question" {
   )
   expect tab.texts(css(".report small")) == ["3 of 3 requests met"]
   expect tab.count(css(".solution")) == 0
+  expect tab.count(css(".interpreter")) == 1 and tab.count(css(".confetti")) > 0
   tab.click("Try another language")
   tab.click("Sit down to dinner")
   expect tab.is_visible("8 experiments left")
@@ -33,6 +34,7 @@ test "a missed request is shown with a sentence that would have met it" {
   answer(tab, "wum ruk gul tam nok yub", "jom ruk gul sib fip ruk yub", "pim")
   tab.reload()
   expect tab.texts(css(".report small")) == ["2 of 3 requests met"]
+  expect tab.count(css(".interpreter")) == 1 and tab.count(css(".confetti")) == 0
   expect tab.texts(css(".solution .syllable")).join(" ") == "fip ruk gul mub jom pim yub"
 }
 

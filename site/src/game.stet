@@ -19,13 +19,14 @@ pub live current = Round(@invitation.meal, @invitation.seed)
 
 pub live experiments = @progress.experiments_heard(@current)
 pub live answers = @progress.answers_heard(@current)
+pub live score = @answers.count(answer => answer.is_right)
 pub live laid = @progress.table_now(@current)
 
 // What was last said to the table as it's now laid.
 pub live latest = match @progress.stage {
   :experimenting => @experiments.last()
-  :asked => none
-  :judged | :over => @answers.last()?.exchange
+  :asked | :over => none
+  :judged => @answers.last()?.exchange
 }
 
 pub fn syllable(tile: Tile) -> Text { @current.language.syllable(tile) }

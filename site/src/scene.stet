@@ -8,7 +8,7 @@ import ./pose { Point, Pose, cloth_y, dish_poses, guest_x, rim_height, scene_hei
 
 const face_y = 186.0
 
-pub view Scene(laid: Table, pose: Pose, speaker: Guest?) {
+pub view Scene(laid: Table, pose: Pose, speaker: Guest?, children: view()) {
   <svg
     class="scene"
     viewBox="0 0 {scene_width} {scene_height}"
@@ -31,6 +31,7 @@ pub view Scene(laid: Table, pose: Pose, speaker: Guest?) {
       />
     }
     for i in pose.pointed { <Marker dish={laid.dishes[i]} at={pose.dishes[i].at}/> }
+    children()
   </svg>
 }
 
