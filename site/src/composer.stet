@@ -29,7 +29,7 @@ pub view Composer() {
         <button
           class="primary"
           disabled={draft.placed.is_empty() or not game.progress.may_speak()}
-          on.click={game.speak()}
+          on.click={speak()}
         >
           "Say it"
         </button>
@@ -41,6 +41,12 @@ pub view Composer() {
       }
     </ul>
   </section>
+}
+
+// On a phone, the picture may have scrolled away.
+fn speak() {
+  game.speak()
+  Window.scroll_into_view("stage")
 }
 
 view RackTile(tile: Tile) {

@@ -9,9 +9,13 @@ ol { display: grid; gap: 0.5rem; margin: 0; padding: 0; list-style: none }
 ol li { display: flex; align-items: center; gap: 0.6rem }
 .solution { display: flex; flex-wrap: wrap; gap: 3px; margin-top: 0.25rem }
 
-.words { display: grid; grid-template-columns: repeat(auto-fill, minmax(4.6rem, 1fr)); gap: 0.35rem 0.4rem; margin: 0; padding: 0; list-style: none }
+.words { display: grid; grid-template-columns: repeat(9, minmax(0, 1fr)); gap: 0.35rem 0.4rem; margin: 0; padding: 0; list-style: none }
 .words li { display: grid; grid-template-rows: auto auto 1rem; gap: 0.15rem; text-align: center }
 .words :global(.pictogram) { justify-self: center }
 .noted { color: var(--wrong); font: 700 0.75rem/1rem var(--font-sans) }
 .noted.right { color: var(--right) }
 .primer { display: grid; gap: 0.2rem; margin: 0; padding: 0.6rem 0 0 1.2rem; border-top: 1px solid var(--rule) }
+
+@media (max-width: 40rem) {
+  .words { grid-template-columns: repeat(5, minmax(0, 1fr)) }
+}

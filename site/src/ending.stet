@@ -59,7 +59,9 @@ pub view Dictionary() {
   <section class="dictionary light" aria-label="The language">
     <h2>
       "A little {game.current.language.name}"
-      <small>"Your notes had {@guessed} of {@tiles.size} right"</small>
+      if game.progress.notes.size > 0 {
+        <small>"Your notes had {@guessed} of {@tiles.size} right"</small>
+      }
     </h2>
     <ul class="words">
       for tile in @tiles key tile { <Definition tile={tile}/> }

@@ -5,7 +5,7 @@
 .kind-guest { --tint: #d3e8c4 }
 .kind-ending { --tint: #f7dd90 }
 
-.glossed { display: grid; place-content: center; min-width: 2.3rem; height: 2.2rem; padding: 0 0.2rem; border: 1px solid #b9a374; border-radius: 6px; background: var(--tint); color: var(--ink); text-align: center }
+.glossed { display: grid; place-content: center; min-width: 2.3rem; height: 2.2rem; padding: 0 0.2rem; border: 1px solid #b9a374; border-radius: 6px; background: var(--tint); color: var(--ink); text-align: center; white-space: nowrap }
 .spotlit { border-color: var(--ink); box-shadow: inset 0 0 0 1px var(--ink) }
 .syllable { font: 700 1rem/1 var(--font-heading) }
 .gloss { font: 400 0.68rem/1.15 var(--font-sans) }

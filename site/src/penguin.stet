@@ -1,5 +1,5 @@
-// The drawing of the waiter. His body goes behind the guests, and his arms go over them.
-import ./pose { Point, Pose }
+// The drawing of the waiter. He stands behind the guests, and reaches over them.
+import ./pose { Point, Pose, left_hand_at_rest, right_hand_at_rest }
 
 const shoulder_y = 136.0
 
@@ -32,15 +32,20 @@ pub view Body(pose: Pose) {
   </g>
 }
 
-pub view Arms(pose: Pose) {
+// Draws either the arms that are reaching, or those that are at rest.
+pub view Arms(pose: Pose, are_reaching: Bool) {
   <g class="penguin">
-    <Arm waiter_x={pose.waiter_x} side={-1.0} hand={pose.left_hand} is_pointing={false}/>
-    <Arm
-      waiter_x={pose.waiter_x}
-      side={1.0}
-      hand={pose.right_hand}
-      is_pointing={pose.mood == :pointing}
-    />
+    if pose.left_hand.is_far_from(left_hand_at_rest(pose.waiter_x)) == are_reaching {
+      <Arm waiter_x={pose.waiter_x} side={-1.0} hand={pose.left_hand} is_pointing={false}/>
+    }
+    if pose.right_hand.is_far_from(right_hand_at_rest(pose.waiter_x)) == are_reaching {
+      <Arm
+        waiter_x={pose.waiter_x}
+        side={1.0}
+        hand={pose.right_hand}
+        is_pointing={are_reaching and pose.mood == :pointing}
+      />
+    }
   </g>
 }
 

@@ -14,6 +14,10 @@ pub data Point { x: F64, y: F64 }
 
 pub fn Point.moved(self, dx: F64, dy: F64) -> Point { Point { x: @x + dx, y: @y + dy } }
 
+pub fn Point.is_far_from(self, other: Point) -> Bool {
+  (@x - other.x).abs() + (@y - other.y).abs() > 1.0
+}
+
 // `tilt` is in degrees, and `tea` goes from 0 for empty to 1 for full. `facing` is -1 for a dish
 // that's been turned round to pour to the left.
 pub data DishPose { at: Point, tea: F64, tilt: F64 = 0.0, facing: F64 = 1.0 }

@@ -3,7 +3,7 @@ import ./meal { Meal }
 
 pub table blurb(meal: Meal) -> Str {
   :supper  => "The gentlest. The guests are chatty, and a single ending closes each phrase."
-  :dinner  => "You overhear much less, and a color takes an ending as well as its noun."
+  :dinner  => "You overhear much less, the guests vary their word order, and colors take endings too."
   :banquet => "Colors take endings, and the nouns fall into two families, each with endings of its own."
 }
 

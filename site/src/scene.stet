@@ -17,10 +17,11 @@ pub view Scene(laid: Table, pose: Pose, speaker: Guest?, children: view()) {
   >
     <Room/>
     <penguin.Body pose={pose}/>
+    <penguin.Arms pose={pose} are_reaching={false}/>
     <Guests/>
     if speaker is some(guest) { <SpeechBubble guest={guest}/> }
     <Cloth/>
-    <penguin.Arms pose={pose}/>
+    <penguin.Arms pose={pose} are_reaching={true}/>
     for i, dish in laid.dishes key i {
       <PlacedDish dish={dish} placed={pose.dishes[i]}/>
     }
