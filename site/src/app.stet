@@ -41,7 +41,7 @@ view Page() {
         }
       </aside>
     </main>
-    <dialog.ConfirmDialog/>
+    <div class="light"><dialog.ConfirmDialog/></div>
     <toasts.ToastList/>
     <tooltips.Tooltips/>
   </div>

@@ -53,6 +53,7 @@ test "tiles can be removed, reordered and cleared, and the rail holds nine" {
   expect tab.is_disabled("Say it")
   compose(tab, "pim gul pim tam nok")
   tab.click("Remove gul")
+  tab.click("Close the gap")
   tab.press("backspace")
   expect on_rail(tab) == "pim pim tam"
   tab.press_in("Move tam", "space")
@@ -63,6 +64,26 @@ test "tiles can be removed, reordered and cleared, and the rail holds nine" {
   expect tab.count(css(".rack .tile:enabled")) == 0
   tab.click("Clear")
   expect on_rail(tab) == "" and tab.count(css(".rack .tile:enabled")) == 15
+}
+
+test "a tile that's taken from the middle leaves a gap for the next one" {
+  tab = sit_down()
+  tab.click("Borrow remark 1")
+  tab.click("Remove bok")
+  tab.click("Remove fip")
+  compose(tab, "jom nok zeb")
+  expect on_rail(tab) == "jom pim gul tam nok yub zeb"
+  tab.click("Remove yub")
+  tab.click("Remove zeb")
+  expect tab.count(css(".gap")) == 0
+}
+
+test "a gap isn't spoken" {
+  tab = sit_down()
+  compose(tab, "wum kel gul tam nok yub")
+  tab.click("Remove wum")
+  say(tab, "")
+  expect caption(tab) == "He brings the blue jug to the Fox."
 }
 
 test "a tile can be dragged to another place" {

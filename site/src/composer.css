@@ -9,6 +9,7 @@
 .strung { display: block; width: 100%; min-width: 0 }
 .strung :global(.glossed) { min-width: 0; height: 2.8rem; border-radius: 8px; box-shadow: 0 3px 0 #b9a374 }
 .strung :global(.syllable) { font-size: 1.25rem }
+.gap { display: block; height: 2.8rem; border: 2px dashed var(--gold); border-radius: 8px }
 .actions { display: flex; gap: 0.25rem; margin-left: auto }
 
 .rack { display: grid; grid-template-columns: repeat(9, minmax(0, 1fr)); gap: 0.6rem 0.5rem; margin: 0; padding: 0; list-style: none }

@@ -9,7 +9,8 @@ import ./notes { Glossed, GuessPicker, Pictogram, spotlight }
 
 pub view Composer() {
   live prompt = match game.progress.stage {
-    :experimenting if game.progress.may_speak() => "Pick tiles below to make a sentence."
+    :experimenting if game.progress.may_speak() =>
+      "Pick tiles below. Here you can drag them into order, or click one to take it back."
     :experimenting => "That was your last experiment. Finish your notes, and face the host."
     :asked => "Choose your words. You have one sentence for this request."
     :judged | :over => "You’ve had your say on this request."
@@ -17,18 +18,18 @@ pub view Composer() {
 
   <section class="composer" aria-label="Your sentence">
     <div id="rail" class="rail">
-      if draft.placed.is_empty() {
+      if draft.sentence.is_empty() {
         <p class="prompt">{@prompt}</p>
       } else {
         <Rail/>
       }
       <div class="actions">
-        <button class="ghost" disabled={draft.placed.is_empty()} on.click={draft.clear()}>
+        <button class="ghost" disabled={draft.sentence.is_empty()} on.click={draft.clear()}>
           "Clear"
         </button>
         <button
           class="primary"
-          disabled={draft.placed.is_empty() or not game.progress.may_speak()}
+          disabled={draft.sentence.is_empty() or not game.progress.may_speak()}
           on.click={speak()}
         >
           "Say it"
@@ -80,21 +81,31 @@ view RackTile(tile: Tile) {
 view Rail() {
   <Sortable
     class="sentence"
-    items={draft.placed}
-    id={placed => placed.id}
-    name={placed => game.syllable(placed.tile)}
+    items={draft.slots}
+    id={slot => slot.id}
+    name={slot => slot.tile.map(tile => game.syllable(tile)) else "the gap"}
     label="Sentence"
     flow={:across}
     on.move={draft.reorder(value)}
   >
-    view row(placed) {
-      <button
-        class="plain strung"
-        aria-label="Remove {game.syllable(placed.tile)}"
-        on.click={draft.remove(placed.id)}
-      >
-        <Glossed tile={placed.tile} meaning={game.guess(placed.tile)}/>
-      </button>
-    }
+    view row(slot) { <SlotButton slot={slot}/> }
   </Sortable>
+}
+
+// A tile that vanishes from under the pointer never hears it leave.
+fn take_back(slot: draft.Slot) {
+  draft.remove(slot.id)
+  spotlight(none)
+}
+
+view SlotButton(slot: draft.Slot) {
+  live label = slot.tile.map(tile => "Remove {game.syllable(tile)}") else "Close the gap"
+
+  <button class="plain strung" aria-label={@label} on.click={take_back(slot)}>
+    if slot.tile is some(tile) {
+      <Glossed tile={tile} meaning={game.guess(tile)}/>
+    } else {
+      <span class="gap"></span>
+    }
+  </button>
 }

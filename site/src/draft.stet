@@ -2,19 +2,23 @@
 import extra/sortable
 import ./grammar { Tile, longest_sentence }
 
-// A tile can be used twice in a sentence, so each use has an id to be dragged by.
-pub data Placed { key id: Int, tile: Tile }
+// A tile that's taken from the middle leaves a gap for the next one, so that it's easy to change
+// one word. A tile can be used twice, so each slot has an id to be dragged by.
+pub data Slot { key id: Int, tile: Tile? }
 
-pub var placed: List<Placed> = []
+pub var slots: List<Slot> = []
 var next_id = 0
 
-pub live sentence = @placed.map(each => each.tile)
-pub live is_full = @placed.size >= longest_sentence
+pub live sentence = @slots.filter_map(slot => slot.tile)
+pub live is_full = @sentence.size >= longest_sentence
 
 pub fn add(tile: Tile) {
-  if @is_full { return }
-  @placed.push(Placed { id: @next_id, tile })
-  @next_id += 1
+  if @slots.find_where(slot => slot.tile is none) is some(gap) {
+    @slots[gap].tile = tile
+  } else if not @is_full {
+    @slots.push(Slot { id: @next_id, tile })
+    @next_id += 1
+  }
 }
 
 pub fn replace_with(tiles: [Tile]) {
@@ -22,7 +26,26 @@ pub fn replace_with(tiles: [Tile]) {
   for tile in tiles { add(tile) }
 }
 
-pub fn remove(id: Int) { @placed.retain(each => each.id != id) }
-pub fn remove_last() { _ = @placed.pop() }
-pub fn clear() { @placed = [] }
-pub fn reorder(move: sortable.Move<Int>) { move.apply(edit @placed, each => each.id) }
+// Takes the slot's tile out, or closes it up if it's already a gap.
+pub fn remove(id: Int) {
+  at = @slots.find_where(slot => slot.id == id) else return
+  if @slots[at].tile is none { _ = @slots.remove(at) } else { @slots[at].tile = none }
+  trim()
+}
+
+pub fn remove_last() {
+  _ = @slots.pop()
+  trim()
+}
+
+pub fn reorder(move: sortable.Move<Int>) {
+  move.apply(edit @slots, slot => slot.id)
+  trim()
+}
+
+pub fn clear() { @slots = [] }
+
+// There's never a gap at the end.
+fn trim() {
+  while @slots.last() is some(last) and last.tile is none { _ = @slots.pop() }
+}

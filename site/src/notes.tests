@@ -35,3 +35,12 @@ test "resting on a tile lights it up in each sentence" {
   tab.hover(css(".rack .tile", text: "tam"))
   expect tab.texts(css(".notebook .spotlit")) == ["tam", "tam", "tam"]
 }
+
+test "a tile that's taken off the rail doesn't stay lit" {
+  tab = sit_down()
+  compose(tab, "tam pim")
+  tab.hover(css(".sentence .glossed", text: "tam"))
+  expect tab.count(css(".notebook .spotlit")) == 3
+  tab.click("Remove tam")
+  expect tab.count(css(".spotlit")) == 0
+}
