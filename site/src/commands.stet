@@ -13,6 +13,10 @@ pub type Command =
   | pour(what: Description, goal: Description)
 
 pub fn Description.fits(self, dish: Dish) -> Bool {
+  claim result
+    == (self == Description { vessel: dish.vessel }
+      or self == Description { vessel: dish.vessel, color: dish.color })
+
   dish.vessel == @vessel and (@color is none or @color == dish.color)
 }
 

@@ -67,8 +67,21 @@ pub fn Table.obstacle(self, deed: Deed) -> Obstacle? {
 
 pub fn Table.allows(self, deed: Deed) -> Bool { @has_dishes_for(deed) and @obstacle(deed) is none }
 
+// What a deed makes of the dish at this index.
+spec fn fate(deed: Deed, dishes: [Dish], at: Int) -> Dish {
+  match deed {
+    :bring(dish, guest) if at == dish => Dish { ..dishes[at], guest }
+    :swap(first, second) if at == first => Dish { ..dishes[at], guest: dishes[second].guest }
+    :swap(first, second) if at == second => Dish { ..dishes[at], guest: dishes[first].guest }
+    :pour(from, into) if at == from or at == into => Dish { ..dishes[at], is_full: at == into }
+    else => dishes[at]
+  }
+}
+
 pub fn Table.after(self, deed: Deed) -> Table {
   require @allows(deed)
+
+  claim every i, dish in result.dishes { dish == fate(deed, @dishes, i) }
 
   // Something always changes, but no dish is lost or replaced, and no tea is spilled.
   claim result.dishes != @dishes

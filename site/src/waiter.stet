@@ -56,6 +56,19 @@ fn respond(command: Command, laid: Table) -> Response {
 
   claim if result is :does(deed) { laid.allows(deed) and obeys(deed, command, laid.dishes) }
 
+  // He only refuses for a reason.
+  claim if result is :balks(deed, obstacle) {
+    laid.obstacle(deed) == obstacle and obeys(deed, command, laid.dishes)
+  }
+
+  claim if result == :finds_nothing {
+    any description in command.descriptions() {
+      not laid.dishes.any(dish => description.fits(dish))
+    }
+  }
+
+  claim result is not :is_puzzled(_)
+
   candidates = in_doubt(command, laid)
   if not candidates.is_empty() { return :points(candidates) }
   deed = deed_for(command, laid) else return :finds_nothing
