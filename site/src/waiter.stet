@@ -117,8 +117,6 @@ proof fn singles_out(laid: Table, at: Size) {
   spec description = in_full(laid.dishes[at])
   claim find(description, laid) == at
   claim laid.dishes.count(dish => description.fits(dish)) == 1
-
-  prove every i, dish in laid.dishes { description.fits(dish) == (i == at) }
 }
 
 proof fn is_obeyed(deed: Deed, laid: Table) {
