@@ -19,4 +19,8 @@
 html, body { background: var(--night) }
 
 .guesses [role="listbox"] { background: var(--paper) }
-.light button:not([class]), .light button[class=""] { border: 1px solid var(--faint-ink); background: #fffdf7 }
+
+.light button:not([class]), .light button[class=""] {
+  border: 1px solid var(--faint-ink);
+  background: #fffdf7;
+}

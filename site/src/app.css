@@ -1,15 +1,42 @@
 /* The page is no wider than lets the picture, the rail and the rack share the window's height. */
-.page { max-width: clamp(70rem, (100dvh - 25.5rem) * 2.34 + 31rem, 100rem); min-height: 100dvh; margin: 0 auto; padding: 0 1.25rem 1.25rem; background: none }
+.page {
+  max-width: clamp(70rem, (100dvh - 25.5rem) * 2.34 + 31rem, 100rem);
+  min-height: 100dvh;
+  margin: 0 auto;
+  padding: 0 1.25rem 1.25rem;
+  background: none;
+}
 
 header { display: flex; align-items: center; gap: 0.5rem; min-height: 3.5rem }
 h1 { flex: 1; margin: 0; color: var(--gold); font: italic 400 1.6rem/1.1 var(--font-heading) }
 nav { display: flex }
 
-main { display: grid; grid-template-columns: minmax(0, 1fr) 27rem; gap: 1.25rem; align-items: start }
-.dining-room { display: grid; gap: 0.9rem }
-aside { position: sticky; top: 0.5rem; display: flex; flex-direction: column; gap: 0.9rem; max-height: max(100dvh - 4.75rem, 38rem) }
+main {
+  display: grid;
+  grid-template-columns: minmax(0, 1fr) 27rem;
+  gap: 1.25rem;
+  align-items: start;
+}
 
-.sheet { padding: 1.5rem; overflow-y: auto; border-radius: 12px; background: var(--paper); color: var(--ink) }
+.dining-room { display: grid; gap: 0.9rem }
+
+aside {
+  position: sticky;
+  top: 0.5rem;
+  display: flex;
+  flex-direction: column;
+  gap: 0.9rem;
+  max-height: max(100dvh - 4.75rem, 38rem);
+}
+
+.sheet {
+  padding: 1.5rem;
+  overflow-y: auto;
+  border-radius: 12px;
+  background: var(--paper);
+  color: var(--ink);
+}
+
 dialog.sheet { width: 40rem; max-width: calc(100vw - 1.5rem) }
 .tonight { margin: 0.9rem 0; font: 1.1rem/1.4 var(--font-heading) }
 

@@ -1,5 +1,24 @@
-section { display: grid; flex: none; gap: 0.6rem; padding: 0.9rem 1rem; border-radius: 12px; background: var(--paper); color: var(--ink) }
-h2 { display: flex; flex-wrap: wrap; align-items: baseline; justify-content: space-between; gap: 0 1rem; margin: 0; outline: none; font: 700 1.3rem/1.25 var(--font-heading) }
+section {
+  display: grid;
+  flex: none;
+  gap: 0.6rem;
+  padding: 0.9rem 1rem;
+  border-radius: 12px;
+  background: var(--paper);
+  color: var(--ink);
+}
+
+h2 {
+  display: flex;
+  flex-wrap: wrap;
+  align-items: baseline;
+  justify-content: space-between;
+  gap: 0 1rem;
+  margin: 0;
+  outline: none;
+  font: 700 1.3rem/1.25 var(--font-heading);
+}
+
 small { color: var(--faint-ink); font: italic 400 1rem var(--font-heading); letter-spacing: 0 }
 p, li { margin: 0; font: 1rem/1.25 var(--font-heading) }
 
@@ -9,12 +28,27 @@ ol { display: grid; gap: 0.5rem; margin: 0; padding: 0; list-style: none }
 ol li { display: flex; align-items: center; gap: 0.6rem }
 .solution { display: flex; flex-wrap: wrap; gap: 3px; margin-top: 0.25rem }
 
-.words { display: grid; grid-template-columns: repeat(9, minmax(0, 1fr)); gap: 0.35rem 0.4rem; margin: 0; padding: 0; list-style: none }
+.words {
+  display: grid;
+  grid-template-columns: repeat(9, minmax(0, 1fr));
+  gap: 0.35rem 0.4rem;
+  margin: 0;
+  padding: 0;
+  list-style: none;
+}
+
 .words li { display: grid; grid-template-rows: auto auto 1rem; gap: 0.15rem; text-align: center }
 .words :global(.pictogram) { justify-self: center }
 .noted { color: var(--wrong); font: 700 0.75rem/1rem var(--font-sans) }
 .noted.right { color: var(--right) }
-.primer { display: grid; gap: 0.2rem; margin: 0; padding: 0.6rem 0 0 1.2rem; border-top: 1px solid var(--rule) }
+
+.primer {
+  display: grid;
+  gap: 0.2rem;
+  margin: 0;
+  padding: 0.6rem 0 0 1.2rem;
+  border-top: 1px solid var(--rule);
+}
 
 @media (max-width: 40rem) {
   .words { grid-template-columns: repeat(5, minmax(0, 1fr)) }

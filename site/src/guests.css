@@ -3,7 +3,13 @@
 .owl { --fur: #8d8aa8; --coat: #3d3d52 }
 .hare { --fur: #dfcaa8; --coat: #7c3f55 }
 
-.head, .seated { stroke: var(--ink); stroke-width: 2; stroke-linejoin: round; stroke-linecap: round }
+.head, .seated {
+  stroke: var(--ink);
+  stroke-width: 2;
+  stroke-linejoin: round;
+  stroke-linecap: round;
+}
+
 .portrait { display: block; width: 2rem }
 .fur { fill: var(--fur) }
 .coat { fill: var(--coat) }

@@ -1,12 +1,46 @@
-.notebook { min-height: 0; padding: 0.25rem 0.75rem 0.75rem; overflow-y: auto; border-radius: 12px; background: var(--paper); color: var(--ink) }
-h2 { margin: 0.6rem 0 0.2rem; color: var(--faint-ink); font: 700 0.75rem/1.4 var(--font-sans); letter-spacing: 0.09em; text-transform: uppercase }
+.notebook {
+  min-height: 0;
+  padding: 0.25rem 0.75rem 0.75rem;
+  overflow-y: auto;
+  border-radius: 12px;
+  background: var(--paper);
+  color: var(--ink);
+}
+
+h2 {
+  margin: 0.6rem 0 0.2rem;
+  color: var(--faint-ink);
+  font: 700 0.75rem/1.4 var(--font-sans);
+  letter-spacing: 0.09em;
+  text-transform: uppercase;
+}
+
 ol { margin: 0; padding: 0; list-style: none }
 .hint { margin: 0.4rem 0; color: var(--faint-ink); font: italic 1rem/1.35 var(--font-heading) }
 
-.entry { display: grid; grid-template: "speaker words words" "speaker outcome tools" / 2rem minmax(0, 1fr) auto; gap: 0 0.5rem; align-items: center; margin: 0 -0.75rem; padding: 0.4rem 0.5rem 0.1rem 0.75rem; border-top: 1px solid var(--rule) }
+.entry {
+  display: grid;
+  grid-template: "speaker words words" "speaker outcome tools" / 2rem minmax(0, 1fr) auto;
+  gap: 0 0.5rem;
+  align-items: center;
+  margin: 0 -0.75rem;
+  padding: 0.4rem 0.5rem 0.1rem 0.75rem;
+  border-top: 1px solid var(--rule);
+}
+
 .entry.playing { background: #ffedb8 }
 .speaker { grid-area: speaker; align-self: start }
-.count { display: grid; place-content: center; width: 1.9rem; height: 1.9rem; border: 1px solid var(--faint-ink); border-radius: 50%; font: italic 1rem var(--font-heading) }
+
+.count {
+  display: grid;
+  place-content: center;
+  width: 1.9rem;
+  height: 1.9rem;
+  border: 1px solid var(--faint-ink);
+  border-radius: 50%;
+  font: italic 1rem var(--font-heading);
+}
+
 .outcome { grid-area: outcome; margin: 0.2rem 0; font: 0.97rem/1.2 var(--font-heading) }
 .tools { grid-area: tools; display: flex; color: var(--faint-ink) }
 
@@ -14,8 +48,29 @@ ol { margin: 0; padding: 0; list-style: none }
 .stumble { outline: 2px dashed var(--wrong); outline-offset: -1px }
 .unheard { opacity: 0.55 }
 .word { display: grid; border-radius: 6px }
-.picker { min-height: 0; border: 0; background: none; box-shadow: none; width: auto; min-width: 0; padding: 0; border-radius: 6px }
+
+.picker {
+  min-height: 0;
+  border: 0;
+  background: none;
+  box-shadow: none;
+  width: auto;
+  min-width: 0;
+  padding: 0;
+  border-radius: 6px;
+}
+
 .picker::after { content: none }
 
-.mark { display: grid; flex: none; place-content: center; width: 1.9rem; height: 1.9rem; border-radius: 50%; background: var(--wrong); color: white }
+.mark {
+  display: grid;
+  flex: none;
+  place-content: center;
+  width: 1.9rem;
+  height: 1.9rem;
+  border-radius: 50%;
+  background: var(--wrong);
+  color: white;
+}
+
 .mark.right { background: var(--right) }

@@ -13,11 +13,27 @@
 
 .cloth { fill: #fbf4e4 }
 .drape { fill: #e9dcc0 }
-.mat { fill: #efe3c8; stroke: #d3bd8b; stroke-width: 2; stroke-dasharray: 2 6; stroke-linecap: round }
+
+.mat {
+  fill: #efe3c8;
+  stroke: #d3bd8b;
+  stroke-width: 2;
+  stroke-dasharray: 2 6;
+  stroke-linecap: round;
+}
+
 .hem { stroke: #c9a55a; stroke-width: 3; stroke-dasharray: 14 6 }
 .place-name { fill: #6b5630; font: italic 24px var(--font-heading); text-anchor: middle }
 
 .stream { fill: none; stroke: var(--tea); stroke-width: 6; stroke-linecap: round }
 .marker circle { fill: var(--gold); stroke: var(--ink); stroke-width: 2 }
-.bubble { fill: #fffdf7; stroke: var(--ink); stroke-width: 2; stroke-linejoin: round; stroke-linecap: round }
+
+.bubble {
+  fill: #fffdf7;
+  stroke: var(--ink);
+  stroke-width: 2;
+  stroke-linejoin: round;
+  stroke-linecap: round;
+}
+
 .dots { stroke-width: 6 }
