@@ -20,6 +20,7 @@ html, body { background: var(--night) }
 
 .guesses [role="listbox"] { background: var(--paper) }
 
+/* The look's ordinary button is gray, which is muddy on cream paper. */
 .light button:not([class]), .light button[class=""] {
   border: 1px solid var(--faint-ink);
   background: #fffdf7;

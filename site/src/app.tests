@@ -16,6 +16,14 @@ test "the waiter brings, swaps and pours, and the picture shows it" {
     == "Fox: full blue bowl, Fox: red cup, Owl: full yellow bowl, Owl: blue jug, Hare: full yellow cup, Hare: blue cup"
 }
 
+test "each guest sits behind their own name" {
+  tab = sit_down()
+  expect tab.texts(css(".place-name")) == ["Fox", "Bear", "Owl", "Hare"]
+  for seat, guest in ["fox", "bear", "owl", "hare"] {
+    expect 240.0 * F64(seat) < x_of(tab, "g:has(> .seated.{guest})") < 240.0 * F64(seat + 1)
+  }
+}
+
 test "he points to all the bowls, and moves nothing" {
   tab = sit_down()
   say(tab, "ruk gul tam teg yub")

@@ -31,7 +31,7 @@ pub view Crockery(vessel: Vessel, color: Color? = none, tea: F64 = 0.0) {
   live rim = -rim_height(vessel)
   live radius = rim_radius(vessel)
 
-  <g class="crockery glaze-{color?.name else "plain"}">
+  <g class="crockery {vessel.name} glaze-{color?.name else "plain"}">
     <path class="handle-edge" d={handle(vessel)}/>
     <path class="handle" d={handle(vessel)}/>
     <path class="body" d={outline(vessel)}/>

@@ -34,6 +34,7 @@ test "a missed request is shown with a sentence that would have met it" {
   answer(tab, "wum ruk gul tam nok yub", "jom ruk gul sib fip ruk yub", "pim")
   tab.reload()
   expect tab.texts(css(".report small")) == ["2 of 3 requests met"]
+  expect tab.has_text(css(".judgment"), "Only one slip?")
   expect tab.count(css(".interpreter")) == 1 and tab.count(css(".confetti")) == 0
   expect tab.texts(css(".solution .syllable")).join(" ") == "fip ruk gul mub jom pim yub"
 }

@@ -59,6 +59,7 @@ test "a swap may be asked for either way round, but tea poured the wrong way is 
   say(tab, "jom ruk yub sib fip ruk gul")
   tab.click("Next request")
   expect tab.texts(css(".wish")) == ["“I should like the yellow bowl empty and the red cup full.”"]
+  expect tab.count(css(".halo")) == 2
   say(tab, "fip ruk yub mub jom pim gul")
   expect tab.texts(css(".answers .outcome"))[2]
     == "He would pour the red cup into the yellow bowl, but there’s nothing to pour."

@@ -1,5 +1,5 @@
 import test_tabs { css, wait }
-import ./playing { caption, compose, drawn_in, first_table, on_rail, say, sit_down }
+import ./playing { caption, compose, drawn_in, first_table, on_rail, say, sit_down, x_of }
 
 with test_tabs
 
@@ -42,7 +42,7 @@ test "a replay shows the table as it was, costs nothing, and then puts it back" 
   tab = sit_down()
   tab.click("Replay remark 1")
   expect caption(tab) == "Earlier, the Fox said fip pim gul tam bok yub"
-  expect drawn_in(tab, ".scene") != first_table
+  expect drawn_in(tab, ".scene") != first_table and x_of(tab, ".bubble") < 240.0
   wait(6s)
   expect drawn_in(tab, ".scene") == first_table
   expect tab.is_visible("6 experiments left")

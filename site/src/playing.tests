@@ -40,6 +40,7 @@ pub fn drawn_in(tab: BrowserTab, picture: Str) -> Text {
     for vessel in ["cup", "bowl", "jug"] {
       dish = "{picture} .dish[data-dish='{color} {vessel}']"
       if tab.count(css(dish)) == 0 { continue }
+      expect tab.count(css("{dish} .glaze-{color}.{vessel}")) == 1
       x = x_of(tab, dish)
       guest = ["Fox", "Bear", "Owl", "Hare"][(x / 240.0).floor().to_int_clamped(0, 3)]
       fullness = if tab.count(css("{dish} .tea")) == 1 { "full " } else { "" }
