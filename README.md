@@ -74,7 +74,7 @@ It's all in site/src, with each file's tests and styles beside it.
 | scene, crockery, guests, penguin, finale | The SVG drawings |
 | app, lobby, rules, stage, composer, notebook, notes, host, ending | The rest of the views |
 
-A saved round and an invitation hold only a seed, so a change to how rounds are made changes them.
+Saves and invitations name a round by its seed, so a change to how rounds are made changes them too.
 
 The page uses Stet's look, icons, sortable list, dialogs, menus, toasts and tooltips. It leaves out
 data_table, since the dictionary is a few picture cards with nothing to sort, and combobox, since a
