@@ -88,3 +88,10 @@ test "the game can be played when nothing can be saved" {
   say(tab, "jom pim gul tam nok yub")
   expect tab.is_visible("5 experiments left")
 }
+
+test "an invitation with an outlandish seed can still be played" {
+  tab = open_tab("/?invitation=dinner-{each("9223372036854775807", "-5")}")
+  tab.click("Accept the invitation")
+  tab.reload()
+  expect tab.is_visible("8 experiments left")
+}
