@@ -48,7 +48,7 @@ pub fn hear(grammar: Grammar, laid: Table, sentence: [Tile]) -> Exchange {
   Exchange { sentence, before: laid, response, after }
 }
 
-fn respond(command: Command, laid: Table) -> Response {
+pub fn respond(command: Command, laid: Table) -> Response {
   claim (result is :points(_)) == (any dish in laid.dishes { is_vague_about(command, laid, dish) })
   claim if result is :points(pointed) {
     every i, dish in laid.dishes { pointed.has(i) == is_vague_about(command, laid, dish) }
