@@ -1,12 +1,25 @@
-// Can a round be won without luck? These tests have the linguist play a sample of rounds.
+// Can a round be won without luck? These tests have the linguist play a sample of rounds, and
+// slow/every_round.stet has her play all that the lobby can deal.
 import ./linguist { Linguist }
 import ./meal { Meal }
+import ./round { Round }
+
+fn expect_fair(meal: Meal, seeds: [Int]) {
+  linguist = Linguist(meal)
+  for seed in seeds {
+    needed = linguist.experiments_needed(Round(meal, seed))
+    expect needed is some(count) and 1 <= count <= meal.experiments - 2
+  }
+}
 
 test "the remarks never give the whole language away, but it can be worked out with room to spare" {
   set_time_limit(3m)
-  meal = each(Meal.all)
-  linguist = Linguist(meal)
-  for seed in 0..20 {
-    expect linguist.experiments_needed(seed) is some(needed) and 1 <= needed <= meal.experiments - 2
-  }
+  expect_fair(each(Meal.all), List.filled_by(300, seed => seed))
+}
+
+// A linguist who only asked whether he'd obey took 7 and 8 at these dinners, and ran out of
+// experiments at these banquets. They take noticing where he gets lost.
+test "so can the rounds that once looked unfair" {
+  expect_fair(:dinner, [58, 34_119])
+  expect_fair(:banquet, [8285, 9187, 16_160])
 }

@@ -1,11 +1,11 @@
 // Can a round be won without luck? The linguist here sees only what a player does: syllables, and
 // what the waiter makes of them. She lists every language that fits the remarks, and spends each
-// experiment on a sentence that her theories disagree about.
+// experiment on the sentence that best tells them apart.
 //
 // The page doesn't use her. She's for fairness.tests, and for slow/every_round.stet.
 import ./commands { Command, all_commands }
 import ./dishes { Guest, Table, Vessel }
-import ./grammar { Grammar, Role, Tile, VerbPlace }
+import ./grammar { Grammar, Role, Tile, VerbPlace, longest_sentence }
 import ./language { all_tiles }
 import ./meal { Meal }
 import ./round { Round }
@@ -18,12 +18,47 @@ type Syllable = Size
 type Errand = Size
 
 const repertoire = all_commands()
+const errand_count = 336
+const tile_count = 17
 
-// How one grammar words each errand, with either phrase leading.
-data Phrasebook { what_first: List<List<Meaning>>, goal_first: List<List<Meaning>> }
+expect repertoire.size == errand_count and all_tiles.size == tile_count
+
+// How one grammar words each errand, with either phrase leading. The forks make a tree of all those
+// sentences, with its root at place 0.
+data Phrasebook {
+  what_first: List<List<Meaning>>,
+  goal_first: List<List<Meaning>>,
+  forks: List<Fork>,
+}
+
+// A point partway through a sentence: where each meaning would lead, and the errand if it can end
+// here.
+data Fork { next: [u16?; tile_count] = [none; tile_count], errand: Errand? = none }
 
 fn Phrasebook.new(grammar: Grammar) -> Phrasebook {
-  Phrasebook { what_first: wordings(grammar, :what), goal_first: wordings(grammar, :goal) }
+  (what_first, goal_first) = (wordings(grammar, :what), wordings(grammar, :goal))
+  var forks: List<Fork> = [Fork {}]
+  for errand in 0..errand_count {
+    add_path(edit forks, what_first[errand], errand)
+    add_path(edit forks, goal_first[errand], errand)
+  }
+
+  Phrasebook { what_first, goal_first, forks }
+}
+
+fn add_path(edit forks: List<Fork>, sentence: [Meaning], errand: Errand) {
+  var at = u16(0)
+  for meaning in sentence {
+    if forks[at].next[meaning] is some(next) {
+      at = next
+    } else {
+      forks[at].next[meaning] = u16(forks.size)
+      at = u16(forks.size)
+      forks.push(Fork {})
+    }
+  }
+
+  forks[at].errand = errand
 }
 
 fn wordings(grammar: Grammar, leading: Role) -> List<List<Meaning>> {
@@ -32,41 +67,30 @@ fn wordings(grammar: Grammar, leading: Role) -> List<List<Meaning>> {
 
 fn place_of<T: Equal>(item: T, items: [T]) -> Size { items.find(item) else panic("it isn't there") }
 
-// What the waiter would do, if this were his grammar.
-fn Phrasebook.predict(self, sentence: [Meaning], laid: Table) -> Response {
-  var followed = 0
-  for errand, command in repertoire {
-    if @what_first[errand] == sentence or @goal_first[errand] == sentence {
-      return respond(command, laid)
-    }
-
-    followed = max(followed, shared_start(@what_first[errand], sentence))
-    followed = max(followed, shared_start(@goal_first[errand], sentence))
-  }
-
-  :is_puzzled(followed)
+// A guess at a language: one of her phrasebooks, and a dictionary that goes both ways.
+data Theory {
+  book: Size,
+  syllables: [Syllable?; tile_count] = [none; tile_count],
+  meanings: [Meaning?; tile_count] = [none; tile_count],
 }
-
-fn shared_start(a: [Meaning], b: [Meaning]) -> Int {
-  var count = 0
-  while count < min(a.size, b.size) and a[count] == b[count] { count += 1 }
-  count
-}
-
-// A guess at a language: one of her phrasebooks, and the syllable for each meaning.
-data Theory { book: Size, syllables: [Syllable?; 17] = [none; 17] }
 
 // Extends the theory so that these meanings have these syllables, if it can.
 fn Theory.assuming(self, meanings: [Meaning], spoken: [Syllable]) -> Theory? {
   if meanings.size != spoken.size { return none }
-  var syllables = @syllables
+  var extended = copy self
   for i, meaning in meanings {
-    if syllables[meaning] == spoken[i] { continue }
-    if syllables[meaning] is not none or syllables.has(spoken[i]) { return none }
-    syllables[meaning] = spoken[i]
+    if extended.syllables[meaning] == spoken[i] { continue }
+    if extended.syllables[meaning] is not none { return none }
+    if extended.meanings[spoken[i]] is not none { return none }
+    extended.syllables[meaning] = spoken[i]
+    extended.meanings[spoken[i]] = meaning
   }
 
-  Theory { book: @book, syllables }
+  extended
+}
+
+fn Theory.spell(self, sentence: [Meaning]) -> List<Syllable> {
+  sentence.map(meaning => @syllables[meaning] else panic("the theory has a hole"))
 }
 
 pub type Linguist { meal: Meal, books: List<Phrasebook> }
@@ -103,24 +127,25 @@ fn possible_families(meal: Meal) -> List<List<Tile>> {
   families.filter(family => family.has(:vessel(:cup)))
 }
 
-fn Linguist.say(self, theory: Theory, errand: Errand) -> List<Syllable> {
-  @books[theory.book].what_first[errand].map(
-    meaning => theory.syllables[meaning] else panic("the theory has a hole")
-  )
-}
+type Reading = understood(Errand) | lost(followed: Size)
 
-fn Linguist.would_say(self, theory: Theory, errand: Errand, spoken: [Syllable]) -> Bool {
-  wording = @books[theory.book].what_first[errand]
-  if wording.size != spoken.size { return false }
-  for i, meaning in wording {
-    if theory.syllables[meaning] != spoken[i] { return false }
+// What the waiter would make of a sentence, if the theory were true.
+fn Linguist.read(self, theory: Theory, spoken: [Syllable]) -> Reading {
+  forks = @books[theory.book].forks
+  var at = u16(0)
+  for i, syllable in spoken {
+    meaning = theory.meanings[syllable] else panic("the theory has a hole")
+    at = forks[at].next[meaning] else return :lost(i)
   }
 
-  true
+  :understood(forks[at].errand else return :lost(spoken.size))
 }
 
 fn Linguist.predict(self, theory: Theory, spoken: [Syllable], laid: Table) -> Response {
-  @books[theory.book].predict(spoken.map(heard => place_of(some(heard), theory.syllables)), laid)
+  match @read(theory, spoken) {
+    :understood(errand) => respond(repertoire[errand], laid)
+    :lost(followed) => :is_puzzled(followed)
+  }
 }
 
 fn errands_where(is_wanted: fn(Command) -> Bool) -> List<Errand> {
@@ -170,20 +195,38 @@ fn is_clear(command: Command, laid: Table) -> Bool {
     .all(named => named.color is not none and laid.dishes.any(dish => named.fits(dish)))
 }
 
-// The first theory's sentence that the rest are most evenly split on.
-fn Linguist.best_experiment(self, theories: [Theory], laid: Table) -> List<Syllable> {
-  best = errands_where(command => is_clear(command, laid)).min_by(errand => {
-    spoken = @say(theories[0], errand)
-    (2 * theories.count(theory => @would_say(theory, errand, spoken)) - theories.size).abs()
-  })
+// How many pairs of theories would still be tied after this sentence. Where the waiter gets lost
+// tells her as much as what he does.
+fn Linguist.ties(self, theories: [Theory], spoken: [Syllable]) -> Int {
+  var understood = [0; errand_count], lost = [0; longest_sentence + 1], ties = 0
+  for theory in theories {
+    edit alike = match @read(theory, spoken) {
+      :understood(errand) => understood[errand]
+      :lost(followed) => lost[followed]
+    }
 
-  @say(theories[0], best else panic("the table is bare"))
+    ties += alike
+    alike += 1
+  }
+
+  ties
+}
+
+// The first theory's sentence that best tells them all apart.
+fn Linguist.best_experiment(self, theories: [Theory], laid: Table) -> List<Syllable> {
+  (first, book) = (theories[0], @books[theories[0].book])
+  errands_where(command => is_clear(command, laid))
+      .flat_map(errand => [
+        first.spell(book.what_first[errand]),
+        first.spell(book.goal_first[errand]),
+      ])
+      .min_by(spoken => @ties(theories, spoken))
+    else panic("the table is bare")
 }
 
 // Plays a round, and returns how many experiments it took her to learn the whole language. It's
 // none if she ran out of them, or learned it wrong.
-pub fn Linguist.experiments_needed(self, seed: Int) -> Int? {
-  round = Round(@meal, seed)
+pub fn Linguist.experiments_needed(self, round: Round) -> Int? {
   (grammar, rack) = (round.language.grammar, round.language.rack())
   clues = round.remarks.map(remark => Clue {
     spoken: spell(remark.exchange.sentence, rack),
@@ -202,7 +245,8 @@ pub fn Linguist.experiments_needed(self, seed: Int) -> Int? {
 
   [learned] = theories else return none
   for errand, command in repertoire {
-    if not @would_say(learned, errand, spell(grammar.say(command, :what), rack)) { return none }
+    sentence = learned.spell(@books[learned.book].what_first[errand])
+    if sentence != spell(grammar.say(command, :what), rack) { return none }
   }
 
   count

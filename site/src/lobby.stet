@@ -4,9 +4,8 @@ import widgets/dialog
 import ./evening { Invitation }
 import ./game
 import ./meal { Meal }
+import ./round { seed_limit }
 import ./rules { blurb }
-
-const seed_limit = 1_000_000
 
 var is_choosing = false
 

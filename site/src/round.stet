@@ -10,6 +10,9 @@ import ./waiter { Exchange, can_ask_for, command_for, hear }
 
 pub const request_count = 3
 
+// The lobby draws its seeds from below this, and slow/every_round.stet plays them all.
+pub const seed_limit = 1_000_000
+
 // The overheard remarks are the most varied of this many conversations.
 const conversations_tried = 24
 

@@ -1,0 +1,58 @@
+// Plays every round that the lobby can deal. That takes some 20 minutes on four cores, so the gate
+// leaves it out. Run it after a change to the linguist, the waiter or the number of experiments:
+//
+//     stet build slow/every_round.stet -o tmp/every_round && tmp/every_round
+import parallel
+import /site/src/linguist { Linguist }
+import /site/src/meal { Meal }
+import /site/src/round { Round, seed_limit }
+import /site/src/waiter { hear }
+
+const experiments_to_spare = 2
+
+type Verdict = learned(experiments: Int) | not_learned | met_by_repeating
+
+fn judge(round: Round, linguist: Linguist) -> Verdict {
+  for request in round.requests {
+    for remark in round.remarks {
+      repeated = hear(round.language.grammar, request.laid, remark.exchange.sentence)
+      if repeated.after == request.wanted { return :met_by_repeating }
+    }
+  }
+
+  :learned(linguist.experiments_needed(round) else return :not_learned)
+}
+
+// Prints each unfair round and a tally, and returns how many were unfair.
+fn play_all(meal: Meal) -> Int {
+  linguist = Linguist(meal)
+  verdicts = parallel.filled_by(seed_limit, seed => judge(Round(meal, seed), linguist))
+  var unfair = 0
+  for seed, verdict in verdicts {
+    complaint: Text = match verdict {
+      :learned(needed) if 1 <= needed <= meal.experiments - experiments_to_spare => continue
+      :learned(needed) => "took {needed} experiments"
+      :not_learned => "wasn't learned"
+      :met_by_repeating => "has a request that a remark meets"
+    }
+
+    Console.print("{meal.name}-{seed} {complaint}")
+    unfair += 1
+  }
+
+  for needed in 0..=meal.experiments {
+    if verdicts.find(:learned(needed)) is some(seed) {
+      count = verdicts.count(verdict => verdict == :learned(needed))
+      Console.print("{meal.name}: {count} rounds took {needed}, such as {meal.name}-{seed}")
+    }
+  }
+
+  unfair
+}
+
+fn main() -> u8 {
+  var unfair = 0
+  for meal in Meal.all { unfair += play_all(meal) }
+  Console.print("{unfair} rounds were unfair")
+  if unfair == 0 { 0 } else { 1 }
+}
