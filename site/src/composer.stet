@@ -6,6 +6,7 @@ import ./game
 import ./grammar { Tile }
 import ./narration { gloss }
 import ./notes { Glossed, GuessPicker, Pictogram, spotlight }
+import ./rail { Slot }
 
 pub view Composer() {
   live prompt = match game.progress.stage {
@@ -54,13 +55,7 @@ view RackTile(tile: Tile) {
   live guess = game.guess(tile)
 
   <li on.pointerenter={spotlight(tile)} on.pointerleave={spotlight(none)}>
-    <button
-      class="plain tile"
-      disabled={draft.is_full or not game.progress.may_speak()}
-      on.click={draft.add(tile)}
-    >
-      {game.syllable(tile)}
-    </button>
+    <TileButton tile={tile}/>
     <GuessPicker
       tile={tile}
       class="plain guess"
@@ -78,6 +73,19 @@ view RackTile(tile: Tile) {
   </li>
 }
 
+view TileButton(tile: Tile) {
+  // The tile that reaches the rail is the one that was clicked.
+  claim before rail.Rail.add(_, added) { added == tile }
+
+  <button
+    class="plain tile"
+    disabled={draft.is_full or not game.progress.may_speak()}
+    on.click={draft.add(tile)}
+  >
+    {game.syllable(tile)}
+  </button>
+}
+
 view Rail() {
   <Sortable
     class="sentence"
@@ -93,12 +101,12 @@ view Rail() {
 }
 
 // A tile that vanishes from under the pointer never hears it leave.
-fn take_back(slot: draft.Slot) {
+fn take_back(slot: Slot) {
   draft.remove(slot.id)
   spotlight(none)
 }
 
-view SlotButton(slot: draft.Slot) {
+view SlotButton(slot: Slot) {
   live label = slot.tile.map(tile => "Remove {game.syllable(tile)}") else "Close the gap"
 
   <button class="plain strung" aria-label={@label} on.click={take_back(slot)}>

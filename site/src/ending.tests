@@ -1,17 +1,7 @@
-import test_tabs { BrowserTab, css }
-import ./playing { face_the_host, note, say, sit_down }
+import test_tabs { css }
+import ./playing { answer, note, say, sit_down }
 
 with test_tabs
-
-fn answer(tab: BrowserTab, first: Str, second: Str, third: Str) {
-  face_the_host(tab)
-  say(tab, first)
-  tab.click("Next request")
-  say(tab, second)
-  tab.click("Next request")
-  say(tab, third)
-  tab.click("Finish the meal")
-}
 
 test "three right answers win, and another language starts without a question" {
   tab = sit_down()

@@ -7,6 +7,7 @@ import ./guests { Portrait }
 import ./narration { guest_name, narrate }
 import ./notes { Glossed, GuessPicker }
 import ./performance { Act }
+import ./rail { Rail }
 import ./waiter { Exchange }
 
 pub view Notebook() {
@@ -87,17 +88,24 @@ view Entry(act: Act, name: Str, children: view()) {
       >
         <Icon name={icons.play}/>
       </button>
-      <button
-        class="ghost icon small"
-        aria-label="Borrow {name}"
-        data-tip="Borrow this sentence"
-        disabled={not game.progress.may_speak()}
-        on.click={borrow(act.exchange)}
-      >
-        <Icon name={icons.corner_down_left}/>
-      </button>
+      <BorrowButton exchange={act.exchange} name={name}/>
     </div>
   </li>
+}
+
+view BorrowButton(exchange: Exchange, name: Str) {
+  // A sentence is borrowed just as it was said.
+  claim before Rail.replace_with(_, borrowed) { borrowed == exchange.sentence }
+
+  <button
+    class="ghost icon small"
+    aria-label="Borrow {name}"
+    data-tip="Borrow this sentence"
+    disabled={not game.progress.may_speak()}
+    on.click={borrow(exchange)}
+  >
+    <Icon name={icons.corner_down_left}/>
+  </button>
 }
 
 // On a phone, the notebook is a long way below the picture and the rail.

@@ -6,8 +6,8 @@
 //   mub pour    kel jug    fip yellow
 import test_tabs { BrowserTab, css, open_tab, role }
 
-pub fn sit_down() -> BrowserTab {
-  tab = open_tab("/?invitation=supper-1")
+pub fn sit_down(invitation: Str = "supper-1") -> BrowserTab {
+  tab = open_tab("/?invitation={invitation}")
   tab.set_frame_rate(5)
   tab.click("Accept the invitation")
   tab.click("Skip")
@@ -63,4 +63,14 @@ pub const first_table = "Fox: blue bowl, Bear: red cup, Owl: full yellow cup, Ow
 pub fn face_the_host(tab: BrowserTab) {
   tab.click("Face the host")
   tab.click("I’m ready")
+}
+
+pub fn answer(tab: BrowserTab, first: Str, second: Str, third: Str) {
+  face_the_host(tab)
+  say(tab, first)
+  tab.click("Next request")
+  say(tab, second)
+  tab.click("Next request")
+  say(tab, third)
+  tab.click("Finish the meal")
 }

@@ -1,0 +1,57 @@
+// The rules prove that every request has a sentence. These tests see that the page can say it.
+import test_tabs { css }
+import ./meal { Meal }
+import ./playing { answer, caption, compose, on_rail, say, sit_down }
+import ./round { Round }
+
+with test_tabs
+
+fn spelled(sentence: [Tile], round: Round) -> Text {
+  sentence.map(tile => "{round.language.syllable(tile)}").join(" ")
+}
+
+test "each of a banquet's tiles is on the rack, and is spoken as itself" {
+  tab = sit_down(invitation: "banquet-1")
+  (first, rest) = ("ael dai eth fae ith lir mae nim oru", "quo rho sho syl thi ula ven wyn")
+  expect tab.texts(css(".rack .tile")).join(" ") == "{first} {rest}"
+  for half in [first, rest] {
+    compose(tab, half)
+    expect on_rail(tab) == half
+    say(tab, "")
+  }
+
+  expect tab.texts(css(".experiments .syllable")).join(" ") == "{first} {rest}"
+}
+
+// In banquet-1 the cup takes "ven" and "ula", where the bowl and the jug take "oru" and "ael".
+test "the second family's endings can be borrowed, and the first's won't do instead" {
+  tab = sit_down(invitation: "banquet-1")
+  tab.click("Borrow remark 4")
+  expect on_rail(tab) == "eth ven dai ven mae eth ula sho ula"
+  say(tab, "")
+  expect caption(tab)
+    == "He would pour the yellow cup into the blue cup, but there’s nothing to pour."
+  say(tab, "eth oru dai oru mae eth ael sho ael")
+  expect caption(tab) == "He follows 1 tile, and then he’s lost."
+}
+
+test "a banquet can be won with both pairs of endings" {
+  tab = sit_down(invitation: "banquet-1")
+  answer(
+    tab,
+    "syl oru sho oru nim rho ael",
+    "eth ven ith ven wyn eth ula sho ula",
+    "fae ael ith ael mae fae oru sho oru",
+  )
+  expect tab.texts(css(".report small")) == ["3 of 3 requests met"]
+}
+
+test "the sentence that the rules promise meets each request on the page" {
+  set_time_limit(2m)
+  (meal, seed) = (each(Meal.all), each(3, 4))
+  round = Round(meal, seed)
+  sentences = round.requests.map(request => spelled(request.solution, round))
+  tab = sit_down(invitation: "{meal.name}-{seed}")
+  answer(tab, sentences[0], sentences[1], sentences[2])
+  expect tab.texts(css(".report small")) == ["3 of 3 requests met"]
+}

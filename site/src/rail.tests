@@ -1,0 +1,39 @@
+type Word = Int where 0 <= it < 3
+type Step = add(Word) | remove(place: u8) | remove_last | clear
+
+// The two endings have the same gist, so a rail that confused them would be noticed.
+const words: List<Tile> = [:vessel(:cup), :ending(:what, :first), :ending(:what, :second)]
+
+test "the rail agrees with a plain row of tiles and gaps" (start: List<Word>, steps: List<Step>) {
+  var rail = Rail(), row: List<Tile?> = start.map(word => some(words[word]))
+  rail.replace_with(start.map(word => words[word]))
+  row.truncate(9)
+  for step in steps {
+    match step {
+      :add(word) => {
+        rail.add(words[word])
+        if row.find(none) is some(gap) { row[gap] = words[word] } else { row.push(words[word]) }
+        row.truncate(9)
+      }
+      :remove(place) => if not row.is_empty() {
+        at = Int(place) % row.size
+        rail.remove(rail.slots[at].id)
+        if row[at] is none { _ = row.remove(at) } else { row[at] = none }
+      }
+      :remove_last => {
+        rail.remove_last()
+        _ = row.pop()
+      }
+      :clear => {
+        rail.clear()
+        row.clear()
+      }
+    }
+
+    row.truncate((row.find_last_where(tile => tile is not none) else -1) + 1)
+    expect rail.slots.map(slot => slot.tile) == row
+    expect rail.sentence() == row.filter_map(tile => tile)
+    expect rail.is_full() == (row.size == 9 and not row.has(none))
+    expect Set.of(rail.slots.map(slot => slot.id)).size == row.size
+  }
+}
