@@ -38,16 +38,19 @@ fn move_on() {
 action face_the_host() {
   skip if running
 
-  left = game.progress.experiments_left()
+  (left, seated_at) = (game.progress.experiments_left(), copy game.progress.invitation)
   detail =
     "You’ll give up {left.with_noun("experiment", "experiments")}, but you’ll keep your notebook."
-  if left == 0
-      or await dialog.confirm(
-        "Face the host now?",
-        detail: detail,
-        accept: "I’m ready",
-        decline: "Not yet",
-      ) {
+  is_sure = left == 0
+    or await dialog.confirm(
+      "Face the host now?",
+      detail: detail,
+      accept: "I’m ready",
+      decline: "Not yet",
+    )
+
+  // Another tab may have moved on meanwhile, and the yes wasn't about whatever came next.
+  if is_sure and game.progress.invitation == seated_at and game.progress.stage == :experimenting {
     move_on()
   }
 }

@@ -1,4 +1,4 @@
-import test_tabs { css, wait }
+import test_tabs { css, open_tab, wait }
 import ./playing { compose, drawn_in, face_the_host, on_rail, say, sit_down }
 
 with test_tabs
@@ -14,6 +14,24 @@ test "giving up experiments takes a yes, and clears the rail" {
   expect on_rail(tab) == "pim gul"
   face_the_host(tab)
   expect tab.is_visible("Request 1 of 3") and on_rail(tab) == ""
+}
+
+test "a yes about one evening doesn't give up the experiments of the next" {
+  (tab, other) = (sit_down(), open_tab("/"))
+  tab.click("Face the host")
+  other.click("New language")
+  other.click("Sit down to dinner")
+  tab.click("I’m ready")
+  expect tab.is_visible("8 experiments left") and other.is_visible("8 experiments left")
+}
+
+test "a late yes doesn't sweep away a verdict from another tab" {
+  (tab, other) = (sit_down(), open_tab("/"))
+  tab.click("Face the host")
+  face_the_host(other)
+  say(other, "pim")
+  tab.click("I’m ready")
+  expect other.is_visible("Request 1 of 3") and other.texts(css(".verdict b")) == ["Wrong."]
 }
 
 test "after the last experiment, the tiles rest until the host asks" {

@@ -28,6 +28,8 @@ fn leave() {
 action attend(chosen: Invitation) {
   skip if running
 
+  seated_at = copy game.progress.invitation
+  if game.has_begun and chosen == seated_at { return leave() }
   if game.progress.is_under_way() {
     is_sure = await dialog.confirm(
       "Leave this table?",
@@ -36,7 +38,9 @@ action attend(chosen: Invitation) {
       decline: "Stay",
       is_destructive: true,
     )
-    if not is_sure { return }
+
+    // Another tab may have begun a new evening meanwhile, and the yes wasn't about that.
+    if not is_sure or game.progress.invitation != seated_at { return }
   }
 
   game.begin(chosen)

@@ -41,6 +41,18 @@ test "an evening under way is only abandoned after a yes" {
   expect tab.is_visible("8 experiments left") and tab.count(css(".experiments .entry")) == 0
 }
 
+test "a yes to leaving one evening doesn't throw away the next" {
+  (tab, other) = (sit_down(), open_tab("/"))
+  say(tab, "pim")
+  tab.click("New language")
+  tab.click("Sit down to the banquet")
+  other.visit("/?invitation=dinner-1")
+  other.click("Accept the invitation")
+  other.click("Leave")
+  tab.click("Leave")
+  expect other.is_visible("8 experiments left")
+}
+
 test "an invitation gives a friend the same language, and doesn't restart it for its sender" {
   tab = sit_down()
   say(tab, "pim")
@@ -52,6 +64,15 @@ test "an invitation gives a friend the same language, and doesn't restart it for
   expect friend.texts(css(".remarks .word")) == tab.texts(css(".remarks .word"))
   expect friend.is_visible("6 experiments left")
   tab.visit("/?invitation=supper-1")
+  expect tab.is_visible("5 experiments left")
+}
+
+test "accepting an invitation to one's own table doesn't win back an experiment" {
+  tab = sit_down()
+  say(tab, "pim")
+  tab.visit("/?invitation=supper-1")
+  tab.click("New language")
+  tab.click("Accept the invitation")
   expect tab.is_visible("5 experiments left")
 }
 
