@@ -5,6 +5,7 @@ import widgets/tooltips
 import ./composer { Composer }
 import ./draft
 import ./ending { Dictionary, Report }
+import ./evening { Evening }
 import ./game
 import ./host { HostCard }
 import ./lobby { Lobby }
@@ -12,6 +13,24 @@ import ./notebook { Notebook }
 import ./rules { Rules, blurb }
 import ./sharing
 import ./stage { Stage }
+
+// These cover every handler, even one that's added later. The saved evening only changes by way of
+// `Evening.play` and `reseat`, which have claims of their own.
+claim never uses Storage.set except [game.save_turn, game.save_new_evening]
+claim never uses Evening.new except [evening.reseat]
+claim never uses evening.reseat except [game.save_new_evening]
+
+// Only the lobby replaces an evening, and it asks first if there's anything to lose.
+claim never uses game.save_new_evening except [lobby.attend]
+
+claim before game.save_new_evening(_) {
+  Evening.is_under_way returned false or dialog.confirm returned true
+}
+
+// What's recorded is what was on the rail.
+claim before game.save_turn(turn) {
+  if turn is :speak(spoken) { spoken == draft.sentence }
+}
 
 // A newcomer sees the waiter at work before choosing a meal.
 task set_the_scene {

@@ -97,6 +97,31 @@ pub fn Evening.note(edit self, tile: Tile, guess: Tile?) {
   }
 }
 
+// All that a player can do in an evening.
+pub type Turn = note(Tile, guess: Tile?) | speak(sentence: List<Tile>) | move_on
+
+// Returns false if the turn is to speak, and the player may not.
+pub fn Evening.play(edit self, turn: Turn) -> Bool {
+  match turn {
+    :note(tile, guess) => @note(tile, guess)
+    :speak(sentence) => return @speak(sentence)
+    :move_on => @move_on()
+  }
+
+  true
+}
+
+// An evening only makes way for another round, and never for a second try at its own.
+pub fn reseat(edit evening: Evening, chosen: Invitation) {
+  claim if chosen == old evening.invitation {
+    identical(evening, old evening)
+  } else {
+    evening == Evening(chosen)
+  }
+
+  if chosen != evening.invitation { evening = Evening(chosen) }
+}
+
 // Which request is on the table, counting from 0.
 pub fn Evening.course(self) -> Int? {
   claim if result is some(course) { 0 <= course < request_count }

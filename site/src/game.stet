@@ -1,15 +1,15 @@
 // The evening in progress. It's saved at each change, so a reload can't win back an experiment.
 import storage
 import ./draft
-import ./evening { Evening, Invitation }
+import ./evening { Evening, Invitation, Turn, reseat }
 import ./grammar { Tile }
 import ./performance { Act }
 import ./round { Round }
 
 // This dresses the set until a first evening has begun.
-const rehearsal = Invitation { meal: :supper, seed: 1 }
+const rehearsal = Evening(Invitation { meal: :supper, seed: 1 })
 
-live saved = storage.slot("evening", Evening(rehearsal), on.outside_change: clear_the_stage())
+live saved = storage.slot("evening", rehearsal, on.outside_change: clear_the_stage())
 
 pub live has_begun = @saved.found is not none
 pub live progress = @saved.value
@@ -33,7 +33,12 @@ pub fn syllable(tile: Tile) -> Text { @current.language.syllable(tile) }
 
 pub fn guess(tile: Tile) -> Tile? { @progress.notes.get(tile) }
 
-pub fn note(tile: Tile, meaning: Tile?) { @saved.change(it => it.note(tile, meaning)) }
+// Only these two can change what's saved, as app.stet claims. Keep each to its one call, since that
+// is where the proof stops.
+fn save_turn(turn: Turn) -> Bool { @saved.change(it => it.play(turn)) }
+fn save_new_evening(chosen: Invitation) { @saved.change(it => reseat(edit it, chosen)) }
+
+pub fn note(tile: Tile, meaning: Tile?) { _ = save_turn(:note(tile, meaning)) }
 
 fn clear_the_stage() {
   draft.clear()
@@ -41,7 +46,7 @@ fn clear_the_stage() {
 }
 
 pub fn begin(chosen: Invitation) {
-  @saved.set(Evening(chosen))
+  save_new_evening(chosen)
   draft.clear()
   play_remarks()
 }
@@ -55,13 +60,12 @@ pub fn play_remarks() {
 
 // The half-made sentence and the replay both belong to the table that's being cleared.
 pub fn move_on() {
-  @saved.change(it => it.move_on())
+  _ = save_turn(:move_on)
   clear_the_stage()
 }
 
 pub fn speak() {
-  sentence = copy draft.sentence
-  if not @saved.change(it => it.speak(sentence)) { return }
+  if not save_turn(:speak(draft.sentence)) { return }
   draft.clear()
   if @latest is some(exchange) { performance.play([Act { exchange, is_replay: false }]) }
 }
