@@ -35,6 +35,13 @@ pub fn Command.what(self) -> Description {
 }
 
 pub fn Command.descriptions(self) -> List<Description> {
+  // The waiter's claims lean on this, so it mustn't miss one.
+  claim every named: Description {
+    result.has(named)
+      == (self is :bring(what, _) | :swap(what, _) | :pour(what, _) and what == named
+        or self is :swap(_, goal) | :pour(_, goal) and goal == named)
+  }
+
   match self {
     :bring(what, _) => [what]
     :swap(what, goal) | :pour(what, goal) => [what, goal]

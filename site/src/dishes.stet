@@ -55,6 +55,26 @@ pub fn Table.has_dishes_for(self, deed: Deed) -> Bool {
 pub fn Table.obstacle(self, deed: Deed) -> Obstacle? {
   require @has_dishes_for(deed)
 
+  // There's an obstacle just when the deed would change nothing, crowd a guest, or spill or make up
+  // tea.
+  claim (result is none) == match deed {
+    :bring(dish, guest) => fate(deed, @dishes, dish) != @dishes[dish]
+      and @dishes.count(other => other.guest == guest) < 3
+    :swap(first, _) => fate(deed, @dishes, first) != @dishes[first]
+    :pour(from, into) => @dishes[from].is_full and not @dishes[into].is_full
+  }
+
+  // The one that's named is really so.
+  claim match (result, deed) {
+    (none, _) => true
+    (some(:already_there), :bring(dish, guest)) => @dishes[dish].guest == guest
+    (some(:no_room), :bring(_, guest)) => @dishes.count(dish => dish.guest == guest) == 3
+    (some(:same_guest), :swap(first, second)) => @dishes[first].guest == @dishes[second].guest
+    (some(:nothing_to_pour), :pour(from, _)) => not @dishes[from].is_full
+    (some(:already_full), :pour(_, into)) => @dishes[into].is_full
+    else => false
+  }
+
   match deed {
     :bring(dish, guest) if @dishes[dish].guest == guest => :already_there
     :bring(_, guest) if not @has_room(guest) => :no_room

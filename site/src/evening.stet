@@ -45,7 +45,12 @@ pub type Evening {
 
 pub Evening is Json
 
-pub fn Evening.new(invitation: Invitation) -> Evening { Evening { invitation } }
+pub fn Evening.new(invitation: Invitation) -> Evening {
+  claim result.invitation == invitation and result.stage == :experimenting
+  claim result.experiments.is_empty() and result.notes.size == 0
+
+  Evening { invitation }
+}
 
 pub fn Evening.experiments_left(self) -> Int { @invitation.meal.experiments - @experiments.size }
 
@@ -54,6 +59,9 @@ pub fn Evening.may_speak(self) -> Bool {
 }
 
 pub fn Evening.is_under_way(self) -> Bool {
+  // Until the end, anything that the player has said or noted counts.
+  claim if @stage != :over and @experiments.size + @answers.size + @notes.size > 0 { result }
+
   match @stage {
     :experimenting => not @experiments.is_empty() or @notes.size > 0
     :asked | :judged => true
@@ -63,13 +71,18 @@ pub fn Evening.is_under_way(self) -> Bool {
 
 // Returns false if the player may not speak now.
 pub fn Evening.speak(edit self, sentence: [Tile]) -> Bool {
+  spec has_turn = old @stage == :asked
+    or (old @stage == :experimenting and old @experiments.size < (old @invitation).meal.experiments)
+  claim result == (has_turn and not sentence.is_empty())
   claim result == (old @may_speak() and not sentence.is_empty())
   claim result or identical(self, old self)
   claim if result and old @stage == :asked {
     @stage == :judged and @answers == old @answers + [sentence]
   }
 
-  claim if result and old @stage != :asked { @experiments == old @experiments + [sentence] }
+  claim if result and old @stage != :asked {
+    @stage == :experimenting and @experiments == old @experiments + [sentence]
+  }
 
   if sentence.is_empty() or not @may_speak() { return false }
   if @stage == :asked {
@@ -84,12 +97,20 @@ pub fn Evening.speak(edit self, sentence: [Tile]) -> Bool {
 
 // Goes on to the host's next request, or to the end. A request can't be skipped.
 pub fn Evening.move_on(edit self) {
+  claim identical(self, Evening { ..old self, stage: @stage })
+  claim @stage == if @answers.size == request_count { :over } else { :asked }
+
   if @stage is :experimenting | :judged {
     @stage = if @answers.size < request_count { :asked } else { :over }
   }
 }
 
 pub fn Evening.note(edit self, tile: Tile, guess: Tile?) {
+  // A guess costs no turn, and can't be corrected once the dictionary is open.
+  claim identical(self, Evening { ..old self, notes: @notes })
+  claim if @stage == :over { identical(self, old self) } else { @notes.get(tile) == guess }
+  claim every other: Tile { other == tile or @notes.get(other) == old @notes.get(other) }
+
   if @stage == :over { return }
   match guess {
     some(meaning) => @notes[tile] = meaning
@@ -102,6 +123,14 @@ pub type Turn = note(Tile, guess: Tile?) | speak(sentence: List<Tile>) | move_on
 
 // Returns false if the turn is to speak, and the player may not.
 pub fn Evening.play(edit self, turn: Turn) -> Bool {
+  // The record gains the sentence that was spoken, and nothing else.
+  claim if turn is :speak(sentence) { result == (old @may_speak() and not sentence.is_empty()) }
+  claim if turn is :speak(sentence) and result {
+    @experiments + @answers == old @experiments + old @answers + [sentence]
+  } else {
+    @experiments == old @experiments and @answers == old @answers
+  }
+
   match turn {
     :note(tile, guess) => @note(tile, guess)
     :speak(sentence) => return @speak(sentence)
@@ -135,6 +164,15 @@ pub fn Evening.course(self) -> Int? {
 
 // Each experiment starts from the table that the last one left.
 pub fn Evening.experiments_heard(self, round: Round) -> List<Exchange> {
+  claim result.size == @experiments.size
+  claim every i, exchange in result {
+    exchange == hear(
+      round.language.grammar,
+      if i == 0 { round.laid } else { result[i - 1].after },
+      @experiments[i],
+    )
+  }
+
   var heard = List<Exchange>()
   for sentence in @experiments {
     laid = heard.last()?.after else round.laid
@@ -163,10 +201,26 @@ pub fn Evening.answers_heard(self, round: Round) -> List<Answer> {
 
 // The table that the next sentence would act on, or that the last answer left.
 pub fn Evening.table_now(self, round: Round) -> Table {
+  // When the host asks, it's the table that the answer will be judged on.
+  claim if @stage == :asked {
+    @course() == @answers.size and result == round.requests[@answers.size].laid
+  }
+
   course = @course() else return @experiments_heard(round).last()?.after else round.laid
   if @stage == :asked {
     round.requests[course].laid
   } else {
     @answers_heard(round)[course].exchange.after
   }
+}
+
+// A request's solution is never silence, which can't be spoken, and it's judged right.
+pub proof fn solution_is_right(evening: Evening, round: Round, course: Size) {
+  require course < evening.answers.size
+
+  claim if evening.answers[course] == round.requests[course].solution {
+    evening.answers_heard(round)[course].is_right
+  }
+
+  claim not round.requests[course].solution.is_empty()
 }

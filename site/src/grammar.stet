@@ -89,24 +89,44 @@ pub fn Grammar.can_mean(self, sentence: [Tile], command: Command) -> Bool {
 
 // A language has only 672 sentences, so the waiter simply knows them all.
 pub fn Grammar.understand(self, sentence: [Tile]) -> Command? {
-  claim every command: Command { (result == command) == @can_mean(sentence, command) }
+  claim every command: Command {
+    (result == command) == (any leading: Role { @say(command, leading) == sentence })
+  }
 
   all_commands().first_where(command => @can_mean(sentence, command))
 }
 
 // How many tiles make sense as the start of some sentence.
 pub fn Grammar.follows(self, sentence: [Tile]) -> Int {
-  var most = 0
-  for command in all_commands() {
-    for leading in Role.all {
-      most = max(most, shared_start(sentence, @say(command, leading)))
+  claim 0 <= result <= sentence.size
+  claim any command: Command {
+    any leading: Role { @say(command, leading).starts_with(sentence[..result]) }
+  }
+
+  claim result == sentence.size or every command: Command {
+    every leading: Role {
+      not @say(command, leading).starts_with(sentence[..result + 1])
     }
+  }
+
+  var most = 0
+  known = all_commands()
+  for at, command in known {
+    invariant every earlier in known[..at] {
+      every leading: Role { shared_start(sentence, @say(earlier, leading)) <= most }
+    }
+
+    most = max(most, shared_start(sentence, @say(command, :what)))
+    most = max(most, shared_start(sentence, @say(command, :goal)))
   }
 
   most
 }
 
 fn shared_start(a: [Tile], b: [Tile]) -> Int {
+  claim 0 <= result <= min(a.size, b.size)
+  claim every n in 0..=a.size { b.starts_with(a[..n]) == (n <= result) }
+
   var count = 0
   while count < min(a.size, b.size) and a[count] == b[count] { count += 1 }
   count

@@ -36,7 +36,7 @@ pub fn hear(grammar: Grammar, laid: Table, sentence: [Tile]) -> Exchange {
   claim if result.response is :does(deed) { result.after == laid.after(deed) }
   claim match grammar.understand(sentence) {
     some(command) => result.response == respond(command, laid)
-    none => result.response is :is_puzzled(_)
+    none => result.response == :is_puzzled(grammar.follows(sentence))
   }
 
   response = match grammar.understand(sentence) {
@@ -52,6 +52,12 @@ pub fn respond(command: Command, laid: Table) -> Response {
   claim (result is :points(_)) == (any dish in laid.dishes { is_vague_about(command, laid, dish) })
   claim if result is :points(pointed) {
     every i, dish in laid.dishes { pointed.has(i) == is_vague_about(command, laid, dish) }
+  }
+
+  claim if result is :points(pointed) {
+    pointed.size >= 2
+      and pointed.all_distinct(i => i)
+      and every i in pointed { i < laid.dishes.size }
   }
 
   claim if result is :does(deed) { laid.allows(deed) and obeys(deed, command, laid.dishes) }
@@ -80,6 +86,8 @@ fn in_doubt(command: Command, laid: Table) -> List<Size> {
     .filter(description => laid.dishes.count(dish => description.fits(dish)) > 1)
   var found = List<Size>()
   for i, dish in laid.dishes {
+    invariant found.all_distinct(at => at) and every at in found { at < i }
+
     if vague.any(description => description.fits(dish)) { found.push(i) }
   }
 
