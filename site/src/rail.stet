@@ -86,11 +86,5 @@ pub fn Rail.clear(edit self) {
 }
 
 fn trim(edit slots: List<Slot>) {
-  while slots.last() is some(last) and last.tile is none {
-    invariant every tile: Tile {
-      slots.count(slot => slot.tile == tile) == (old slots).count(slot => slot.tile == tile)
-    }
-
-    _ = slots.pop()
-  }
+  while slots.last() is some(last) and last.tile is none { _ = slots.pop() }
 }

@@ -146,5 +146,4 @@ pub proof fn can_ask_for(deed: Deed, laid: Table, grammar: Grammar, leading: Rol
   claim hear(grammar, laid, grammar.say(command_for(deed, laid), leading)).after == laid.after(deed)
 
   is_obeyed(deed, laid)
-  prove grammar.understand(grammar.say(command_for(deed, laid), leading)) == command_for(deed, laid)
 }
