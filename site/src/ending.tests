@@ -48,3 +48,24 @@ test "the dictionary gives every word, and marks the player's notes" {
     "The endings are “gul” for what goes, and “yub” for where it goes.",
   ]
 }
+
+test "a banquet's dictionary has both families, and a note on either ending can be right" {
+  tab = sit_down(invitation: "banquet-1")
+  note(tab, "ven", "-what")
+  note(tab, "ula", "-what")
+  answer(tab, "syl oru sho oru nim rho ael", "eth", "eth")
+  expect tab.texts(css(".report small")) == ["1 of 3 requests met"]
+  expect tab.has_text(css(".judgment"), "you’re a poet")
+  expect tab.texts(css(".solution .syllable")).join(" ")
+    == "eth ven ith ven wyn eth ula sho ula fae oru sho oru mae fae ael ith ael"
+  expect tab.texts(css(".words .syllable")).join(" ")
+    == "nim wyn mae eth syl fae ith sho dai rho quo lir thi oru ael ven ula"
+  expect tab.texts(css(".words .noted")) == ["✓", "not -what"]
+  expect tab.texts(css(".dictionary small")) == ["Your notes had 1 of 17 right"]
+  expect tab.texts(css(".primer li")) == [
+    "The verb goes between the two phrases. Either phrase may lead.",
+    "A color goes after its noun, and each takes the ending.",
+    "The bowl, jug, Fox and Bear take “oru” for what goes, and “ael” for where it goes.",
+    "The cup, Owl and Hare take “ven” for what goes, and “ula” for where it goes.",
+  ]
+}

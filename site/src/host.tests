@@ -67,6 +67,16 @@ test "a wrong answer stands, even after a reload" {
   expect tab.count(css(".rack .tile:enabled")) == 0
 }
 
+test "two tabs that each have an answer ready only get one between them" {
+  (tab, other) = (sit_down(), open_tab("/"))
+  face_the_host(tab)
+  compose(other, "wum ruk gul tam nok yub")
+  say(tab, "pim")
+  expect other.is_disabled("Say it") and other.texts(css(".verdict b")) == ["Wrong."]
+  tab.click("Next request")
+  expect other.is_visible("Request 2 of 3") and on_rail(other) == ""
+}
+
 test "a swap may be asked for either way round, but tea poured the wrong way is wrong" {
   tab = sit_down()
   face_the_host(tab)

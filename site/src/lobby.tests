@@ -1,5 +1,5 @@
 import test_tabs { css, open_tab, role, wait }
-import ./playing { caption, drawn_in, first_table, say, sit_down }
+import ./playing { caption, drawn_in, face_the_host, first_table, note, say, sit_down }
 
 with test_tabs
 
@@ -39,6 +39,14 @@ test "an evening under way is only abandoned after a yes" {
   tab.click("Sit down to dinner")
   tab.click("Leave")
   expect tab.is_visible("8 experiments left") and tab.count(css(".experiments .entry")) == 0
+}
+
+test "a note, or having faced the host, is also worth asking about" {
+  tab = sit_down()
+  if each(true, false) { note(tab, "pim", "cup") } else { face_the_host(tab) }
+  tab.click("New language")
+  tab.click("Sit down to dinner")
+  expect tab.is_visible("Leave this table?")
 }
 
 test "a yes to leaving one evening doesn't throw away the next" {

@@ -24,3 +24,13 @@ test "each response is told with the right dishes, in the right order" {
   expect told(:is_puzzled(1)) == "He follows 1 tile, and then he’s lost."
   expect told(:is_puzzled(2)) == "He follows every tile, and waits for the rest."
 }
+
+test "each refusal is told with its own reason" {
+  expect told(:balks(:bring(0, :fox), :already_there))
+    == "He would bring the red cup to the Fox, but it’s there already."
+  expect told(:balks(:bring(5, :fox), :no_room))
+    == "He would bring the yellow jug to the Fox, but there’s no room."
+  expect told(:balks(:swap(4, 4), :same_guest))
+    == "He would swap the blue bowl with itself, but that would change nothing."
+  expect told(:finds_nothing) == "He understands, but something you named isn’t on the table."
+}
