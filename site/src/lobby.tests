@@ -102,6 +102,16 @@ test "a broken invitation says so, and a broken save starts afresh" {
   expect tab.is_visible("6 experiments left")
 }
 
+// Supper-1 also stands in for a save that can't be read, so there's nothing to save until a move.
+test "a broken save doesn't keep anyone from supper-1" {
+  tab = open_tab("/?invitation=supper-1")
+  tab.store(:local, "evening", "[1, 2")
+  tab.click("Accept the invitation")
+  say(tab, "pim")
+  tab.reload()
+  expect tab.is_visible("5 experiments left")
+}
+
 test "the rules can be read again at the table" {
   tab = sit_down()
   tab.click("How to play")
