@@ -22,33 +22,53 @@ It's written in Stet, whose pages are experimental. It has only been tried in Ch
 
 ## The rules, and what's proved
 
-These are proved for every language, table and sentence.
+These are proved for every language, table and sentence. Those about the page rest on Stet's
+experimental model of one. No proof says what the page draws.
 
 - **A grammatical sentence has one meaning,** and the waiter understands it as that. No two tiles
-  have the same syllable.
+  have the same syllable. Of any other sentence, he follows just as much as could begin a good one.
 - **The rules stay fixed for the round.** Nothing that the player does in a round changes the meal
-  and seed that its language is made from.
+  and seed that its language is made from. Each experiment is heard on the table that the last one
+  left. That the page makes its round from that seed is only tested.
 - **If a description fits several dishes, he points to just those, and moves nothing.** If both
   descriptions do, he points to both sets.
-- **Otherwise he does just what he's told,** to the dishes described, or has a reason not to. No
-  dish or tea is ever lost, and no guest has more than three dishes.
-- **Every request can be met** by a sentence that fits the rail and uses only tiles from the rack,
-  and none is met already. That holds for any round that's made. That making one always succeeds
-  is only tested.
+- **Otherwise he does just what he's told,** to the dishes described. He only refuses if a dish
+  isn't there, nothing would change, a guest would have more than three dishes, or the pouring
+  isn't from a full dish into an empty one. The obstacle that he names is a real one. No dish or
+  tea is ever lost.
+- **Every request can be met** by a sentence that fits the rail, uses only tiles from the rack, and
+  is judged right. None is met already. That holds for any round that's made, and that making one
+  succeeds is only tested.
+- **A sentence isn't changed on its way to the waiter.** The rack and "Borrow" hand the rail just
+  the tiles that were chosen, the rail takes any nine, and what's on it is what's sent to be saved.
+  That each tile has a button that works, and shows the right syllable, is only tested.
 - **Experiments are limited, and each request gets one sentence.** Nothing said can be taken back,
-  and there are no experiments once the host has asked. An answer is right just when it leaves the
-  table as the host wanted it.
+  no request can be skipped, and there are no experiments once the host has asked. An answer is
+  right just when it leaves the table as the host wanted it.
+- **No handler can get around that,** even one that's added later. The saved evening only changes by
+  a turn, or when the lobby replaces it with a different round. The lobby asks first if an
+  unfinished evening has any sentence or note. The proof stops at `save_turn` and
+  `save_new_evening`, two lines in game.stet that pass those changes to the browser's storage.
 
 ## What's only tested
 
-- That a round can be won without luck. On 20 rounds of each meal, a solver that knows what kinds
-  of grammar there are, and sees only the syllables and the waiter's responses, learns the whole
-  language with at least two experiments to spare. People may need more.
+- That a round can be won without luck. A solver that knows what kinds of grammar there are, and
+  sees only the syllables and the waiter's responses, has played all the million rounds of each meal
+  that the lobby can deal. It always learned the whole language, in at most 2 of supper's 6
+  experiments, 6 of dinner's 8 and 7 of the banquet's 10. That's slow/every_round.stet, which is run
+  by hand, and `stet test` plays 300 of each and the hardest. People may need more, and a
+  hand-written invitation can name a seed that wasn't played.
+- That each of those rounds can be made, and that repeating a remark never meets a request. The
+  same script tries them all.
+- That a seed still names the round that it used to. The tests pin 104 rounds of each meal, and
+  open a banquet that the first release saved.
 - That the grammars put their words in the intended order, and that the interpreter's account of
   them is right.
-- Which obstacle the waiter names, and how far he says that he followed a broken sentence.
-- All that the page shows and does: the drawings, the animation, the English, the notes, saving,
-  invitations, and fitting a phone.
+- Taking tiles off the rail, which is compared with a plain model.
+- That a yes in a dialog doesn't act on an evening that another tab has begun since. If two tabs
+  save within a few milliseconds, one's turn may be lost.
+- All that the page shows: the drawings, the animation, the English, the notes, saving, invitations,
+  and fitting a phone. Rounds of each meal are played to the end on the page.
 
 ## Where the brief was silent
 
@@ -58,7 +78,9 @@ These are proved for every language, table and sentence.
 - Any sentence uses up a turn, even one that's vague, broken or can't be carried out. For a broken
   one, the waiter shows the first tile that he couldn't follow.
 - Experiments build on each other, but the table is laid afresh for each request. Repeating a
-  remark never meets one, which is tested.
+  remark never meets one.
+- An invitation to the evening that's being played carries on with it. Only one evening is kept, so
+  a round starts afresh if you come back to it from another.
 - The answers are in the browser, so anyone who wants to cheat can.
 
 ## The code
@@ -68,13 +90,15 @@ It's all in site/src, with each file's tests and styles beside it.
 | Files | What they have |
 |-|-|
 | dishes, commands, grammar, waiter | The table, what can be said, and what comes of saying it |
-| meal, language, round, evening | Inventing a round, and the player's progress through it |
+| meal, language, round, evening, rail | Inventing a round, and the player's progress through it |
 | pose, choreography, narration, primer | Turning those into movement and English |
 | game, draft, performance, sharing | The page's state |
 | scene, crockery, guests, penguin, finale | The SVG drawings |
 | app, lobby, rules, stage, composer, notebook, notes, host, ending | The rest of the views |
+| linguist | The solver, which only the tests and slow/ use |
 
 Saves and invitations name a round by its seed, so a change to how rounds are made changes them too.
+If seeds.tests fails, that's what has happened.
 
 The page uses Stet's look, icons, sortable list, dialogs, menus, toasts and tooltips. It leaves out
 data_table, since the dictionary is a few picture cards with nothing to sort, and combobox, since a

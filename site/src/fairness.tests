@@ -23,3 +23,9 @@ test "so can the rounds that once looked unfair" {
   expect_fair(:dinner, [58, 34_119])
   expect_fair(:banquet, [8285, 9187, 16_160])
 }
+
+test "so can the hardest rounds that the lobby deals" {
+  expect_fair(:supper, [3635])
+  expect_fair(:dinner, [33_061])
+  expect_fair(:banquet, [3243])
+}
