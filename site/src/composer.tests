@@ -1,7 +1,7 @@
 // The rules prove that every request has a sentence. These tests see that the page can say it.
-import test_tabs { css }
+import test_tabs { css, open_tab }
 import ./meal { Meal }
-import ./playing { answer, caption, compose, on_rail, say, sit_down }
+import ./playing { answer, caption, compose, note, on_rail, say, sit_down }
 import ./round { Round }
 
 with test_tabs
@@ -54,4 +54,11 @@ test "the sentence that the rules promise meets each request on the page" {
   tab = sit_down(invitation: "{meal.name}-{seed}")
   answer(tab, sentences[0], sentences[1], sentences[2])
   expect tab.texts(css(".report small")) == ["3 of 3 requests met"]
+}
+
+test "a note in another tab leaves the sentence on the rail" {
+  (tab, other) = (sit_down(), open_tab("/"))
+  compose(tab, "jom pim gul")
+  note(other, "pim", "cup")
+  expect on_rail(tab) == "jom pim gul" and tab.texts(css(".sentence .gloss")) == ["cup"]
 }
