@@ -1,7 +1,7 @@
 // The rules prove that every request has a sentence. These tests see that the page can say it.
-import test_tabs { css, open_tab }
+import test_tabs { BrowserTab, css, open_tab }
 import ./meal { Meal }
-import ./playing { answer, caption, compose, note, on_rail, say, sit_down }
+import ./playing { answer, caption, compose, face_the_host, note, on_rail, say, sit_down }
 import ./round { Round }
 
 with test_tabs
@@ -61,4 +61,46 @@ test "a note in another tab leaves the sentence on the rail" {
   compose(tab, "jom pim gul")
   note(other, "pim", "cup")
   expect on_rail(tab) == "jom pim gul" and tab.texts(css(".sentence .gloss")) == ["cup"]
+}
+
+type Errand = note | rub_out | reload | replay | read_rules | invite | look_at_meals | put_off_host
+
+fn run(errand: Errand, tab: BrowserTab) {
+  match errand {
+    :note => note(tab, "ruk", "bowl")
+    :rub_out => note(tab, "pim", "no idea")
+    :reload => tab.reload()
+    :replay => tab.click("Replay remark 2")
+    :read_rules => for label in ["How to play", "Back to the table"] { tab.click(label) }
+    :invite => tab.click("Invite a friend")
+    :look_at_meals => for label in ["New language", "Back to my table"] { tab.click(label) }
+    :put_off_host => for label in ["Face the host", "Not yet"] { tab.click(label) }
+  }
+}
+
+test "nothing that leaves the turn unspent, in this tab or another, disturbs the rail" {
+  set_time_limit(2m)
+  (errand, is_elsewhere) = (each(Errand.all), each(false, true))
+
+  // The rail isn't saved, so it doesn't outlast its own tab's reload.
+  if errand == :reload and not is_elsewhere { return }
+  (tab, other) = (sit_down(), open_tab("/"))
+  note(tab, "pim", "cup")
+  compose(tab, "jom pim gul")
+  run(errand, if is_elsewhere { other } else { tab })
+  expect on_rail(tab) == "jom pim gul"
+}
+
+test "the rail is cleared once its turn has gone, whichever tab moved on" {
+  set_time_limit(2m)
+  (tab, other) = (sit_down(), open_tab("/"))
+  compose(tab, "jom pim gul")
+  mover = if each(false, true) { other } else { tab }
+  match each("speak", "face the host", "leave") {
+    "speak" => say(mover, "pim")
+    "face the host" => face_the_host(mover)
+    else => for label in ["New language", "Sit down to supper"] { mover.click(label) }
+  }
+
+  expect tab.count(css(".prompt")) == 1 and on_rail(tab) == ""
 }
