@@ -9,7 +9,7 @@ import ./round { Round }
 // This dresses the set until a first evening has begun.
 const rehearsal = Evening(Invitation { meal: :supper, seed: 1 })
 
-live saved = storage.slot("evening", rehearsal, on.outside_change: clear_the_stage())
+live saved = storage.slot("evening", rehearsal, on.outside_change: performance.stop())
 
 pub live has_begun = @saved.found is not none
 pub live progress = @saved.value
@@ -40,14 +40,15 @@ fn save_new_evening(chosen: Invitation) { @saved.change(it => reseat(edit it, ch
 
 pub fn note(tile: Tile, meaning: Tile?) { _ = save_turn(:note(tile, meaning)) }
 
-fn clear_the_stage() {
+// A half-made sentence lasts until its turn has gone, in this tab or another. Notes don't matter.
+task clear_the_rail {
+  restart on @invitation, @progress.stage, @progress.experiments.size, @progress.answers.size
+
   draft.clear()
-  performance.stop()
 }
 
 pub fn begin(chosen: Invitation) {
   save_new_evening(chosen)
-  draft.clear()
   play_remarks()
 }
 
@@ -58,14 +59,13 @@ pub fn play_remarks() {
   }))
 }
 
-// The half-made sentence and the replay both belong to the table that's being cleared.
+// A replay belongs to the table that's being cleared.
 pub fn move_on() {
   _ = save_turn(:move_on)
-  clear_the_stage()
+  performance.stop()
 }
 
 pub fn speak() {
   if not save_turn(:speak(draft.sentence)) { return }
-  draft.clear()
   if @latest is some(exchange) { performance.play([Act { exchange, is_replay: false }]) }
 }
