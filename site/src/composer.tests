@@ -104,3 +104,26 @@ test "the rail is cleared once its turn has gone, whichever tab moved on" {
 
   expect tab.count(css(".prompt")) == 1 and on_rail(tab) == ""
 }
+
+test "keys reach the rail only once whatever was open over the page has closed" {
+  set_time_limit(2m)
+  tab = sit_down()
+  compose(tab, "jom pim gul")
+  for click in each<List<Text>>(
+    ["How to play"],
+    ["Face the host"],
+    ["Note on pim"],
+    [css(".notebook .picker", text: "bok")],
+    ["Note on pim", css(".question")],
+  ) {
+    tab.click(click)
+  }
+
+  for key in ["backspace", "delete", "b", "backspace", "down", "home", "backspace", "escape"] {
+    tab.press(key)
+    expect on_rail(tab) == "jom pim gul"
+  }
+
+  tab.press("backspace")
+  expect on_rail(tab) == "jom pim"
+}
