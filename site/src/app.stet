@@ -10,6 +10,7 @@ import ./game
 import ./host { HostCard }
 import ./lobby { Lobby }
 import ./notebook { Notebook }
+import ./notes
 import ./rules { Rules, blurb }
 import ./sharing
 import ./stage { Stage }
@@ -37,11 +38,13 @@ task set_the_scene {
   if not game.has_begun { game.play_remarks() }
 }
 
+// A dialog keeps its keys to itself, but the guess picker doesn't.
+fn take_back_a_tile() {
+  if not lobby.is_open and not notes.is_picker_open() { draft.remove_last() }
+}
+
 view Page() {
-  <div
-    class="page dark"
-    on.keydown={if event.key == "Backspace" and not lobby.is_open { draft.remove_last() }}
-  >
+  <div class="page dark" on.keydown={if event.key == "Backspace" { take_back_a_tile() }}>
     <header>
       <h1>"Until the Interpreter Returns"</h1>
       if not lobby.is_open { <Toolbar/> }

@@ -42,6 +42,8 @@ pub view GuessPicker(tile: Tile, children: view(), ...menus.Select) {
   </menus.Select>
 }
 
+pub fn is_picker_open() -> Bool { not Window.find(".guesses .choices", "").is_empty() }
+
 view Choices(tile: Tile) {
   live guess = game.guess(tile)
 
