@@ -1,4 +1,4 @@
-import test_tabs { css, open_tab, wait }
+import test_tabs { css, open_tab, role, wait }
 import ./playing { compose, drawn_in, face_the_host, on_rail, say, sit_down }
 
 with test_tabs
@@ -94,4 +94,16 @@ test "a swap may be asked for either way round, but tea poured the wrong way is 
   marks =
     List.filled_by(3, i => tab.attribute(css(".answers li:nth-child({i + 1}) .mark"), "aria-label"))
   expect marks == [some("Wrong"), some("Right"), some("Wrong")]
+}
+
+test "a guess that's being picked as the verdict comes is noted, and the verdict stays" {
+  tab = sit_down()
+  face_the_host(tab)
+  compose(tab, "wum ruk gul tam nok yub")
+  tab.click("Say it")
+  tab.press_in("Note on wum", "enter")
+  tab.focus(role(:option, "blue"))
+  wait(5s)
+  tab.press("enter")
+  expect tab.texts("Note on wum") == ["blue"] and tab.texts(css(".verdict b")) == ["Right."]
 }
