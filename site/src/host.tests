@@ -107,3 +107,25 @@ test "a guess that's being picked as the verdict comes is noted, and the verdict
   tab.press("enter")
   expect tab.texts("Note on wum") == ["blue"] and tab.texts(css(".verdict b")) == ["Right."]
 }
+
+test "the verdict takes the focus from nothing that the player has gone on to" {
+  set_time_limit(2m)
+  tab = sit_down()
+  face_the_host(tab)
+  compose(tab, "pim")
+  tab.click("Say it")
+  elsewhere = each("Note on wum", "Replay remark 1", "New language", css("#notebook"))
+  tab.focus(elsewhere)
+  wait(5s)
+  expect tab.is_visible("Next request") and tab.is_focused(elsewhere)
+}
+
+test "a player who waits for the verdict, or skips to it, can go on with Enter" {
+  tab = sit_down()
+  face_the_host(tab)
+  compose(tab, "pim")
+  tab.press_in("Say it", "enter")
+  if each(true, false) { wait(5s) } else { tab.press_in("Skip", "enter") }
+  tab.press("enter")
+  expect tab.is_visible("Request 2 of 3")
+}
