@@ -91,11 +91,23 @@ view RequestCard(course: Int, request: Request) {
         </b>
         {if is_right { praise[course] } else { regrets[course] }}
       </p>
-      <button class="primary" autofocus on.click={move_on()}>
-        if course + 1 < request_count { "Next request" } else { "Finish the meal" }
-      </button>
+      <MoveOnButton is_last={course + 1 == request_count}/>
     } else {
       <p class="wish">"“I should like {describe_wish(request.laid, request.wanted)}.”"</p>
     }
   </div>
+}
+
+view MoveOnButton(is_last: Bool) {
+  // This appears seconds after the answer. By then the player may be using another control, and
+  // `autofocus` would turn their next key into a press of this one.
+  task offer_focus {
+    await next_draw()
+    is_busy = not Window.find(":focus:not(:disabled, .page, #request)", "id").is_empty()
+    if not is_busy { Window.focus("move-on") }
+  }
+
+  <button id="move-on" class="primary" on.click={move_on()}>
+    if is_last { "Finish the meal" } else { "Next request" }
+  </button>
 }
