@@ -129,3 +129,16 @@ test "a player who waits for the verdict, or skips to it, can go on with Enter" 
   tab.press("enter")
   expect tab.is_visible("Request 2 of 3")
 }
+
+test "a yes to giving up one experiment doesn't give up the six of a fresh start" {
+  (tab, other) = (sit_down(), open_tab("/"))
+  for _ in 0..5 { say(tab, "pim") }
+  tab.click("Face the host")
+  other.click("New language")
+  other.click("Sit down to dinner")
+  other.click("Leave")
+  other.visit("/?invitation=supper-1")
+  other.click("Accept the invitation")
+  tab.click("I’m ready")
+  expect other.is_visible("6 experiments left")
+}
