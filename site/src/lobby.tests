@@ -1,4 +1,4 @@
-import test_tabs { css, open_tab, role, wait }
+import test_tabs { BrowserTab, css, open_tab, role, wait }
 import ./playing { caption, drawn_in, face_the_host, first_table, note, say, sit_down }
 
 with test_tabs
@@ -133,4 +133,35 @@ test "an invitation with an outlandish seed can still be played" {
   tab.click("Accept the invitation")
   tab.reload()
   expect tab.is_visible("8 experiments left")
+}
+
+type Meanwhile = notes | experiments | faces_the_host | leaves | starts_afresh
+
+fn act_out(meanwhile: Meanwhile, tab: BrowserTab) {
+  match meanwhile {
+    :notes => note(tab, "pim", "cup")
+    :experiments => say(tab, "ruk")
+    :faces_the_host => face_the_host(tab)
+    :leaves => for label in ["New language", "Sit down to dinner", "Leave"] { tab.click(label) }
+    :starts_afresh => {
+      act_out(:leaves, tab)
+      tab.visit("/?invitation=supper-1")
+      tab.click("Accept the invitation")
+    }
+  }
+}
+
+test "no yes acts on an evening that has changed since the question was asked" {
+  set_time_limit(2m)
+  (tab, other) = (sit_down(), open_tab("/"))
+  say(tab, "pim")
+  (asking, yes) = each<(List<Text>, Text)>(
+    (["Face the host"], "I’m ready"),
+    (["New language", "Sit down to the banquet"], "Leave"),
+  )
+  for label in asking { tab.click(label) }
+  act_out(each(Meanwhile.all), other)
+  saved = other.stored(:local, "evening")
+  tab.click(yes)
+  expect saved is not none and tab.stored(:local, "evening") == saved
 }
