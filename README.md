@@ -65,7 +65,7 @@ experimental model of one. No proof says what the page draws.
 - That the grammars put their words in the intended order, and that the interpreter's account of
   them is right.
 - Taking tiles off the rail, which is compared with a plain model.
-- That a yes in a dialog doesn't act on an evening that another tab has begun since. If two tabs
+- That a yes in a dialog doesn't act on an evening that another tab has changed since. If two tabs
   save within a few milliseconds, one's turn may be lost.
 - All that the page shows: the drawings, the animation, the English, the notes, saving, invitations,
   and fitting a phone. Rounds of each meal are played to the end on the page.

@@ -38,7 +38,8 @@ fn move_on() {
 action face_the_host() {
   skip if running
 
-  (left, seated_at) = (game.progress.experiments_left(), copy game.progress.invitation)
+  asked_about = copy game.progress
+  left = asked_about.experiments_left()
   detail =
     "You’ll give up {left.with_noun("experiment", "experiments")}, but you’ll keep your notebook."
   is_sure = left == 0
@@ -50,9 +51,7 @@ action face_the_host() {
     )
 
   // Another tab may have moved on meanwhile, and the yes wasn't about whatever came next.
-  if is_sure and game.progress.invitation == seated_at and game.progress.stage == :experimenting {
-    move_on()
-  }
+  if is_sure and game.progress == asked_about { move_on() }
 }
 
 view Allowance() {

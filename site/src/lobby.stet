@@ -28,9 +28,9 @@ fn leave() {
 action attend(chosen: Invitation) {
   skip if running
 
-  seated_at = copy game.progress.invitation
-  if game.has_begun and chosen == seated_at { return leave() }
+  if game.has_begun and chosen == game.progress.invitation { return leave() }
   if game.progress.is_under_way() {
+    asked_about = copy game.progress
     is_sure = await dialog.confirm(
       "Leave this table?",
       detail: "Your notebook for {game.current.language.name} will be lost.",
@@ -39,8 +39,8 @@ action attend(chosen: Invitation) {
       is_destructive: true,
     )
 
-    // Another tab may have begun a new evening meanwhile, and the yes wasn't about that.
-    if not is_sure or game.progress.invitation != seated_at { return }
+    // Another tab may have played on or begun a new evening, and the yes wasn't about that.
+    if not is_sure or game.progress != asked_about { return }
   }
 
   game.begin(chosen)
