@@ -1,3 +1,5 @@
+import ./round { Round }
+
 fn invented(meal: Meal, seed: Int) -> Language {
   var rng = random.new(seed)
   Language.invent(meal, edit rng)
@@ -29,3 +31,8 @@ test "languages differ in their words and in their order" {
 
 expect name_from("kalu") == "Kalunese"
 expect name_from("drovek") == "Drovekian"
+
+test "banquet-765 and dinner-298 have names that can be sent to a friend" {
+  expect Round(:banquet, 765).language.name != "Rapenese"
+  expect Round(:dinner, 298).language.name != "Homonese"
+}
