@@ -36,3 +36,21 @@ test "banquet-765 and dinner-298 have names that can be sent to a friend" {
   expect Round(:banquet, 765).language.name != "Rapenese"
   expect Round(:dinner, 298).language.name != "Homonese"
 }
+
+const coarse_words = """
+  anal anus cock coon cum cunt dago dick fag fuck homo kike nazi nig pedo piss porn rape sex shit
+  slut tit
+  """
+
+// Only the start of a name counts, since Frapelian is as innocent as a grape.
+test "no two syllables of an accent make an offensive name" {
+  for accent in accents {
+    for first in accent.words() {
+      for second in accent.words() {
+        if second == first { continue }
+        name = name_from(first + second).lower_ascii()
+        expect coarse_words.words().list().filter(word => name.starts_with(word)) == []
+      }
+    }
+  }
+}
