@@ -66,7 +66,15 @@ pub fn Language.invent(meal: Meal, edit rng: Rng) -> Language {
   Language { name, grammar: invent_grammar(meal, edit rng), syllables }
 }
 
-fn name_from(sounds: Str) -> Text {
+// Two pairs of syllables spell something offensive in English, so they're turned round.
+table polite(pair: Str) -> Str {
+  "rape" => "pera"
+  "homo" => "moho"
+  else   => pair
+}
+
+fn name_from(pair: Str) -> Text {
+  sounds = polite(pair)
   suffix = if sounds.bytes.last() is some('a' | 'e' | 'i' | 'o' | 'u') { "nese" } else { "ian" }
   "{sounds[..1].upper_ascii()}{sounds[1..]}{suffix}"
 }
