@@ -69,3 +69,12 @@ test "a banquet's dictionary has both families, and a note on either ending can 
     "The cup, Owl and Hare take “ven” for what goes, and “ula” for where it goes.",
   ]
 }
+
+test "a long wrong guess isn't hidden behind the dictionary's next picture" {
+  tab = sit_down()
+  tab.resize(360, 740)
+  note(tab, "pim", "yellow")
+  answer(tab, "nok", "pim", "pim")
+  correction = tab.bounding_box(css(".words .noted"))
+  expect not tab.bounding_boxes(css(".words .pictogram")).any(box => box.overlaps(correction))
+}
