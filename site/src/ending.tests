@@ -1,4 +1,6 @@
-import test_tabs { css }
+import json
+import test_tabs { css, open_tab }
+import ./evening { Evening, Invitation }
 import ./playing { answer, note, say, sit_down }
 
 with test_tabs
@@ -77,4 +79,30 @@ test "a long wrong guess isn't hidden behind the dictionary's next picture" {
   answer(tab, "nok", "pim", "pim")
   correction = tab.bounding_box(css(".words .noted"))
   expect not tab.bounding_boxes(css(".words .pictogram")).any(box => box.overlaps(correction))
+}
+
+// A finished banquet, in which the player took every tile to mean the same thing.
+fn finished_with(guess: Tile) -> Evening {
+  var evening = Evening(Invitation { meal: :banquet, seed: 1 })
+  for tile in all_tiles { evening.note(tile, guess) }
+  for _ in 0..request_count {
+    evening.move_on()
+    expect evening.speak([guess])
+  }
+
+  evening.move_on()
+  evening
+}
+
+test "nothing in the dictionary overlaps, whatever was guessed and however wide the window" {
+  set_time_limit(2m)
+  tab = open_tab("/")
+  tab.resize(each(320, 390, 660, 1100, 1440), 800)
+  for guess in all_tiles {
+    tab.store(:local, "evening", json.encode(finished_with(guess)))
+    boxes = tab.bounding_boxes(css(".words li > *, .primer"))
+    expect boxes.size == 3 * all_tiles.size + 1
+    for i, box in boxes { expect not boxes[..i].any(earlier => earlier.overlaps(box)) }
+    expect not tab.overflows_horizontally(css(".words .noted"))
+  }
 }
