@@ -37,7 +37,13 @@ ol li { display: flex; align-items: center; gap: 0.6rem }
   list-style: none;
 }
 
-.words li { display: grid; grid-template-rows: auto auto 1rem; gap: 0.15rem; text-align: center }
+.words li {
+  display: grid;
+  grid-template-rows: auto auto minmax(1rem, 1fr);
+  gap: 0.15rem;
+  text-align: center;
+}
+
 .words :global(.pictogram) { justify-self: center }
 .noted { align-self: start; color: var(--wrong); font: 700 0.75rem/1rem var(--font-sans) }
 .noted.right { color: var(--right) }
