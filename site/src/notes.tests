@@ -53,3 +53,10 @@ test "Backspace while picking a guess leaves the sentence alone" {
   tab.press("backspace")
   expect on_rail(tab) == "jom pim gul"
 }
+
+test "at a banquet, noting one family's ending leaves that meaning open for the other's" {
+  tab = sit_down(invitation: "banquet-1")
+  note(tab, "ven", "-what")
+  tab.click("Note on oru")
+  expect tab.count(css(".choice")) == 16 and tab.texts(css(".choice.taken")) == []
+}
