@@ -1,5 +1,7 @@
 import test_tabs { css, role }
+import ./meal { Meal }
 import ./playing { caption, compose, note, on_rail, say, sit_down }
+import ./round { Round }
 
 with test_tabs
 
@@ -59,4 +61,19 @@ test "at a banquet, noting one family's ending leaves that meaning open for the 
   note(tab, "ven", "-what")
   tab.click("Note on oru")
   expect tab.count(css(".choice")) == 16 and tab.texts(css(".choice.taken")) == []
+}
+
+test "right notes never gray out a right guess, and in the end they gray out all the others" {
+  set_time_limit(2m)
+  meal = each(Meal.supper, Meal.banquet)
+  language = Round(meal, 1).language
+  tab = sit_down(invitation: "{meal.name}-1")
+  rack = language.rack()
+  for i, tile in rack {
+    tab.click("Note on {language.syllable(tile)}")
+    grayed = tab.texts(css(".choice.taken"))
+    expect not grayed.has(gloss(tile))
+    if i == rack.size - 1 { expect grayed.size == 14 }
+    tab.click(role(:option, gloss(tile)))
+  }
 }
