@@ -44,6 +44,13 @@ pub view GuessPicker(tile: Tile, children: view(), ...menus.Select) {
 
 pub fn is_picker_open() -> Bool { not Window.find(".guesses .choices", "").is_empty() }
 
+// Whether the notes on the other tiles leave no room for this meaning. A banquet has each ending
+// twice.
+fn is_used_up(meaning: Tile, tile: Tile) -> Bool {
+  room = game.current.language.rack().count(other => other.gist() == meaning)
+  game.progress.notes.count((other, noted) => other != tile and noted == meaning) >= room
+}
+
 view Choices(tile: Tile) {
   live guess = game.guess(tile)
 
@@ -52,7 +59,7 @@ view Choices(tile: Tile) {
     for meaning in all_tiles if meaning == meaning.gist() key meaning {
       <menus.Option
         class="choice kind-{kind_of(meaning)}"
-        class.taken={game.progress.notes.any((other, noted) => other != tile and noted == meaning)}
+        class.taken={is_used_up(meaning, tile)}
         selected={@guess == meaning}
         on.click={game.note(tile, meaning)}
       >
