@@ -77,3 +77,10 @@ test "right notes never gray out a right guess, and in the end they gray out all
     tab.click(role(:option, gloss(tile)))
   }
 }
+
+test "tabbing to a tile lights it up too" {
+  tab = sit_down()
+  tab.press_in("Note on sib", "tab")
+  expect tab.is_focused(css(".rack .tile", text: "tam"))
+  expect tab.texts(css(".notebook .spotlit")) == ["tam", "tam", "tam"]
+}
