@@ -84,3 +84,18 @@ test "tabbing to a tile lights it up too" {
   expect tab.is_focused(css(".rack .tile", text: "tam"))
   expect tab.texts(css(".notebook .spotlit")) == ["tam", "tam", "tam"]
 }
+
+test "Tab lights up each tile of the rack in turn, and none once it has left" {
+  tab = sit_down()
+  overheard = tab.texts(css(".notebook .syllable"))
+  tab.focus(css(".rack li:first-child .tile"))
+  for syllable in tab.texts(css(".rack .tile")) {
+    // Each tile has two stops: itself, and its note.
+    for _ in 0..2 {
+      expect tab.texts(css(".notebook .spotlit")) == overheard.filter(word => word == syllable)
+      tab.press("tab")
+    }
+  }
+
+  expect tab.is_focused("Face the host") and tab.count(css(".spotlit")) == 0
+}
