@@ -54,7 +54,12 @@ fn speak() {
 view RackTile(tile: Tile) {
   live guess = game.guess(tile)
 
-  <li on.pointerenter={spotlight(tile)} on.pointerleave={spotlight(none)}>
+  <li
+    on.pointerenter={spotlight(tile)}
+    on.pointerleave={spotlight(none)}
+    on.focusin={spotlight(tile)}
+    on.focusout={spotlight(none)}
+  >
     <TileButton tile={tile}/>
     <GuessPicker
       tile={tile}

@@ -8,7 +8,7 @@ import ./guests { Portrait }
 import ./language { all_tiles }
 import ./narration { gloss }
 
-// Resting the pointer on a tile lights it up in every sentence.
+// Resting the pointer or the focus on a tile lights it up in every sentence.
 var spotlit: Tile? = none
 
 pub fn spotlight(tile: Tile?) { @spotlit = tile }
