@@ -25,7 +25,7 @@ claim never uses evening.reseat except [game.save_new_evening]
 claim never uses game.save_new_evening except [lobby.attend]
 
 claim before game.save_new_evening(_) {
-  Evening.is_under_way returned false or dialog.confirm returned true
+  Evening.is_under_way(game.progress) returned false or dialog.confirm returned true
 }
 
 // What's recorded is what was on the rail.

@@ -76,6 +76,7 @@ pub fn Evening.speak(edit self, sentence: [Tile]) -> Bool {
   claim result == (has_turn and not sentence.is_empty())
   claim result == (old @may_speak() and not sentence.is_empty())
   claim result or identical(self, old self)
+  claim identical(@notes, old @notes)
   claim if result and old @stage == :asked {
     @stage == :judged and @answers == old @answers + [sentence]
   }
@@ -130,6 +131,14 @@ pub fn Evening.play(edit self, turn: Turn) -> Bool {
   } else {
     @experiments == old @experiments and @answers == old @answers
   }
+
+  // No guess is lost but the one that's being changed.
+  claim every tile: Tile {
+    turn is :note(noted, _) and noted == tile or @notes.get(tile) == old @notes.get(tile)
+  }
+
+  // Experiments are only given up by moving on.
+  claim if old @stage == :experimenting { (@stage == :experimenting) == (turn != :move_on) }
 
   match turn {
     :note(tile, guess) => @note(tile, guess)
@@ -204,6 +213,16 @@ pub fn Evening.table_now(self, round: Round) -> Table {
   // When the host asks, it's the table that the answer will be judged on.
   claim if @stage == :asked {
     @course() == @answers.size and result == round.requests[@answers.size].laid
+  }
+
+  // Until then, it's the one that the next experiment will be heard on.
+  claim if @stage == :experimenting {
+    result
+      == if @experiments.is_empty() {
+        round.laid
+      } else {
+        @experiments_heard(round)[@experiments.size - 1].after
+      }
   }
 
   course = @course() else return @experiments_heard(round).last()?.after else round.laid
