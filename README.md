@@ -20,6 +20,16 @@ It's written in Stet, whose pages are experimental. It has only been tried in Ch
     stet prove          # proves the claims
     stet release        # writes the site to site/dist, to be served at the top of a site
 
+## Questions for the owner
+
+- **Should each round keep its own save?** Only one evening is kept. Taking up another loses its
+  notebook, without a question if it's finished. Going back to it by a link then starts it afresh,
+  with all its experiments, in a language that the player has already seen.
+- **Should a half-made sentence be saved?** A reload empties the rail. It costs no turn.
+- **Should two syllables be replaced?** In one or two rounds in a hundred, a remark has "ra pe" or
+  "ho mo" side by side, as in supper-159. Replacing them would respell tiles in a fifth of all
+  rounds, including those that people have saved or shared.
+
 ## The rules, and what's proved
 
 These are proved for every language, table and sentence. Those about the page rest on Stet's
@@ -44,10 +54,11 @@ experimental model of one. No proof says what the page draws.
   That each tile has a button that works, and shows the right syllable, is only tested.
 - **Experiments are limited, and each request gets one sentence.** Nothing said can be taken back,
   no request can be skipped, and there are no experiments once the host has asked. An answer is
-  right just when it leaves the table as the host wanted it.
-- **No handler can get around that,** even one that's added later. The saved evening only changes by
-  a turn, or when the lobby replaces it with a different round. The lobby asks first if an
-  unfinished evening has any sentence or note. The proof stops at `save_turn` and
+  right just when it leaves the table as the host wanted it. A note costs no experiment, and a
+  guess stays until the player changes it.
+- **No handler can get around that within an evening,** even one that's added later. The saved
+  evening only changes by a turn, or when the lobby replaces it with a different round. The lobby
+  asks first if an unfinished evening has any sentence or note. The proof stops at `save_turn` and
   `save_new_evening`, two lines in game.stet that pass those changes to the browser's storage.
 
 ## What's only tested
@@ -64,7 +75,10 @@ experimental model of one. No proof says what the page draws.
   open a banquet that the first release saved.
 - That the grammars put their words in the intended order, and that the interpreter's account of
   them is right.
-- Taking tiles off the rail, which is compared with a plain model.
+- Taking tiles off the rail, which is compared with a plain model, and that the page leaves a
+  half-made sentence there until its turn has gone.
+- That the page asks before the player gives up experiments to face the host.
+- That no language's name begins with a word from a short list of offensive ones.
 - That a yes in a dialog doesn't act on an evening that another tab has changed since. If two tabs
   save within a few milliseconds, one's turn may be lost.
 - All that the page shows: the drawings, the animation, the English, the notes, saving, invitations,
@@ -79,8 +93,8 @@ experimental model of one. No proof says what the page draws.
   one, the waiter shows the first tile that he couldn't follow.
 - Experiments build on each other, but the table is laid afresh for each request. Repeating a
   remark never meets one.
-- An invitation to the evening that's being played carries on with it. Only one evening is kept, so
-  a round starts afresh if you come back to it from another.
+- An invitation to the evening that's being played carries on with it.
+- The guess picker grays out a meaning that other tiles have used up, but it can still be chosen.
 - The answers are in the browser, so anyone who wants to cheat can.
 
 ## The code
