@@ -1,3 +1,5 @@
+import test_tabs { css }
+import ./playing { face_the_host, say, sit_down }
 import ./round { Round }
 
 fn invented(meal: Meal, seed: Int) -> Language {
@@ -35,6 +37,17 @@ expect name_from("drovek") == "Drovekian"
 test "banquet-765 and dinner-298 have names that can be sent to a friend" {
   expect Round(:banquet, 765).language.name != "Rapenese"
   expect Round(:dinner, 298).language.name != "Homonese"
+}
+
+test "supper-159's remarks can be sent to a friend" with test_tabs {
+  tab = sit_down(invitation: "supper-159")
+  expect tab.texts(css(".remarks li:nth-child(1) .syllable")).join(" ") == "bo ge wa ru pe fi"
+  expect tab.texts(css(".remarks .outcome"))[0] == "He brings the blue bowl to the Fox."
+  expect tab.texts(css(".remarks li:nth-child(4) .syllable")).join(" ") == "lu nu ye ru da ha fi"
+  expect tab.is_visible("Overheard in Rukanese")
+  face_the_host(tab)
+  say(tab, "bo ge wa ru zu fi")
+  expect tab.texts(css(".verdict b")) == ["Right."]
 }
 
 const coarse_words = """
