@@ -55,15 +55,26 @@ const coarse_words = """
   slut tit
   """
 
-// Only the start of a name counts, since Frapelian is as innocent as a grape.
-test "no two syllables of an accent make an offensive name" {
+// Only the start counts, since "fra pel" is as innocent as a grape.
+fn is_coarse(text: Str) -> Bool {
+  coarse_words.words().list().any(word => text.starts_with(word))
+}
+
+test "no two syllables of an accent are offensive, side by side or as a name" {
   for accent in accents {
     for first in accent.words() {
       for second in accent.words() {
         if second == first { continue }
-        name = name_from(first + second).lower_ascii()
-        expect coarse_words.words().list().filter(word => name.starts_with(word)) == []
+        readings: List<Text> = [first + second, name_from(first + second).lower_ascii()]
+        expect readings.filter(reading => is_coarse(reading)) == []
       }
     }
   }
+}
+
+test "a language's tiles all come from one accent" (meal: Meal, seed: Int) {
+  language = invented(meal, seed)
+  expect accents.any(accent => {
+    all_tiles.all(tile => accent.words().list().has(language.syllable(tile)))
+  })
 }
