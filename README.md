@@ -26,9 +26,6 @@ It's written in Stet, whose pages are experimental. It has only been tried in Ch
   notebook, without a question if it's finished. Going back to it by a link then starts it afresh,
   with all its experiments, in a language that the player has already seen.
 - **Should a half-made sentence be saved?** A reload empties the rail. It costs no turn.
-- **Should two syllables be replaced?** In one or two rounds in a hundred, a remark has "ra pe" or
-  "ho mo" side by side, as in supper-159. Replacing them would respell tiles in a fifth of all
-  rounds, including those that people have saved or shared.
 
 ## The rules, and what's proved
 
@@ -78,7 +75,8 @@ experimental model of one. No proof says what the page draws.
 - Taking tiles off the rail, which is compared with a plain model, and that the page leaves a
   half-made sentence there until its turn has gone.
 - That the page asks before the player gives up experiments to face the host.
-- That no language's name begins with a word from a short list of offensive ones.
+- That no language's name, and no two of its tiles read together, begin with a word from a short
+  list of offensive ones.
 - That a yes in a dialog doesn't act on an evening that another tab has changed since. If two tabs
   save within a few milliseconds, one's turn may be lost.
 - All that the page shows: the drawings, the animation, the English, the notes, saving, invitations,

@@ -6,7 +6,7 @@ import ./meal { Meal }
 
 // A language takes all its syllables from one of these, which gives it a sound of its own.
 const accents: List<Text> = [
-  "ka lu mi mo pe ra su ti vo wa ye zu ho fi ge bo da nu ki le",
+  "ka lu mi mo pe ru su ti vo wa ye zu ha fi ge bo da nu ki le",
   "dro vek zul kra mov tesh bri gan osk pel sko yev nur ish lod fra zim ket",
   "ael wyn lir sho fae nim oru thi vel eth mae rho ula syl ven dai quo ith",
   "bok tam gul pim zeb nok dak wum fip lom yub kel mub ruk sib jom teg vop",
@@ -66,15 +66,7 @@ pub fn Language.invent(meal: Meal, edit rng: Rng) -> Language {
   Language { name, grammar: invent_grammar(meal, edit rng), syllables }
 }
 
-// Two pairs of syllables spell something offensive in English, so they're turned round.
-table polite(pair: Str) -> Str {
-  "rape" => "pera"
-  "homo" => "moho"
-  else   => pair
-}
-
-fn name_from(pair: Str) -> Text {
-  sounds = polite(pair)
+fn name_from(sounds: Str) -> Text {
   suffix = if sounds.bytes.last() is some('a' | 'e' | 'i' | 'o' | 'u') { "nese" } else { "ian" }
   "{sounds[..1].upper_ascii()}{sounds[1..]}{suffix}"
 }

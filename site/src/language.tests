@@ -35,8 +35,13 @@ expect name_from("kalu") == "Kalunese"
 expect name_from("drovek") == "Drovekian"
 
 test "banquet-765 and dinner-298 have names that can be sent to a friend" {
-  expect Round(:banquet, 765).language.name != "Rapenese"
-  expect Round(:dinner, 298).language.name != "Homonese"
+  expect Round(:banquet, 765).language.name == "Rupenese"
+  expect Round(:dinner, 298).language.name == "Hamonese"
+}
+
+test "dinner-2 has longer syllables that end in ho" {
+  language = Round(:dinner, 2).language
+  expect language.syllable(:guest(:fox)) == "sho" and language.syllable(:verb(:bring)) == "rho"
 }
 
 test "supper-159's remarks can be sent to a friend" with test_tabs {

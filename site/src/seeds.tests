@@ -67,9 +67,9 @@ fn pinned_seeds() -> List<Int> {
 test "each meal's seeds give the rounds that they always have" {
   set_time_limit(2m)
   (meal, pinned) = each(
-    (Meal.supper, "14913d412b5195f0"),
-    (Meal.dinner, "d8cc12fb0a4d48d1"),
-    (Meal.banquet, "5c319ea2724584ed"),
+    (Meal.supper, "a7c49343fe95efb3"),
+    (Meal.dinner, "1d6b57ed0e09efbd"),
+    (Meal.banquet, "928843639ced7d66"),
   )
   expect fingerprint(meal, pinned_seeds()) == pinned
 }
