@@ -112,6 +112,14 @@ test "a broken save doesn't keep anyone from supper-1" {
   expect tab.is_visible("5 experiments left")
 }
 
+test "after a broken save, supper-1 is still there after a reload without a move" {
+  tab = open_tab("/?invitation=supper-1")
+  tab.store(:local, "evening", "[1, 2")
+  tab.click("Accept the invitation")
+  tab.reload()
+  expect tab.is_visible("6 experiments left")
+}
+
 test "the rules can be read again at the table" {
   tab = sit_down()
   tab.click("How to play")
