@@ -1,5 +1,6 @@
 import test_tabs { BrowserTab, css, open_tab, role, wait }
 import ./playing { caption, drawn_in, face_the_host, first_table, note, say, sit_down }
+import ./round { Round }
 
 with test_tabs
 
@@ -118,6 +119,17 @@ test "after a broken save, supper-1 is still there after a reload without a move
   tab.click("Accept the invitation")
   tab.reload()
   expect tab.is_visible("6 experiments left")
+}
+
+test "whatever was saved before, every tab has the table that the player sat down to" {
+  set_time_limit(2m)
+  (meal, seed) = each((Meal.supper, 1), (Meal.supper, 0), (Meal.dinner, 1))
+  tab = open_tab("/?invitation={meal.name}-{seed}")
+  tab.store(:local, "evening", each<Text?>(none, "", "null", `{"invitation":7}`))
+  tab.click("Accept the invitation")
+  other = open_tab("/")
+  expect other.is_visible("Overheard in {Round(meal, seed).language.name}")
+  expect other.is_visible("{meal.experiments} experiments left")
 }
 
 test "the rules can be read again at the table" {
