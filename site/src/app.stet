@@ -7,6 +7,7 @@ import ./draft
 import ./ending { Dictionary, Report }
 import ./evening { Evening }
 import ./game
+import ./guestbook { Guestbook }
 import ./host { HostCard }
 import ./lobby { Lobby }
 import ./notebook { Notebook }
@@ -16,10 +17,10 @@ import ./sharing
 import ./stage { Stage }
 
 // These cover every handler, even one that's added later. The saved evening only changes by way of
-// `Evening.play` and `reseat`, which have claims of their own.
+// `Evening.play` and `Guestbook.sit_down`, which have claims of their own.
 claim never uses Storage.set except [game.save_turn, game.save_new_evening]
-claim never uses Evening.new except [evening.reseat]
-claim never uses evening.reseat except [game.save_new_evening]
+claim never uses Evening.new except [Guestbook.sit_down]
+claim never uses Guestbook.sit_down except [game.save_new_evening]
 
 // Only the lobby replaces an evening, and it asks first if there's anything to lose.
 claim never uses game.save_new_evening except [lobby.attend]

@@ -1,5 +1,5 @@
-// What the player has done in a round. This is all that's saved, and the rest is worked out from
-// it.
+// What the player has done in a round. This is all that's saved of it, and the rest is worked out
+// from this.
 import json { Json }
 import ./dishes { Table }
 import ./grammar { Tile }
@@ -147,17 +147,6 @@ pub fn Evening.play(edit self, turn: Turn) -> Bool {
   }
 
   true
-}
-
-// An evening only makes way for another round, and never for a second try at its own.
-pub fn reseat(edit evening: Evening, chosen: Invitation) {
-  claim if chosen == old evening.invitation {
-    identical(evening, old evening)
-  } else {
-    evening == Evening(chosen)
-  }
-
-  if chosen != evening.invitation { evening = Evening(chosen) }
 }
 
 // Which request is on the table, counting from 0.

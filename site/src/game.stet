@@ -1,18 +1,25 @@
 // The evening in progress. It's saved at each change, so a reload can't win back an experiment.
 import storage
 import ./draft
-import ./evening { Evening, Invitation, Turn, reseat }
+import ./evening { Evening, Invitation, Turn }
 import ./grammar { Tile }
+import ./guestbook { Guestbook }
 import ./performance { Act }
 import ./round { Round }
 
 // This dresses the set until a first evening has begun.
 const rehearsal = Evening(Invitation { meal: :supper, seed: 1 })
 
-live saved = storage.slot("evening", rehearsal, on.outside_change: performance.stop())
+// The first release saved its one evening here. A tab that still has that release may write over it
+// at any time, so the guestbook has a key of its own.
+live earlier = storage.slot("evening", rehearsal)
 
-pub live has_begun = @saved.found is not none
-pub live progress = @saved.value
+// A slot doesn't save its default over text that it can't read, so that mustn't be a new evening.
+live saved =
+  storage.slot("guestbook", Guestbook(@earlier.found), on.outside_change: performance.stop())
+
+pub live has_begun = @saved.value.current is not none
+pub live progress = @saved.value.current else rehearsal
 pub live is_over = @progress.stage == :over
 live invitation = @progress.invitation
 pub live current = Round(@invitation.meal, @invitation.seed)
@@ -36,7 +43,7 @@ pub fn guess(tile: Tile) -> Tile? { @progress.notes.get(tile) }
 // Only these two can change what's saved, as app.stet claims. Keep each to its one call, since that
 // is where the proof stops.
 fn save_turn(turn: Turn) -> Bool { @saved.change(it => it.play(turn)) }
-fn save_new_evening(chosen: Invitation) { @saved.change(it => reseat(edit it, chosen)) }
+fn save_new_evening(chosen: Invitation) { @saved.change(it => it.sit_down(chosen)) }
 
 pub fn note(tile: Tile, meaning: Tile?) { _ = save_turn(:note(tile, meaning)) }
 

@@ -103,7 +103,6 @@ test "a broken invitation says so, and a broken save starts afresh" {
   expect tab.is_visible("6 experiments left")
 }
 
-// Supper-1 also stands in for a save that can't be read, so there's nothing to save until a move.
 test "a broken save doesn't keep anyone from supper-1" {
   tab = open_tab("/?invitation=supper-1")
   tab.store(:local, "evening", "[1, 2")
@@ -125,7 +124,15 @@ test "whatever was saved before, every tab has the table that the player sat dow
   set_time_limit(2m)
   (meal, seed) = each((Meal.supper, 1), (Meal.supper, 0), (Meal.dinner, 1))
   tab = open_tab("/?invitation={meal.name}-{seed}")
-  tab.store(:local, "evening", each<Text?>(none, "", "null", `{"invitation":7}`))
+  (key, text) = each<(Text, Text?)>(
+    ("guestbook", none),
+    ("guestbook", ""),
+    ("guestbook", "null"),
+    ("evening", ""),
+    ("evening", "null"),
+    ("evening", `{"invitation":7}`),
+  )
+  tab.store(:local, key, text)
   tab.click("Accept the invitation")
   other = open_tab("/")
   expect other.is_visible("Overheard in {Round(meal, seed).language.name}")
@@ -181,7 +188,7 @@ test "no yes acts on an evening that has changed since the question was asked" {
   )
   for label in asking { tab.click(label) }
   act_out(each(Meanwhile.all), other)
-  saved = other.stored(:local, "evening")
+  saved = other.stored(:local, "guestbook")
   tab.click(yes)
-  expect saved is not none and tab.stored(:local, "evening") == saved
+  expect saved is not none and tab.stored(:local, "guestbook") == saved
 }
