@@ -14,6 +14,12 @@ pub fn sit_down(invitation: Str = "supper-1") -> BrowserTab {
   tab
 }
 
+// Opens an invitation and takes it up, whether or not its round is new.
+pub fn go_to(tab: BrowserTab, invitation: Str) {
+  tab.visit("/?invitation={invitation}")
+  tab.click(css(".invitation button"))
+}
+
 pub fn compose(tab: BrowserTab, sentence: Str) {
   for syllable in sentence.words() { tab.click(css(".rack .tile", text: syllable)) }
 }
