@@ -1,4 +1,5 @@
 // Each round keeps its own evening, however the player moves between them.
+import random
 import test_tabs { BrowserTab, css, open_tab }
 import ./playing { answer, drawn_in, go_to, note, on_rail, say, sit_down }
 
@@ -37,4 +38,80 @@ test "a finished evening isn't lost, and can't be played again" {
   go_to(tab, "dinner-2")
   go_to(tab, "supper-1")
   expect tab.is_visible("1 of 3 requests met") and tab.count(css(".dictionary")) == 1
+}
+
+// What the player has done in one round, written down from the rules alone.
+data Diary {
+  code: Text,
+  allowance: Int,
+  experiments: List<Text> = [],
+  answers: List<Text> = [],
+  // How often they've gone on to the host's next request, or to the end.
+  moves: Int = 0,
+  guess: Text = "guess",
+}
+
+fn Diary.standing(self) -> Text {
+  left = @allowance - @experiments.size
+  match @moves {
+    0 => "{left} {if left == 1 { "experiment" } else { "experiments" }} left"
+    1..=3 => "Request {@moves} of 3"
+    else => "0 of 3 requests met"
+  }
+}
+
+fn Diary.speak(edit self, tab: BrowserTab, place: Int) {
+  may_experiment = @moves == 0 and @experiments.size < @allowance
+  if not may_experiment and @answers.size == @moves { return }
+  syllable = tab.texts(css(".rack .tile"))[place]
+  say(tab, syllable)
+  if may_experiment { @experiments.push(syllable) } else { @answers.push(syllable) }
+}
+
+fn Diary.move_on(edit self, tab: BrowserTab) {
+  if @answers.size < @moves { return }
+  tab.click(css(".host button"))
+  if @moves == 0 and @experiments.size < @allowance { tab.click("I’m ready") }
+  @moves += 1
+}
+
+type Step = go | speak | note | move_on | reload
+
+test "each round shows just what was done in it, however two tabs wander between rounds" {
+  set_time_limit(2m)
+  var rng = random.new(each(0..4))
+  tabs = [sit_down(), open_tab("/")]
+  var diaries: List<Diary> = [
+    Diary { code: "supper-1", allowance: 6 },
+    Diary { code: "supper-2", allowance: 6 },
+    Diary { code: "dinner-1", allowance: 8 },
+  ]
+  var seat = 0
+  for _ in 0..30 {
+    tab = tabs[rng.below(2)]
+    step = Step.all[rng.below(Step.all.size)]
+    if step == :go { seat = (seat + 1 + rng.below(2)) % 3 }
+    edit diary = diaries[seat]
+    match step {
+      :go => {
+        go_to(tab, diary.code)
+        if tab.is_visible("Leave") { tab.click("Leave") }
+      }
+      :reload => tab.reload()
+      :speak | :note | :move_on if diary.moves > 3 => {}
+      :speak => diary.speak(tab, rng.below(15))
+      :move_on => diary.move_on(tab)
+      :note => {
+        diary.guess = ["cup", "Fox", "red"][rng.below(3)]
+        note(tab, tab.texts(css(".rack .tile"))[0], diary.guess)
+      }
+    }
+
+    for onlooker in tabs {
+      expect onlooker.texts(css(".host h2, .report small")) == [diary.standing()]
+      expect written(onlooker, ".experiments") == diary.experiments
+      expect written(onlooker, ".answers") == diary.answers
+      expect diary.moves > 3 or onlooker.texts(css(".rack .guess"))[0] == diary.guess
+    }
+  }
 }
