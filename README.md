@@ -10,8 +10,8 @@ invented language by speaking it to a patient waiter, and watching what he does 
 3. **Experiment.** String tiles together and say them. You get 6, 8 or 10 tries.
 4. **Face the host,** who asks for three arrangements of the table, with one sentence for each.
 
-Then the interpreter returns and explains the language. The round is saved in your browser, and
-"Invite a friend" copies a link to the same one.
+Then the interpreter returns and explains the language. Each round keeps its own evening in your
+browser, and "Invite a friend" copies a link to the same one.
 
 It's written in Stet, whose pages are experimental. It has only been tried in Chromium.
 
@@ -20,12 +20,15 @@ It's written in Stet, whose pages are experimental. It has only been tried in Ch
     stet prove          # proves the claims
     stet release        # writes the site to site/dist, to be served at the top of a site
 
-## Questions for the owner
+## Leaving and coming back
 
-- **Should each round keep its own save?** Only one evening is kept. Taking up another loses its
-  notebook, without a question if it's finished. Going back to it by a link then starts it afresh,
-  with all its experiments, in a language that the player has already seen.
-- **Should a half-made sentence be saved?** A reload empties the rail. It costs no turn.
+- An evening is kept once the player has said something, noted a guess or faced the host. It stays
+  kept, even if that guess is rubbed out. There's no limit on how many, and no way to restart one.
+- Coming back by any route carries on where it was left, with an empty rail and no opening remarks.
+  An invitation to a kept round says "Return to this table".
+- The page opens at the current evening, and every tab follows that one. An invitation to it just
+  carries on. Looking at the lobby isn't leaving, so the rail stays until another round is chosen.
+- The one evening that the first release saved opens as the current one, and is kept like any other.
 
 ## The rules, and what's proved
 
@@ -53,10 +56,15 @@ experimental model of one. No proof says what the page draws.
   no request can be skipped, and there are no experiments once the host has asked. An answer is
   right just when it leaves the table as the host wanted it. A note costs no experiment, and a
   guess stays until the player changes it.
-- **No handler can get around that within an evening,** even one that's added later. The saved
-  evening only changes by a turn, or when the lobby replaces it with a different round. The lobby
-  asks first if an unfinished evening has any sentence or note. The proof stops at `save_turn` and
-  `save_new_evening`, two lines in game.stet that pass those changes to the browser's storage.
+- **Nothing wins back an experiment or an answer, in any round.** An evening is kept just when the
+  rule above says, and from then on its sentences are only added to. Sitting down to it again gives
+  it back just as it was.
+- **Playing one round, or moving between rounds, never changes or loses another's evening.** A turn
+  only counts in the round that was on show when it was taken, and only if that's still current.
+- **No handler can get around those,** even one that's added later. What's saved only changes by a
+  turn, or when the lobby seats the player. The proof stops at `save_turn` and `save_seat`, two
+  functions in game.stet that pass those changes to the browser's storage. That the storage gives
+  them back is only tested.
 
 ## What's only tested
 
@@ -91,7 +99,6 @@ experimental model of one. No proof says what the page draws.
   one, the waiter shows the first tile that he couldn't follow.
 - Experiments build on each other, but the table is laid afresh for each request. Repeating a
   remark never meets one.
-- An invitation to the evening that's being played carries on with it.
 - The guess picker grays out a meaning that other tiles have used up, but it can still be chosen.
 - The answers are in the browser, so anyone who wants to cheat can.
 
@@ -102,7 +109,7 @@ It's all in site/src, with each file's tests and styles beside it.
 | Files | What they have |
 |-|-|
 | dishes, commands, grammar, waiter | The table, what can be said, and what comes of saying it |
-| meal, language, round, evening, rail | Inventing a round, and the player's progress through it |
+| meal, language, round, evening, guestbook, rail | Inventing a round, and the player's progress through each |
 | pose, choreography, narration, primer | Turning those into movement and English |
 | game, draft, performance, sharing | The page's state |
 | scene, crockery, guests, penguin, finale | The SVG drawings |

@@ -5,7 +5,6 @@ import widgets/tooltips
 import ./composer { Composer }
 import ./draft
 import ./ending { Dictionary, Report }
-import ./evening { Evening }
 import ./game
 import ./guestbook { Guestbook }
 import ./host { HostCard }
@@ -16,22 +15,17 @@ import ./rules { Rules, blurb }
 import ./sharing
 import ./stage { Stage }
 
-// These cover every handler, even one that's added later. The saved evening only changes by way of
-// `Evening.play` and `Guestbook.sit_down`, which have claims of their own.
-claim never uses Storage.set except [game.save_turn, game.save_new_evening]
-claim never uses Evening.new except [Guestbook.sit_down]
-claim never uses Guestbook.sit_down except [game.save_new_evening]
+// These cover every handler, even one that's added later. What's saved only changes by way of
+// `Guestbook.play` and `Guestbook.sit_down`, which have claims of their own.
+claim never uses Storage.set except [game.save_turn, game.save_seat]
 
-// Only the lobby replaces an evening, and it asks first if there's anything to lose.
-claim never uses game.save_new_evening except [lobby.attend]
+// Only the lobby moves the player to another table.
+claim never uses Guestbook.sit_down except [game.save_seat]
+claim never uses game.save_seat except [lobby.attend]
 
-claim before game.save_new_evening(_) {
-  Evening.is_under_way(game.progress) returned false or dialog.confirm returned true
-}
-
-// What's recorded is what was on the rail.
-claim before game.save_turn(turn) {
-  if turn is :speak(spoken) { spoken == draft.sentence }
+// What's recorded is what was on the rail, and it's meant for the round that's on show.
+claim before game.save_turn(meant_for, turn) {
+  meant_for == game.progress.invitation and if turn is :speak(spoken) { spoken == draft.sentence }
 }
 
 // A newcomer sees the waiter at work before choosing a meal.

@@ -58,15 +58,11 @@ pub fn Evening.may_speak(self) -> Bool {
   @stage == :asked or (@stage == :experimenting and @experiments_left() > 0)
 }
 
-pub fn Evening.is_under_way(self) -> Bool {
-  // Until the end, anything that the player has said or noted counts.
-  claim if @stage != :over and @experiments.size + @answers.size + @notes.size > 0 { result }
+// Whether the player has said something, noted a guess or faced the host.
+pub fn Evening.is_touched(self) -> Bool {
+  claim result == (self != Evening(@invitation))
 
-  match @stage {
-    :experimenting => not @experiments.is_empty() or @notes.size > 0
-    :asked | :judged => true
-    :over => false
-  }
+  @stage != :experimenting or not @experiments.is_empty() or @notes.size > 0
 }
 
 // Returns false if the player may not speak now.

@@ -1,4 +1,5 @@
-// The evening in progress. It's saved at each change, so a reload can't win back an experiment.
+// The evening in progress, and those that are kept. They're saved at each change, so a reload can't
+// win back an experiment.
 import storage
 import ./draft
 import ./evening { Evening, Invitation, Turn }
@@ -18,8 +19,8 @@ live earlier = storage.slot("evening", rehearsal)
 live saved =
   storage.slot("guestbook", Guestbook(@earlier.found), on.outside_change: performance.stop())
 
-pub live has_begun = @saved.value.current is not none
-pub live progress = @saved.value.current else rehearsal
+pub live has_begun = @saved.value.seat is not none
+pub live progress = @saved.value.current() else rehearsal
 pub live is_over = @progress.stage == :over
 live invitation = @progress.invitation
 pub live current = Round(@invitation.meal, @invitation.seed)
@@ -40,12 +41,17 @@ pub fn syllable(tile: Tile) -> Text { @current.language.syllable(tile) }
 
 pub fn guess(tile: Tile) -> Tile? { @progress.notes.get(tile) }
 
+pub fn is_kept(wanted: Invitation) -> Bool { @saved.value.kept.has(wanted) }
+
 // Only these two can change what's saved, as app.stet claims. Keep each to its one call, since that
 // is where the proof stops.
-fn save_turn(turn: Turn) -> Bool { @saved.change(it => it.play(turn)) }
-fn save_new_evening(chosen: Invitation) { @saved.change(it => it.sit_down(chosen)) }
+fn save_seat(chosen: Invitation) { @saved.change(it => it.sit_down(chosen)) }
 
-pub fn note(tile: Tile, meaning: Tile?) { _ = save_turn(:note(tile, meaning)) }
+fn save_turn(meant_for: Invitation, turn: Turn) -> Bool {
+  @saved.change(it => it.play(meant_for, turn))
+}
+
+pub fn note(tile: Tile, meaning: Tile?) { _ = save_turn(@invitation, :note(tile, meaning)) }
 
 // A half-made sentence lasts until its turn has gone, in this tab or another. Notes don't matter.
 task clear_the_rail {
@@ -54,9 +60,9 @@ task clear_the_rail {
   draft.clear()
 }
 
-pub fn begin(chosen: Invitation) {
-  save_new_evening(chosen)
-  play_remarks()
+pub fn sit_down(chosen: Invitation) {
+  save_seat(chosen)
+  if is_kept(chosen) { performance.stop() } else { play_remarks() }
 }
 
 pub fn play_remarks() {
@@ -68,11 +74,11 @@ pub fn play_remarks() {
 
 // A replay belongs to the table that's being cleared.
 pub fn move_on() {
-  _ = save_turn(:move_on)
+  _ = save_turn(@invitation, :move_on)
   performance.stop()
 }
 
 pub fn speak() {
-  if not save_turn(:speak(draft.sentence)) { return }
+  if not save_turn(@invitation, :speak(draft.sentence)) { return }
   if @latest is some(exchange) { performance.play([Act { exchange, is_replay: false }]) }
 }

@@ -1,5 +1,5 @@
 import test_tabs { css, open_tab, role, wait }
-import ./playing { compose, drawn_in, face_the_host, on_rail, say, sit_down }
+import ./playing { compose, drawn_in, face_the_host, go_to, on_rail, say, sit_down }
 
 with test_tabs
 
@@ -130,15 +130,13 @@ test "a player who waits for the verdict, or skips to it, can go on with Enter" 
   expect tab.is_visible("Request 2 of 3")
 }
 
-test "a yes to giving up one experiment doesn't give up the six of a fresh start" {
+test "a yes to giving up one experiment gives up just that, after a trip to another table" {
   (tab, other) = (sit_down(), open_tab("/"))
   for _ in 0..5 { say(tab, "pim") }
   tab.click("Face the host")
-  other.click("New language")
-  other.click("Sit down to dinner")
-  other.click("Leave")
-  other.visit("/?invitation=supper-1")
-  other.click("Accept the invitation")
+  go_to(other, "dinner-2")
+  go_to(other, "supper-1")
+  expect other.is_visible("1 experiment left")
   tab.click("I’m ready")
-  expect other.is_visible("6 experiments left")
+  expect other.is_visible("Request 1 of 3") and other.count(css(".experiments .entry")) == 5
 }

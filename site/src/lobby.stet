@@ -1,6 +1,5 @@
 // The first screen, where the player chooses a meal or accepts a friend's invitation.
 import router
-import widgets/dialog
 import ./evening { Invitation }
 import ./game
 import ./meal { Meal }
@@ -25,25 +24,8 @@ fn leave() {
   Window.scroll_into_view("stage")
 }
 
-action attend(chosen: Invitation) {
-  skip if running
-
-  if game.has_begun and chosen == game.progress.invitation { return leave() }
-  if game.progress.is_under_way() {
-    asked_about = copy game.progress
-    is_sure = await dialog.confirm(
-      "Leave this table?",
-      detail: "Your notebook for {game.current.language.name} will be lost.",
-      accept: "Leave",
-      decline: "Stay",
-      is_destructive: true,
-    )
-
-    // Another tab may have played on or begun a new evening, and the yes wasn't about that.
-    if not is_sure or game.progress != asked_about { return }
-  }
-
-  game.begin(chosen)
+fn attend(chosen: Invitation) {
+  if not game.has_begun or chosen != game.progress.invitation { game.sit_down(chosen) }
   leave()
 }
 
@@ -54,7 +36,9 @@ pub view Lobby() {
         <p>
           "A friend has saved you a seat at their {offered.meal.title.lower_ascii()}. You’ll face the same language, and the same requests."
         </p>
-        <button class="primary" on.click={attend(offered)}>"Accept the invitation"</button>
+        <button class="primary" on.click={attend(offered)}>
+          if game.is_kept(offered) { "Return to this table" } else { "Accept the invitation" }
+        </button>
       </div>
     } else if @code is not none {
       <p class="invitation" role="alert">

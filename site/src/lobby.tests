@@ -1,5 +1,5 @@
 import test_tabs { BrowserTab, css, open_tab, role, wait }
-import ./playing { caption, drawn_in, face_the_host, first_table, note, say, sit_down }
+import ./playing { caption, drawn_in, face_the_host, first_table, go_to, note, say, sit_down }
 import ./round { Round }
 
 with test_tabs
@@ -28,38 +28,14 @@ test "the guests' remarks play one after another, and leave the table for the pl
   expect caption(tab) == "The waiter is listening." and drawn_in(tab, ".scene") == first_table
 }
 
-test "an evening under way is only abandoned after a yes" {
-  tab = sit_down()
-  say(tab, "pim")
-  tab.click("New language")
-  tab.click("Sit down to dinner")
-  tab.click("Stay")
-  tab.click("Back to my table")
-  expect tab.is_visible("5 experiments left")
-  tab.click("New language")
-  tab.click("Sit down to dinner")
-  tab.click("Leave")
-  expect tab.is_visible("8 experiments left") and tab.count(css(".experiments .entry")) == 0
-}
-
-test "a note, or having faced the host, is also worth asking about" {
+test "a note, or having faced the host, is also worth keeping" {
   tab = sit_down()
   if each(true, false) { note(tab, "pim", "cup") } else { face_the_host(tab) }
   tab.click("New language")
   tab.click("Sit down to dinner")
-  expect tab.is_visible("Leave this table?")
-}
-
-test "a yes to leaving one evening doesn't throw away the next" {
-  (tab, other) = (sit_down(), open_tab("/"))
-  say(tab, "pim")
-  tab.click("New language")
-  tab.click("Sit down to the banquet")
-  other.visit("/?invitation=dinner-1")
-  other.click("Accept the invitation")
-  other.click("Leave")
-  tab.click("Leave")
-  expect other.is_visible("8 experiments left")
+  expect tab.is_visible("8 experiments left") and tab.count(css(".experiments .entry")) == 0
+  tab.visit("/?invitation=supper-1")
+  expect tab.is_visible("Return to this table")
 }
 
 test "an invitation gives a friend the same language, and doesn't restart it for its sender" {
@@ -81,7 +57,7 @@ test "accepting an invitation to one's own table doesn't win back an experiment"
   say(tab, "pim")
   tab.visit("/?invitation=supper-1")
   tab.click("New language")
-  tab.click("Accept the invitation")
+  tab.click("Return to this table")
   expect tab.is_visible("5 experiments left")
 }
 
@@ -162,18 +138,17 @@ test "an invitation with an outlandish seed can still be played" {
   expect tab.is_visible("8 experiments left")
 }
 
-type Meanwhile = notes | experiments | faces_the_host | leaves | starts_afresh
+type Meanwhile = notes | experiments | faces_the_host | leaves | plays_another
 
 fn act_out(meanwhile: Meanwhile, tab: BrowserTab) {
   match meanwhile {
     :notes => note(tab, "pim", "cup")
     :experiments => say(tab, "ruk")
     :faces_the_host => face_the_host(tab)
-    :leaves => for label in ["New language", "Sit down to dinner", "Leave"] { tab.click(label) }
-    :starts_afresh => {
-      act_out(:leaves, tab)
-      tab.visit("/?invitation=supper-1")
-      tab.click("Accept the invitation")
+    :leaves => for label in ["New language", "Sit down to dinner"] { tab.click(label) }
+    :plays_another => {
+      go_to(tab, "dinner-2")
+      say(tab, "thi")
     }
   }
 }
@@ -182,13 +157,9 @@ test "no yes acts on an evening that has changed since the question was asked" {
   set_time_limit(2m)
   (tab, other) = (sit_down(), open_tab("/"))
   say(tab, "pim")
-  (asking, yes) = each<(List<Text>, Text)>(
-    (["Face the host"], "I’m ready"),
-    (["New language", "Sit down to the banquet"], "Leave"),
-  )
-  for label in asking { tab.click(label) }
+  tab.click("Face the host")
   act_out(each(Meanwhile.all), other)
   saved = other.stored(:local, "guestbook")
-  tab.click(yes)
+  tab.click("I’m ready")
   expect saved is not none and tab.stored(:local, "guestbook") == saved
 }

@@ -93,10 +93,7 @@ test "each round shows just what was done in it, however two tabs wander between
     if step == :go { seat = (seat + 1 + rng.below(2)) % 3 }
     edit diary = diaries[seat]
     match step {
-      :go => {
-        go_to(tab, diary.code)
-        if tab.is_visible("Leave") { tab.click("Leave") }
-      }
+      :go => go_to(tab, diary.code)
       :reload => tab.reload()
       :speak | :note | :move_on if diary.moves > 3 => {}
       :speak => diary.speak(tab, rng.below(15))
