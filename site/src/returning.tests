@@ -1,7 +1,7 @@
 // Each round keeps its own evening, however the player moves between them.
 import random
 import test_tabs { BrowserTab, css, open_tab }
-import ./playing { answer, drawn_in, go_to, note, on_rail, say, sit_down }
+import ./playing { answer, compose, drawn_in, face_the_host, go_to, note, on_rail, say, sit_down }
 
 with test_tabs
 
@@ -38,6 +38,41 @@ test "a finished evening isn't lost, and can't be played again" {
   go_to(tab, "dinner-2")
   go_to(tab, "supper-1")
   expect tab.is_visible("1 of 3 requests met") and tab.count(css(".dictionary")) == 1
+}
+
+test "coming back stops what the waiter was doing at the other table, and clears the rail" {
+  tab = sit_down()
+  say(tab, "pim")
+  go_to(tab, "dinner-2")
+  other = open_tab("/?invitation=supper-1")
+  compose(tab, "thi")
+  expect tab.is_visible("Skip") and on_rail(tab) == "thi"
+  other.click("Return to this table")
+  expect tab.is_visible("5 experiments left") and not tab.is_visible("Skip") and on_rail(tab) == ""
+}
+
+test "a tab that hasn't heard of a move spends nothing at the new table" {
+  tab = sit_down()
+  go_to(tab, "dinner-2")
+  say(tab, "thi")
+  at_dinner = tab.stored(:local, "guestbook")
+  go_to(tab, "supper-1")
+  tab.store(:local, "guestbook", at_dinner, is_heard: false)
+  match each("speak", "note", "face the host") {
+    "speak" => for label in [css(".rack .tile", text: "pim"), "Say it"] { tab.click(label) }
+    "note" => note(tab, "pim", "cup")
+    else => face_the_host(tab)
+  }
+
+  expect tab.stored(:local, "guestbook") == at_dinner and tab.is_visible("7 experiments left")
+}
+
+test "a tab that still has the first release can't spoil the guestbook" {
+  tab = sit_down()
+  say(tab, "pim")
+  tab.store(:local, "evening", each(`{"invitation":{"meal":"supper","seed":1}}`, "[1, 2"))
+  tab.reload()
+  expect tab.is_visible("5 experiments left")
 }
 
 // What the player has done in one round, written down from the rules alone.
