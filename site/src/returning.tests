@@ -67,6 +67,14 @@ test "a tab that hasn't heard of a move spends nothing at the new table" {
   expect tab.stored(:local, "guestbook") == at_dinner and tab.is_visible("7 experiments left")
 }
 
+test "a guess picker that's open in one tab doesn't follow another tab to the next round" {
+  (tab, other) = (sit_down(), open_tab("/"))
+  tab.click(each("Note on pim", css(".notebook .picker", text: "bok")))
+  expect tab.count(css(".choices")) == 1
+  go_to(other, "dinner-2")
+  expect tab.is_visible("8 experiments left") and tab.count(css(".choices")) == 0
+}
+
 test "a tab that still has the first release can't spoil the guestbook" {
   tab = sit_down()
   say(tab, "pim")
