@@ -36,7 +36,13 @@ pub view Glossed(tile: Tile, meaning: Tile?) {
 }
 
 pub view GuessPicker(tile: Tile, children: view(), ...menus.Select) {
-  <menus.Select popup_class="guesses light" popup_label="What {game.syllable(tile)} means" ...>
+  // A picker that stayed open in another round would give away its word for the same meaning.
+  <menus.Select
+    key={game.progress.invitation}
+    popup_class="guesses light"
+    popup_label="What {game.syllable(tile)} means"
+    ...
+  >
     view label() { children() }
     <Choices tile={tile}/>
   </menus.Select>
