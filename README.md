@@ -26,6 +26,8 @@ It's written in Stet, whose pages are experimental. It has only been tried in Ch
   kept, even if that guess is rubbed out. There's no limit on how many, and no way to restart one.
 - Coming back by any route carries on where it was left, with an empty rail and no opening remarks.
   An invitation to a kept round says "Return to this table".
+- The lobby lists the kept evenings under "Your tables", the one last sat at first, each with its
+  language, its meal and where it stands. It shows five, and a button shows the rest.
 - The page opens at the current evening, and every tab follows that one. An invitation to it just
   carries on. Looking at the lobby isn't leaving, so the rail stays until another round is chosen.
 - The one evening that the first release saved opens as the current one, and is kept like any other.
@@ -113,13 +115,14 @@ It's all in site/src, with each file's tests and styles beside it.
 | pose, choreography, narration, primer | Turning those into movement and English |
 | game, draft, performance, sharing | The page's state |
 | scene, crockery, guests, penguin, finale | The SVG drawings |
-| app, lobby, rules, stage, composer, notebook, notes, host, ending | The rest of the views |
+| app, lobby, tables, rules, stage, composer, notebook, notes, host, ending | The rest of the views |
 | linguist | The solver, which only the tests and slow/ use |
 
 Saves and invitations name a round by its seed, so a change to how rounds are made changes them too.
 If seeds.tests fails, that's what has happened.
 
 The page uses Stet's look, icons, sortable list, dialogs, menus, toasts and tooltips. It leaves out
-data_table, since the dictionary is a few picture cards with nothing to sort, and combobox, since a
-guess is picked from 15 pictures and not typed. It leaves out shortcuts too, since its only one is
-Backspace, which takes back the last tile.
+data_table, since the dictionary is a few picture cards and "Your tables" is a list of buttons in a
+fixed order, and neither has anything to sort or filter. It leaves out combobox, since a guess is
+picked from 15 pictures and not typed, and shortcuts, since its only one is Backspace, which takes
+back the last tile.

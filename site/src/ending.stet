@@ -3,7 +3,7 @@ import ./game
 import ./grammar { Tile }
 import ./language { all_tiles }
 import ./lobby
-import ./narration { describe_wish, gloss }
+import ./narration { describe_wish, gloss, standing }
 import ./notebook { Mark }
 import ./notes { Glossed, Pictogram }
 import ./primer { primer }
@@ -20,7 +20,7 @@ table judgment(score: Int) -> Str {
 pub view Report() {
   <section class="report light" aria-label="Your score">
     <h2 id="request" tabindex="-1">
-      "The interpreter returns" <small>"{game.score} of {request_count} requests met"</small>
+      "The interpreter returns" <small>{standing(game.progress, game.current)}</small>
     </h2>
     <p class="judgment">{judgment(game.score)}</p>
     <ol>

@@ -193,6 +193,10 @@ pub fn Evening.answers_heard(self, round: Round) -> List<Answer> {
   })
 }
 
+pub fn Evening.score(self, round: Round) -> Int {
+  @answers_heard(round).count(answer => answer.is_right)
+}
+
 // The table that the next sentence would act on, or that the last answer left.
 pub fn Evening.table_now(self, round: Round) -> Table {
   // When the host asks, it's the table that the answer will be judged on.

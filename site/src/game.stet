@@ -25,9 +25,12 @@ pub live is_over = @progress.stage == :over
 live invitation = @progress.invitation
 pub live current = Round(@invitation.meal, @invitation.seed)
 
+// The one that was last sat at comes first.
+pub live kept = @saved.value.kept.values().reversed()
+
 pub live experiments = @progress.experiments_heard(@current)
 pub live answers = @progress.answers_heard(@current)
-pub live score = @answers.count(answer => answer.is_right)
+pub live score = @progress.score(@current)
 pub live laid = @progress.table_now(@current)
 
 // What was last said to the table as it's now laid.

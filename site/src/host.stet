@@ -3,7 +3,7 @@
 import widgets/dialog
 import ./game
 import ./guests { Portrait }
-import ./narration { describe_wish }
+import ./narration { describe_wish, standing }
 import ./performance
 import ./round { Request, request_count }
 import ./scene { Sketch }
@@ -59,7 +59,7 @@ view Allowance() {
 
   <div class="heading">
     <div>
-      <h2>"{@left.with_noun("experiment", "experiments")} left"</h2>
+      <h2>{standing(game.progress, game.current)}</h2>
       <div class="candles" aria-hidden="true">
         for i in 0..game.progress.invitation.meal.experiments {
           <span class="candle" class.lit={i < @left}></span>
@@ -78,7 +78,7 @@ view RequestCard(course: Int, request: Request) {
 
   <div class="heading">
     <Portrait guest={:bear} label="The host"/>
-    <h2 id="request" tabindex="-1">"Request {course + 1} of {request_count}"</h2>
+    <h2 id="request" tabindex="-1">{standing(game.progress, game.current)}</h2>
     <span class="aside">"One sentence only"</span>
   </div>
   <Sketch laid={request.laid} wanted={request.wanted}/>

@@ -1,10 +1,11 @@
-// The first screen, where the player chooses a meal or accepts a friend's invitation.
+// The first screen, where the player chooses a meal, a kept table or a friend's invitation.
 import router
 import ./evening { Invitation }
 import ./game
 import ./meal { Meal }
 import ./round { seed_limit }
 import ./rules { blurb }
+import ./tables { YourTables }
 
 var is_choosing = false
 
@@ -54,6 +55,7 @@ pub view Lobby() {
     <div class="meals">
       for meal in Meal.all { <MealCard meal={meal}/> }
     </div>
+    if not game.kept.is_empty() { <YourTables on.choose={attend(value)}/> }
   </section>
 }
 

@@ -1,6 +1,8 @@
 // Puts the table and the waiter's doings into English.
 import ./dishes { Deed, Dish, Guest, Obstacle, Table }
+import ./evening { Evening }
 import ./grammar { Tile }
+import ./round { Round, request_count }
 import ./waiter { Exchange }
 
 pub table guest_name(guest: Guest) -> Str {
@@ -95,4 +97,14 @@ fn puzzlement(followed: Int, spoken: Int) -> Text {
   if followed == spoken { return "He follows every tile, and waits for the rest." }
   if followed == 0 { return "He’s lost from the very first tile." }
   "He follows {followed.with_noun("tile", "tiles")}, and then he’s lost."
+}
+
+// How far an evening has got.
+pub fn standing(evening: Evening, round: Round) -> Text {
+  if evening.stage == :over {
+    return "{evening.score(round)} of {request_count} requests met"
+  }
+
+  if evening.course() is some(course) { return "Request {course + 1} of {request_count}" }
+  "{evening.experiments_left().with_noun("experiment", "experiments")} left"
 }

@@ -1,0 +1,152 @@
+import json
+import test_tabs { BrowserTab, css, open_tab }
+import ./guestbook { Guestbook }
+import ./language { all_tiles }
+import ./playing { compose, face_the_host, go_to, note, on_rail, say, sit_down }
+
+with test_tabs
+
+fn listed(tab: BrowserTab) -> List<Text> { tab.texts(css(".tables li")) }
+
+fn choose(tab: BrowserTab, name: Str) { tab.click(css(".tables li button", showing: name)) }
+
+test "there's no list until an evening is kept" {
+  tab = open_tab("/")
+  expect not tab.is_visible("Your tables")
+  go_to(tab, "supper-1")
+  tab.click("New language")
+  expect not tab.is_visible("Your tables")
+  tab.click("Back to my table")
+  note(tab, "pim", "cup")
+  tab.click("New language")
+  expect tab.is_visible("Your tables") and listed(tab) == ["Tammubian supper 6 experiments left"]
+}
+
+test "the table that was last sat at is listed first" {
+  tab = sit_down()
+  say(tab, "jom pim gul tam nok yub")
+  say(tab, "pim")
+  go_to(tab, "dinner-2")
+  say(tab, "thi")
+  go_to(tab, "supper-1")
+  tab.click("New language")
+  (supper, dinner) = ("Tammubian supper 4 experiments left", "Faeulanese dinner 7 experiments left")
+  expect listed(tab) == [supper, dinner]
+  choose(tab, "Faeulanese")
+  expect tab.is_visible("7 experiments left") and not tab.is_visible("Skip")
+  tab.click("New language")
+  expect listed(tab) == [dinner, supper]
+}
+
+test "a rail is left behind at its table, but not by choosing the table that it's on" {
+  tab = sit_down()
+  say(tab, "pim")
+  go_to(tab, "dinner-2")
+  say(tab, "thi")
+  compose(tab, "sho rho")
+  for (name, rail) in [("Faeulanese", "sho rho"), ("Tammubian", ""), ("Faeulanese", "")] {
+    tab.click("New language")
+    choose(tab, name)
+    expect on_rail(tab) == rail
+  }
+}
+
+test "a wrong answer stands on coming back, and a finished evening shows its score" {
+  tab = sit_down()
+  face_the_host(tab)
+  say(tab, "wum ruk gul tam nok yub")
+  tab.click("Next request")
+  say(tab, "pim")
+  go_to(tab, "dinner-2")
+  tab.click("New language")
+  expect listed(tab) == ["Tammubian supper Request 2 of 3"]
+  choose(tab, "Tammubian")
+  expect tab.texts(css(".verdict b")) == ["Wrong."] and tab.count(css(".rack .tile:enabled")) == 0
+  tab.click("Next request")
+  say(tab, "fip ruk gul mub jom pim yub")
+  for label in ["Finish the meal", "New language", "Sit down to dinner", "New language"] {
+    tab.click(label)
+  }
+
+  expect listed(tab) == ["Tammubian supper 2 of 3 requests met"]
+  choose(tab, "Tammubian")
+  expect tab.texts(css(".report small")) == ["2 of 3 requests met"]
+  expect tab.is_visible("A little Tammubian")
+}
+
+test "five tables are listed, and a button shows the rest" {
+  set_time_limit(2m)
+  tab = open_tab("/")
+  var rows = List<Text>()
+  for seed in 1..=7 {
+    go_to(tab, "supper-{seed}")
+    say(tab, tab.texts(css(".rack .tile"))[0])
+    rows.insert(0, "{Round(:supper, seed).language.name} supper 5 experiments left")
+    tab.click("New language")
+    expect listed(tab) == rows[..min(seed, 5)]
+    expect tab.count(css(".tables > button")) == (if seed > 5 { 1 } else { 0 })
+  }
+
+  tab.press_in("Show 2 more", "enter")
+  expect listed(tab) == rows and tab.count(css(".tables > button")) == 0
+  tab.press("enter")
+  expect tab.is_visible("Overheard in {Round(:supper, 2).language.name}")
+}
+
+// The first release wrote this, after two experiments and a note in supper-1.
+const saved_supper = `{"invitation":{"meal":"supper","seed":1},"stage":"experimenting","experiments":[[{"color":"red"},{"vessel":"cup"},{"ending":["what","first"]},{"verb":"bring"},{"guest":"fox"},{"ending":["goal","first"]}],[{"vessel":"cup"}]],"answers":[],"notes":[[{"vessel":"cup"},{"vessel":"cup"}]]}`
+
+test "the first release's evening opens as the current one, and is kept like any other" {
+  tab = open_tab("/")
+  tab.store(:local, "evening", saved_supper)
+  tab.reload()
+  expect tab.is_visible("4 experiments left") and tab.texts("Note on pim") == ["cup"]
+  go_to(tab, "dinner-2")
+  tab.reload()
+  tab.click("New language")
+  choose(tab, "Tammubian")
+  expect tab.is_visible("4 experiments left") and tab.texts("Note on pim") == ["cup"]
+  expect tab.texts(css(".experiments .syllable")).join(" ") == "jom pim gul tam nok yub pim"
+}
+
+test "when nothing can be saved, tables are still kept while the page is open" {
+  tab = open_tab("/?invitation=supper-1")
+  tab.set_storage_full(true)
+  tab.click("Accept the invitation")
+  say(tab, "pim")
+  for label in ["New language", "Sit down to dinner", "New language"] { tab.click(label) }
+  choose(tab, "Tammubian")
+  expect tab.is_visible("5 experiments left")
+}
+
+// Each has every note, and every sentence is as long as the rail allows.
+fn with_finished_banquets(count: Int) -> BrowserTab {
+  var book = Guestbook(none)
+  for seed in 0..count {
+    banquet = Invitation { meal: :banquet, seed }
+    book.sit_down(banquet)
+    for tile in all_tiles { expect book.play(banquet, :note(tile, tile.gist())) }
+    for _ in 0..10 { expect book.play(banquet, :speak(all_tiles[..9])) }
+    for _ in 0..3 {
+      expect book.play(banquet, :move_on) and book.play(banquet, :speak(all_tiles[8..]))
+    }
+
+    expect book.play(banquet, :move_on)
+  }
+
+  tab = open_tab("/")
+  tab.store(:local, "guestbook", json.encode(book))
+  tab
+}
+
+test "the list fits the window, and no row's words run together" {
+  set_time_limit(2m)
+  tab = with_finished_banquets(6)
+  tab.resize(each(320, 660, 1100), 800)
+  tab.click("New language")
+  boxes = tab.bounding_boxes(css(".meals, .tables :is(h2, b, i, .standing, svg), .tables > button"))
+  expect boxes.size == 5 * 4 + 3
+  for i, box in boxes { expect not boxes[..i].any(earlier => earlier.overlaps(box)) }
+  expect not tab.overflows_horizontally(css("html"))
+  expect not tab.overflows_horizontally(css(".tables ul"))
+}
