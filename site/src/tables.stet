@@ -7,27 +7,37 @@ import ./round { Round }
 
 const shown_at_first = 5
 
-pub view YourTables(on.choose: Invitation) {
-  var shows_all = false
-  live hidden = if @shows_all { 0 } else { max(game.kept.size - shown_at_first, 0) }
+// Each row has to make its round, so hundreds at once would freeze the page.
+const rows_per_frame = 10
 
-  // The button goes, so the keyboard carries on from the first row that it added.
-  fn show_all() {
-    @shows_all = true
-    Window.focus("table-{shown_at_first}")
+pub view YourTables(on.choose: Invitation) {
+  var room = shown_at_first
+  live shown = min(@room, game.kept.size)
+
+  action show_the_rest() {
+    skip if running
+
+    // The button goes, so the keyboard carries on from the first row that it adds.
+    Window.focus("table-{@room}")
+    while @room < game.kept.size {
+      @room += rows_per_frame
+      _ = await Window.next_frame()
+    }
   }
 
   <section class="tables" aria-label="Your tables">
     <h2>"Your tables"</h2>
     <ul class="light">
-      for i, evening in game.kept[..game.kept.size - @hidden] key evening.invitation {
+      for i, evening in game.kept[..@shown] key evening.invitation {
         <li>
           <KeptTable id="table-{i}" evening={evening} on.click={on.choose(evening.invitation)}/>
         </li>
       }
     </ul>
-    if @hidden > 0 {
-      <button class="ghost" on.click={show_all()}>"Show {@hidden} more"</button>
+    if @shown < game.kept.size and not show_the_rest.running {
+      <button class="ghost" on.click={show_the_rest()}>
+        "Show {game.kept.size - @shown} more"
+      </button>
     }
   </section>
 }

@@ -1,5 +1,5 @@
 import json
-import test_tabs { BrowserTab, css, open_tab }
+import test_tabs { BrowserTab, becomes_true, css, open_tab }
 import ./guestbook { Guestbook }
 import ./language { all_tiles }
 import ./playing { compose, face_the_host, go_to, note, on_rail, say, sit_down }
@@ -149,4 +149,17 @@ test "the list fits the window, and no row's words run together" {
   for i, box in boxes { expect not boxes[..i].any(earlier => earlier.overlaps(box)) }
   expect not tab.overflows_horizontally(css("html"))
   expect not tab.overflows_horizontally(css(".tables ul"))
+}
+
+test "with 200 finished banquets, five are drawn at first, and then all of them" {
+  set_time_limit(2m)
+  tab = with_finished_banquets(200)
+  go_to(tab, "supper-1")
+  say(tab, "pim")
+  tab.click("New language")
+  expect listed(tab).size == 5 and listed(tab)[0] == "Tammubian supper 5 experiments left"
+  tab.click("Show 196 more")
+  expect becomes_true(2s, () => listed(tab).size == 201)
+  expect listed(tab)[199] == "Quonimian state banquet 0 of 3 requests met"
+  expect tab.count(css(".tables > button")) == 0
 }
