@@ -87,10 +87,11 @@ experimental model of one. No proof says what the page draws.
 - That the page asks before the player gives up experiments to face the host.
 - That no language's name, and no two of its tiles read together, begin with a word from a short
   list of offensive ones.
-- That a yes in a dialog doesn't act on an evening that another tab has changed since. If two tabs
-  save within a few milliseconds, one's turn may be lost.
+- That a yes in a dialog doesn't act on an evening that another tab has changed since.
+- That each round shows just what was done in it, while two tabs wander between rounds, and that
+  sitting down is saved even over a save that can't be read.
 - All that the page shows: the drawings, the animation, the English, the notes, saving, invitations,
-  and fitting a phone. Rounds of each meal are played to the end on the page.
+  "Your tables" and fitting a phone. Rounds of each meal are played to the end on the page.
 
 ## Where the brief was silent
 
@@ -102,7 +103,18 @@ experimental model of one. No proof says what the page draws.
 - Experiments build on each other, but the table is laid afresh for each request. Repeating a
   remark never meets one.
 - The guess picker grays out a meaning that other tiles have used up, but it can still be chosen.
+
+## Limits
+
 - The answers are in the browser, so anyone who wants to cheat can.
+- A half-made sentence doesn't outlast a reload. It costs no turn.
+- If two tabs save within a few milliseconds, one's turn may be lost.
+- A browser gives the page about 5 MB, which holds over 1,300 of the longest banquets. When it's
+  full or refused, the page says so and plays on, but what wasn't saved doesn't outlast a reload.
+- All the evenings are in one save. If that's damaged from outside, the page starts again from
+  whatever the first release saved, and sets the text aside under "guestbook.unread".
+- A tab that still has the first release open can't harm the kept evenings. But once this release
+  has saved anything, what's played in that tab isn't carried over.
 
 ## The code
 
