@@ -3,11 +3,11 @@
 You claimed to be fluent, and now the interpreter is ill. This is a puzzle in which you work out an
 invented language by speaking it to a patient waiter, and watching what he does to the table.
 
-1. **Choose a meal.** Supper, dinner and the state banquet get harder in that order. Each round has
-   new words, a word order, and endings that mark what goes where.
+1. **Choose a meal.** Supper, dinner, the state banquet and the royal feast get harder in that order.
+   Each round has new words, a word order, and endings that mark what goes where.
 2. **Listen.** The notebook has a few remarks that you overheard. Click a tile there, or under the
    rack, to note a guess at its meaning.
-3. **Experiment.** String tiles together and say them. You get 6, 8 or 10 tries.
+3. **Experiment.** String tiles together and say them. You get 6, 8, 10 or 12 tries.
 4. **Face the host,** who asks for three arrangements of the table, with one sentence for each.
 
 Then the interpreter returns and explains the language. Each round keeps its own evening in your
@@ -20,6 +20,22 @@ It's written in Stet, whose pages are experimental. It has only been tried in Ch
     stet prove          # proves the claims
     stet release        # writes the site to site/dist, to be served at the top of a site
 
+## The royal feast
+
+- Its language is like a banquet's, with three more tiles: full, empty and an owner's ending, "-’s".
+  A vessel takes one qualifier at most: a color, full, empty or an owner.
+- Full and empty stand where colors do, and take the vessel's ending. An owner is a guest and then
+  "-’s", in either family. It goes before the vessel or after its ending, and which of those has
+  nothing to do with where colors go. All three go by the table as it is at that moment.
+- Its table has six dishes, and two are twins, with the same vessel and color. Only how the table
+  looks counts, so an answer is right whichever twin ends up where.
+- Swapping twins that are equally full "would change nothing". So would pouring one twin into the
+  other while they stand together, since that guest would still have a full one and an empty one.
+- A twin is "the Fox’s red cup", or "the full red cup" if they stood together. Twins that stand
+  together, equally full, are "both red cups", and no sentence can part them.
+- He obeys a remark with an owner, and one with full or empty. The requests are a bring, a swap and
+  a pour, in any order. One needs an owner, and another needs full or empty.
+
 ## Leaving and coming back
 
 - An evening is kept once the player has said something, noted a guess or faced the host. It stays
@@ -31,6 +47,8 @@ It's written in Stet, whose pages are experimental. It has only been tried in Ch
 - The page opens at the current evening, and every tab follows that one. An invitation to it just
   carries on. Looking at the lobby isn't leaving, so the rail stays until another round is chosen.
 - The one evening that the first release saved opens as the current one, and is kept like any other.
+- The evenings that were kept before there were feasts open as they were. A tab that still has an
+  earlier release can't harm them, or a kept feast.
 
 ## The rules, and what's proved
 
@@ -100,6 +118,8 @@ experimental model of one. No proof says what the page draws.
   the endings matter.
 - Any sentence uses up a turn, even one that's vague, broken or can't be carried out. For a broken
   one, the waiter shows the first tile that he couldn't follow.
+- If a description fits nothing, he says what he looked for. If two different ones do, he names what
+  goes and then where. Pointing comes first.
 - Experiments build on each other, but the table is laid afresh for each request. Repeating a
   remark never meets one.
 - The guess picker grays out a meaning that other tiles have used up, but it can still be chosen.
