@@ -35,6 +35,17 @@ test "he points to all the bowls, and moves nothing" {
   }
 }
 
+test "he says what he looked for, and names what goes before where it goes" {
+  tab = sit_down()
+  say(tab, "jom kel gul tam nok yub")
+  expect caption(tab) == "He looks for the red jug, and finds none."
+  say(tab, "jom kel yub sib jom kel gul")
+  expect caption(tab) == "He looks for the red jug, and finds none."
+  say(tab, "jom ruk yub sib jom kel gul")
+  expect caption(tab) == "He looks for the red jug and the red bowl, and finds neither."
+  expect tab.is_visible("3 experiments left") and tab.count(css(".rack .tile")) == 15
+}
+
 test "left alone, he acts the sentence out before the caption tells" {
   tab = sit_down()
   compose(tab, "jom pim gul tam nok yub")

@@ -43,7 +43,7 @@ pub fn script_for(exchange: Exchange) -> Script {
     :does(deed) => director.attempt(deed, true)
     :balks(deed, _) => director.attempt(deed, false)
     :points(dishes) => director.point_to(dishes)
-    :finds_nothing => director.search()
+    :finds_nothing(_) => director.search()
     :is_puzzled(_) => director.shrug(:puzzled)
   }
 

@@ -1,4 +1,5 @@
 // Puts the table and the waiter's doings into English.
+import ./commands { Description }
 import ./dishes { Deed, Dish, Guest, Obstacle, Table }
 import ./evening { Evening }
 import ./grammar { Tile }
@@ -66,9 +67,17 @@ pub fn narrate(exchange: Exchange) -> Text {
       "He would {deed_verb(deed)} {deed_objects(deed, dishes)}, but {excuse(obstacle)}."
     :points(pointed) =>
       "He points to {listed(pointed.map(i => name_of(dishes[i])))}, and moves nothing."
-    :finds_nothing => "He understands, but something you named isn’t on the table."
+    :finds_nothing(sought) => {
+      names = listed(sought.map(description => in_english(description)))
+      "He looks for {names}, and finds {if sought.size == 1 { "none" } else { "neither" }}."
+    }
     :is_puzzled(followed) => puzzlement(followed, exchange.sentence.size)
   }
+}
+
+fn in_english(description: Description) -> Text {
+  color = description.color else return "the {description.vessel.name}"
+  "the {color.name} {description.vessel.name}"
 }
 
 table deed_verb(deed: Deed) -> Str {

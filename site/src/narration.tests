@@ -1,4 +1,4 @@
-import ./samples { sample_table }
+import ./samples { just, sample_table, the }
 import ./waiter { Response }
 
 test "a table is described guest by guest" {
@@ -32,5 +32,7 @@ test "each refusal is told with its own reason" {
     == "He would bring the yellow jug to the Fox, but there’s no room."
   expect told(:balks(:swap(4, 4), :same_guest))
     == "He would swap the blue bowl with itself, but that would change nothing."
-  expect told(:finds_nothing) == "He understands, but something you named isn’t on the table."
+  expect told(:finds_nothing([just(:jug)])) == "He looks for the jug, and finds none."
+  expect told(:finds_nothing([the(:red, :jug), the(:yellow, :bowl)]))
+    == "He looks for the red jug and the yellow bowl, and finds neither."
 }

@@ -7,7 +7,7 @@ pub type Response =
   | does(Deed)
   | balks(Deed, Obstacle)
   | points(dishes: List<Size>)
-  | finds_nothing
+  | finds_nothing(sought: List<Description>)
   | is_puzzled(followed: Int)
 
 // A sentence, and all that came of it.
@@ -67,17 +67,23 @@ pub fn respond(command: Command, laid: Table) -> Response {
     laid.obstacle(deed) == obstacle and obeys(deed, command, laid.dishes)
   }
 
-  claim if result == :finds_nothing {
-    any description in command.descriptions() {
-      not laid.dishes.any(dish => description.fits(dish))
-    }
+  // He names each description that fits nothing, once, and what goes before where it goes.
+  claim if result is :finds_nothing(sought) {
+    not sought.is_empty()
+      and sought.all_distinct(description => description)
+      and (not sought.has(command.what()) or sought[0] == command.what())
+      and every description: Description {
+        sought.has(description)
+          == (command.descriptions().has(description)
+            and not laid.dishes.any(dish => description.fits(dish)))
+      }
   }
 
   claim result is not :is_puzzled(_)
 
   candidates = in_doubt(command, laid)
   if not candidates.is_empty() { return :points(candidates) }
-  deed = deed_for(command, laid) else return :finds_nothing
+  deed = deed_for(command, laid) else return :finds_nothing(missing(command, laid))
   if laid.obstacle(deed) is some(obstacle) { :balks(deed, obstacle) } else { :does(deed) }
 }
 
@@ -92,6 +98,15 @@ fn in_doubt(command: Command, laid: Table) -> List<Size> {
   }
 
   found
+}
+
+fn missing(command: Command, laid: Table) -> List<Description> {
+  var sought = List<Description>()
+  for description in command.descriptions() {
+    if find(description, laid) is none and not sought.has(description) { sought.push(description) }
+  }
+
+  sought
 }
 
 fn deed_for(command: Command, laid: Table) -> Deed? {

@@ -26,8 +26,11 @@ test "he points even if only one of the dishes could be poured, or the other dis
 }
 
 test "he can't find a dish that isn't there" {
-  expect response_to(:bring(the(:red, :jug), :hare)) == :finds_nothing
-  expect response_to(:pour(just(:jug), the(:yellow, :bowl))) == :finds_nothing
+  (jug, bowl) = (the(:red, :jug), the(:yellow, :bowl))
+  expect response_to(:bring(jug, :hare)) == :finds_nothing([jug])
+  expect response_to(:pour(just(:jug), bowl)) == :finds_nothing([bowl])
+  expect response_to(:swap(jug, jug)) == :finds_nothing([jug])
+  expect response_to(:swap(bowl, jug)) == :finds_nothing([bowl, jug])
 }
 
 test "he shows what's in the way" {
