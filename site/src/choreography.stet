@@ -196,7 +196,8 @@ fn Director.run_tea(edit self, from: Size, into: Size, stream: Stream) {
 
 fn Director.point_to(edit self, dishes: [Size]) {
   @pose.mood = :pointing
-  for dish in dishes.sorted_by(dish => (Int(@laid.dishes[dish].guest), dish)) {
+  in_order = @laid.in_order().filter(dish => dishes.has(dish))
+  for dish in in_order.sorted_by(dish => Int(@laid.dishes[dish].guest)) {
     above = @pose.dishes[dish].at.moved(0.0, -rim_height(@laid.dishes[dish].vessel) - 38.0)
     @stand_at(above.x - 80.0)
     @pose.right_hand = above

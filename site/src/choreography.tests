@@ -1,5 +1,6 @@
 import ./commands { Command, all_commands }
-import ./samples { just, plain_grammar, sample_table, the }
+import ./dishes { Dish }
+import ./samples { just, plain_grammar, sample_table, the, twins_table }
 import ./waiter { hear }
 
 fn exchange_for(command: Command) -> Exchange {
@@ -30,4 +31,18 @@ test "tea runs from the dish that's tilted into the one that's named" {
   [step] = script.steps.filter(step => step.pose.stream is not none) else panic("it runs once")
   expect step.pose.dishes.map(dish => dish.tilt > 0.0) == [false, false, false, false, false, true]
   expect step.pose.stream?.bottom.x == step.pose.dishes[1].at.x
+}
+
+fn from_left_to_right(laid: Table) -> List<Dish> {
+  poses = dish_poses(laid)
+  var indexes = List.filled_by(poses.size, i => i)
+  indexes.sort_with((a, b) => poses[a].at.x < poses[b].at.x)
+  indexes.map(i => laid.dishes[i])
+}
+
+test "the picture doesn't show which twin is which" {
+  laid = twins_table().after(:bring(2, each(Guest.fox, Guest.owl, Guest.hare)))
+  var traded = copy laid.dishes
+  traded.swap(0, 2)
+  expect from_left_to_right(Table(traded, allows_twins: true)) == from_left_to_right(laid)
 }

@@ -16,33 +16,71 @@ pub type Deed =
   | swap(first: Size, second: Size)
   | pour(from: Size, into: Size)
 
-pub type Obstacle = already_there | no_room | same_guest | nothing_to_pour | already_full
+// `:trades_twins` is a deed that would only turn each of two twins into the other.
+pub type Obstacle =
+  | already_there
+  | no_room
+  | same_guest
+  | trades_twins
+  | nothing_to_pour
+  | already_full
 
+// Two dishes that are alike are twins.
 pub fn are_alike(a: Dish, b: Dish) -> Bool { a.vessel == b.vessel and a.color == b.color }
 
 pub type Table { pub readonly dishes: List<Dish> = [] }
-  // A color and a vessel are always enough to single a dish out.
-  claim every later in 0..@dishes.size {
-    every earlier in 0..later { not are_alike(@dishes[earlier], @dishes[later]) }
-  }
   claim every guest: Guest { @dishes.count(dish => dish.guest == guest) <= room_per_guest }
 
-// Lays the dishes in order, and leaves out any that has a twin already, or that there's no room
-// for.
-pub fn Table.new(dishes: [Dish]) -> Table {
+// On such a table, a color and a vessel are always enough to single a dish out.
+pub spec fn has_no_twins(dishes: [Dish]) -> Bool {
+  every later in 0..dishes.size {
+    every earlier in 0..later { not are_alike(dishes[earlier], dishes[later]) }
+  }
+}
+
+// Lays the dishes in order, and leaves out any that there's no room for, or that would be an
+// unwanted twin.
+pub fn Table.new(dishes: [Dish], allows_twins: Bool = false) -> Table {
+  claim allows_twins or has_no_twins(result.dishes)
+
   var laid = Table {}
-  for dish in dishes { laid.add(dish) }
+  for dish in dishes {
+    if allows_twins or not laid.dishes.any(other => are_alike(other, dish)) { laid.add(dish) }
+  }
+
   laid
 }
 
 fn Table.add(edit self, dish: Dish) {
-  if @has_room(dish.guest) and not @dishes.any(other => are_alike(other, dish)) {
-    @dishes.push(dish)
-  }
+  if @has_room(dish.guest) { @dishes.push(dish) }
+}
+
+// Only how a table looks counts, and not which twin is which.
+pub fn Table.looks_like(self, other: Table) -> Bool {
+  claim result == is_permutation(@dishes, other.dishes)
+
+  (@dishes + other.dishes).all(dish => @copies_of(dish) == other.copies_of(dish))
+}
+
+pub fn Table.copies_of(self, dish: Dish) -> Int { @dishes.count(other => other == dish) }
+
+// The dishes' indexes, in the order that they're drawn and listed in. That's the order they were
+// laid in, except that twins go by how they look, so that nothing shows which is which.
+pub fn Table.in_order(self) -> List<Size> {
+  indexes: List<Size> = List.filled_by(@dishes.size, i => i)
+  indexes.sorted_by(i => {
+    dish = @dishes[i]
+    first_alike = @dishes[..i].find_where(other => are_alike(other, dish)) else i
+    (first_alike, Int(dish.guest), not dish.is_full)
+  })
 }
 
 fn Table.has_room(self, guest: Guest) -> Bool {
   @dishes.count(dish => dish.guest == guest) < room_per_guest
+}
+
+pub fn Table.are_twins(self, a: Size, b: Size) -> Bool {
+  a != b and are_alike(@dishes[a], @dishes[b])
 }
 
 pub fn Table.has_dishes_for(self, deed: Deed) -> Bool {
@@ -60,8 +98,11 @@ pub fn Table.obstacle(self, deed: Deed) -> Obstacle? {
   claim (result is none) == match deed {
     :bring(dish, guest) => fate(deed, @dishes, dish) != @dishes[dish]
       and @dishes.count(other => other.guest == guest) < 3
-    :swap(first, _) => fate(deed, @dishes, first) != @dishes[first]
-    :pour(from, into) => @dishes[from].is_full and not @dishes[into].is_full
+    :swap(first, second) =>
+      fate(deed, @dishes, first) != @dishes[first] and fate(deed, @dishes, first) != @dishes[second]
+    :pour(from, into) => @dishes[from].is_full
+      and not @dishes[into].is_full
+      and fate(deed, @dishes, from) != @dishes[into]
   }
 
   // The one that's named is really so.
@@ -70,6 +111,8 @@ pub fn Table.obstacle(self, deed: Deed) -> Obstacle? {
     (some(:already_there), :bring(dish, guest)) => @dishes[dish].guest == guest
     (some(:no_room), :bring(_, guest)) => @dishes.count(dish => dish.guest == guest) == 3
     (some(:same_guest), :swap(first, second)) => @dishes[first].guest == @dishes[second].guest
+    (some(:trades_twins), :swap(a, b) | :pour(a, b)) =>
+      fate(deed, @dishes, a) == @dishes[b] and fate(deed, @dishes, b) == @dishes[a]
     (some(:nothing_to_pour), :pour(from, _)) => not @dishes[from].is_full
     (some(:already_full), :pour(_, into)) => @dishes[into].is_full
     else => false
@@ -79,8 +122,13 @@ pub fn Table.obstacle(self, deed: Deed) -> Obstacle? {
     :bring(dish, guest) if @dishes[dish].guest == guest => :already_there
     :bring(_, guest) if not @has_room(guest) => :no_room
     :swap(first, second) if @dishes[first].guest == @dishes[second].guest => :same_guest
+    :swap(first, second)
+      if @are_twins(first, second) and @dishes[first].is_full == @dishes[second].is_full =>
+        :trades_twins
     :pour(from, _) if not @dishes[from].is_full => :nothing_to_pour
     :pour(_, into) if @dishes[into].is_full => :already_full
+    :pour(from, into) if @are_twins(from, into) and @dishes[from].guest == @dishes[into].guest =>
+      :trades_twins
     else => none
   }
 }
@@ -103,8 +151,9 @@ pub fn Table.after(self, deed: Deed) -> Table {
 
   claim every i, dish in result.dishes { dish == fate(deed, @dishes, i) }
 
-  // Something always changes, but no dish is lost or replaced, and no tea is spilled.
-  claim result.dishes != @dishes
+  // Something always changes that can be seen, but no dish is lost or replaced, and no tea is
+  // spilled.
+  claim not result.looks_like(self)
   claim result.dishes.size == @dishes.size
   claim every i, dish in @dishes { are_alike(dish, result.dishes[i]) }
   claim result.dishes.count(dish => dish.is_full) == @dishes.count(dish => dish.is_full)

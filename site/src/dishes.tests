@@ -1,4 +1,4 @@
-import ./samples { sample_table }
+import ./samples { sample_table, twins_table }
 
 fn guests(laid: Table) -> List<Guest> { laid.dishes.map(dish => dish.guest) }
 fn fullness(laid: Table) -> List<Bool> { laid.dishes.map(dish => dish.is_full) }
@@ -32,8 +32,22 @@ test "each obstacle is named" {
   expect laid.obstacle(:pour(0, 0)) == some(:already_full)
 }
 
-test "a twin isn't laid, and nor is a fourth dish for one guest" {
+test "a twin isn't laid unless it's wanted, and nor is a fourth dish for one guest" {
   twin = Dish { vessel: :cup, color: :red, guest: :hare }
   fourth = Dish { vessel: :jug, color: :red, guest: :fox }
   expect Table(sample_table().dishes + [twin, fourth]) == sample_table()
+}
+
+test "a table looks the same whichever twin ends up where" {
+  laid = twins_table()
+  (poured, swapped) = (laid.after(:pour(0, 2)), laid.after(:swap(0, 2)))
+  expect poured != swapped and poured.looks_like(swapped)
+  expect not poured.looks_like(laid) and not poured.looks_like(laid.after(:pour(5, 2)))
+}
+
+test "a deed that would only turn each twin into the other changes nothing" {
+  laid = twins_table()
+  expect laid.after(:pour(5, 2)).obstacle(:swap(0, 2)) == some(:trades_twins)
+  expect laid.after(:pour(0, 1)).obstacle(:swap(2, 0)) == some(:trades_twins)
+  expect laid.after(:bring(2, :fox)).obstacle(:pour(0, 2)) == some(:trades_twins)
 }

@@ -178,18 +178,18 @@ pub fn Evening.experiments_heard(self, round: Round) -> List<Exchange> {
 
 pub data Answer { exchange: Exchange, is_right: Bool }
 
-// Any sentence that leaves the table as the host wanted it is right.
+// Any sentence that leaves the table looking as the host wanted it is right.
 pub fn Evening.answers_heard(self, round: Round) -> List<Answer> {
   claim result.size == @answers.size
   claim every i, answer in result {
     answer.exchange == hear(round.language.grammar, round.requests[i].laid, @answers[i])
-      and answer.is_right == (answer.exchange.after == round.requests[i].wanted)
+      and answer.is_right == answer.exchange.after.looks_like(round.requests[i].wanted)
   }
 
   List.filled_by(@answers.size, i => {
     request = round.requests[i]
     exchange = hear(round.language.grammar, request.laid, @answers[i])
-    Answer { exchange, is_right: exchange.after == request.wanted }
+    Answer { exchange, is_right: exchange.after.looks_like(request.wanted) }
   })
 }
 

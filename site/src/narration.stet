@@ -1,6 +1,6 @@
 // Puts the table and the waiter's doings into English.
 import ./commands { Description }
-import ./dishes { Deed, Dish, Guest, Obstacle, Table }
+import ./dishes { Deed, Dish, Guest, Obstacle, Table, are_alike }
 import ./evening { Evening }
 import ./grammar { Tile }
 import ./round { Round, request_count }
@@ -29,30 +29,56 @@ pub fn listed(items: [Text]) -> Text {
   "{items[..items.size - 1].join(", ")} and {items[items.size - 1]}"
 }
 
+fn kind_of(dish: Dish) -> Text { "{dish.color.name} {dish.vessel.name}" }
+
+fn fullness_of(dish: Dish) -> Str {
+  if dish.is_full { "full" } else { "empty" }
+}
+
 fn with_contents(dish: Dish) -> Text {
-  "{if dish.is_full { "a full" } else { "an empty" }} {dish.color.name} {dish.vessel.name}"
+  "{if dish.is_full { "a" } else { "an" }} {fullness_of(dish)} {kind_of(dish)}"
 }
 
 // Says all that the picture of a table shows.
 pub fn describe_table(laid: Table) -> Text {
+  in_order = laid.in_order().map(i => laid.dishes[i])
   places = Guest.all.map(guest => {
-    dishes = laid.dishes.filter(dish => dish.guest == guest).map(dish => with_contents(dish))
+    dishes = in_order.filter(dish => dish.guest == guest).map(dish => with_contents(dish))
     "The {guest_name(guest)} has {if dishes.is_empty() { "nothing" } else { listed(dishes) }}."
   })
 
   places.join(" ")
 }
 
-fn name_of(dish: Dish) -> Text { "the {dish.color.name} {dish.vessel.name}" }
+// A twin is named by where it stands, or by its tea if they stand together.
+fn name_of(dish: Dish, dishes: [Dish]) -> Text {
+  if dishes.count(other => other == dish) > 1 { return "both {kind_of(dish)}s" }
+  twin = dishes.first_where(other => other != dish and are_alike(other, dish))
+    else return "the {kind_of(dish)}"
+  if twin.guest == dish.guest { return "the {fullness_of(dish)} {kind_of(dish)}" }
+  "the {guest_name(dish.guest)}’s {kind_of(dish)}"
+}
+
+// Twins that can't be told apart share one name.
+fn names_of(indexes: [Size], laid: Table) -> Text {
+  var names = List<Text>()
+  for i in laid.in_order() {
+    name = name_of(laid.dishes[i], laid.dishes)
+    if indexes.has(i) and not names.has(name) { names.push(name) }
+  }
+
+  listed(names)
+}
 
 // Says how the wanted table differs from the one that's laid, and not how to get there.
 pub fn describe_wish(laid: Table, wanted: Table) -> Text {
   var changes = List<Text>()
-  for i, dish in wanted.dishes {
-    if dish.guest != laid.dishes[i].guest {
-      changes.push("{name_of(dish)} in front of the {guest_name(dish.guest)}")
-    } else if dish.is_full != laid.dishes[i].is_full {
-      changes.push("{name_of(dish)} {if dish.is_full { "full" } else { "empty" }}")
+  for i in laid.in_order() {
+    (was, dish) = (laid.dishes[i], wanted.dishes[i])
+    if dish.guest != was.guest {
+      changes.push("{name_of(was, laid.dishes)} in front of the {guest_name(dish.guest)}")
+    } else if dish.is_full != was.is_full {
+      changes.push("{name_of(was, laid.dishes)} {fullness_of(dish)}")
     }
   }
 
@@ -65,8 +91,7 @@ pub fn narrate(exchange: Exchange) -> Text {
     :does(deed) => "He {deed_verb(deed)}s {deed_objects(deed, dishes)}."
     :balks(deed, obstacle) =>
       "He would {deed_verb(deed)} {deed_objects(deed, dishes)}, but {excuse(obstacle)}."
-    :points(pointed) =>
-      "He points to {listed(pointed.map(i => name_of(dishes[i])))}, and moves nothing."
+    :points(pointed) => "He points to {names_of(pointed, exchange.before)}, and moves nothing."
     :finds_nothing(sought) => {
       names = listed(sought.map(description => in_english(description)))
       "He looks for {names}, and finds {if sought.size == 1 { "none" } else { "neither" }}."
@@ -88,16 +113,21 @@ table deed_verb(deed: Deed) -> Str {
 
 fn deed_objects(deed: Deed, dishes: [Dish]) -> Text {
   match deed {
-    :bring(dish, guest) => "{name_of(dishes[dish])} to the {guest_name(guest)}"
-    :swap(a, b) => "{name_of(dishes[a])} with {if a == b { "itself" } else { name_of(dishes[b]) }}"
-    :pour(a, b) => "{name_of(dishes[a])} into {if a == b { "itself" } else { name_of(dishes[b]) }}"
+    :bring(dish, guest) => "{name_of(dishes[dish], dishes)} to the {guest_name(guest)}"
+    :swap(a, b) => "{name_of(dishes[a], dishes)} with {partner(a, b, dishes)}"
+    :pour(a, b) => "{name_of(dishes[a], dishes)} into {partner(a, b, dishes)}"
   }
+}
+
+fn partner(first: Size, second: Size, dishes: [Dish]) -> Text {
+  if first == second { "itself" } else { name_of(dishes[second], dishes) }
 }
 
 table excuse(obstacle: Obstacle) -> Str {
   :already_there   => "it’s there already"
   :no_room         => "there’s no room"
   :same_guest      => "that would change nothing"
+  :trades_twins    => "that would change nothing"
   :nothing_to_pour => "there’s nothing to pour"
   :already_full    => "that’s full already"
 }

@@ -1,4 +1,4 @@
-import ./samples { just, sample_table, the }
+import ./samples { just, sample_table, the, twins_table }
 import ./waiter { Response }
 
 test "a table is described guest by guest" {
@@ -8,8 +8,7 @@ test "a table is described guest by guest" {
       + "The Owl has a full blue bowl and a full yellow jug. The Hare has nothing."
 }
 
-fn told(response: Response) -> Text {
-  laid = sample_table()
+fn told(response: Response, laid: Table = sample_table()) -> Text {
   narrate(Exchange { sentence: [:verb(:swap), :color(:red)], before: laid, response, after: laid })
 }
 
@@ -35,4 +34,22 @@ test "each refusal is told with its own reason" {
   expect told(:finds_nothing([just(:jug)])) == "He looks for the jug, and finds none."
   expect told(:finds_nothing([the(:red, :jug), the(:yellow, :bowl)]))
     == "He looks for the red jug and the yellow bowl, and finds neither."
+}
+
+test "a twin is named by where it stood, or by its tea if they stood together" {
+  (apart, together) = (twins_table(), twins_table().after(:bring(2, :fox)))
+  expect told(:does(:swap(2, 3)), laid: apart) == "He swaps the Bear’s red cup with the yellow cup."
+  expect told(:balks(:pour(0, 2), :trades_twins), laid: together)
+    == "He would pour the full red cup into the empty red cup, but that would change nothing."
+  expect told(:points([0, 2, 3]), laid: together.after(:pour(0, 1)))
+    == "He points to both red cups and the yellow cup, and moves nothing."
+}
+
+test "a request names a twin as it stands, and not as it's wanted" {
+  (apart, together) = (twins_table(), twins_table().after(:bring(2, :fox)))
+  expect describe_wish(apart, apart.after(:pour(0, 2)))
+    == "the Fox’s red cup empty and the Bear’s red cup full"
+  expect describe_wish(apart, together) == "the Bear’s red cup in front of the Fox"
+  expect describe_wish(together, together.after(:pour(5, 2)))
+    == "the empty red cup full and the blue jug empty"
 }

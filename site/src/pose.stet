@@ -48,11 +48,12 @@ pub fn guest_x(guest: Guest) -> F64 { scene_width / 2.0 + (F64(Int(guest)) - 1.5
 
 // A guest's dishes are centered in front of them in a fixed order, so equal tables look the same.
 pub fn dish_poses(laid: Table) -> List<DishPose> {
+  order = laid.in_order()
   List.filled_by(laid.dishes.size, i => {
     dish = laid.dishes[i]
-    count = laid.dishes.count(other => other.guest == dish.guest)
-    rank = laid.dishes[..i].count(other => other.guest == dish.guest)
-    x = guest_x(dish.guest) + (F64(rank) - F64(count - 1) / 2.0) * dish_spacing
+    row = order.filter(other => laid.dishes[other].guest == dish.guest)
+    rank = row.find(i) else panic("a dish is missing from its row")
+    x = guest_x(dish.guest) + (F64(rank) - F64(row.size - 1) / 2.0) * dish_spacing
     DishPose { at: Point { x, y: cloth_y }, tea: if dish.is_full { 1.0 } else { 0.0 } }
   })
 }

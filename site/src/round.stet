@@ -22,7 +22,7 @@ pub data Remark { speaker: Guest, exchange: Exchange }
 pub data Request { laid: Table, wanted: Table, solution: List<Tile> }
 
 spec fn can_be_met(request: Request, language: Language) -> Bool {
-  request.wanted != request.laid
+  not request.wanted.looks_like(request.laid)
     and hear(language.grammar, request.laid, request.solution).after == request.wanted
     and request.solution.size <= longest_sentence
     and every tile in request.solution { language.rack().has(tile) }

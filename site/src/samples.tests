@@ -15,6 +15,18 @@ pub fn sample_table() -> Table {
   ])
 }
 
+// The table of the feast's ticket. The red cups are twins.
+pub fn twins_table() -> Table {
+  Table([
+    Dish { vessel: :cup, color: :red, guest: :fox, is_full: true },
+    Dish { vessel: :bowl, color: :blue, guest: :fox },
+    Dish { vessel: :cup, color: :red, guest: :bear },
+    Dish { vessel: :cup, color: :yellow, guest: :owl },
+    Dish { vessel: :bowl, color: :yellow, guest: :owl, is_full: true },
+    Dish { vessel: :jug, color: :blue, guest: :hare, is_full: true },
+  ], allows_twins: true)
+}
+
 pub fn the(color: Color, vessel: Vessel) -> Description { Description { vessel, color } }
 pub fn just(vessel: Vessel) -> Description { Description { vessel } }
 

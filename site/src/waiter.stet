@@ -1,6 +1,6 @@
 // What the waiter does when he's spoken to.
 import ./commands { Command, Description }
-import ./dishes { Deed, Dish, Obstacle, Table }
+import ./dishes { Deed, Dish, Obstacle, Table, has_no_twins }
 import ./grammar { Grammar, Role, Tile }
 
 pub type Response =
@@ -33,6 +33,7 @@ spec fn obeys(deed: Deed, command: Command, dishes: [Dish]) -> Bool {
 pub fn hear(grammar: Grammar, laid: Table, sentence: [Tile]) -> Exchange {
   claim result.before == laid and result.sentence == sentence
   claim (result.after != laid) == (result.response is :does(_))
+  claim result.after.looks_like(laid) == (result.after == laid)
   claim if result.response is :does(deed) { result.after == laid.after(deed) }
   claim match grammar.understand(sentence) {
     some(command) => result.response == respond(command, laid)
@@ -135,7 +136,7 @@ pub fn command_for(deed: Deed, laid: Table) -> Command {
 fn in_full(dish: Dish) -> Description { Description { vessel: dish.vessel, color: dish.color } }
 
 proof fn singles_out(laid: Table, at: Size) {
-  require at < laid.dishes.size
+  require at < laid.dishes.size and has_no_twins(laid.dishes)
 
   spec description = in_full(laid.dishes[at])
   claim find(description, laid) == at
@@ -143,7 +144,7 @@ proof fn singles_out(laid: Table, at: Size) {
 }
 
 proof fn is_obeyed(deed: Deed, laid: Table) {
-  require laid.allows(deed)
+  require laid.allows(deed) and has_no_twins(laid.dishes)
   claim respond(command_for(deed, laid), laid) == :does(deed)
 
   match deed {
@@ -155,9 +156,9 @@ proof fn is_obeyed(deed: Deed, laid: Table) {
   }
 }
 
-// Whatever can be done to a table can be asked for in one sentence, in any grammar.
+// Whatever can be done to a table without twins can be asked for in one sentence, in any grammar.
 pub proof fn can_ask_for(deed: Deed, laid: Table, grammar: Grammar, leading: Role) {
-  require laid.allows(deed)
+  require laid.allows(deed) and has_no_twins(laid.dishes)
   claim hear(grammar, laid, grammar.say(command_for(deed, laid), leading)).after == laid.after(deed)
 
   is_obeyed(deed, laid)
