@@ -11,13 +11,19 @@ import ./round { Round }
 // This dresses the set until a first evening has begun.
 const rehearsal = Evening(Invitation { meal: :supper, seed: 1 })
 
-// The first release saved its one evening here. A tab that still has that release may write over it
-// at any time, so the guestbook has a key of its own.
-live earlier = storage.slot("evening", rehearsal)
+// The first release saved its one evening here, and the second its guestbook. A tab that still has
+// one of them would write over anything that it can't read, such as a feast. So this release has a
+// key of its own, and only reads theirs until it has saved something.
+live first_save = storage.slot("evening", rehearsal)
+live second_save = storage.slot("guestbook", Guestbook(@first_save.found), on.outside_change: follow_older_tab())
 
 // A slot doesn't save its default over text that it can't read, so that mustn't be a new evening.
 live saved =
-  storage.slot("guestbook", Guestbook(@earlier.found), on.outside_change: performance.stop())
+  storage.slot("guestbook-2", @second_save.value, on.outside_change: performance.stop())
+
+fn follow_older_tab() {
+  if @saved.found is none { performance.stop() }
+}
 
 pub live has_begun = @saved.value.seat is not none
 pub live progress = @saved.value.current() else rehearsal

@@ -101,7 +101,9 @@ test "whatever was saved before, every tab has the table that the player sat dow
   (meal, seed) = each((Meal.supper, 1), (Meal.supper, 0), (Meal.dinner, 1))
   tab = open_tab("/?invitation={meal.name}-{seed}")
   (key, text) = each<(Text, Text?)>(
-    ("guestbook", none),
+    ("guestbook-2", none),
+    ("guestbook-2", ""),
+    ("guestbook-2", "null"),
     ("guestbook", ""),
     ("guestbook", "null"),
     ("evening", ""),
@@ -159,7 +161,7 @@ test "no yes acts on an evening that has changed since the question was asked" {
   say(tab, "pim")
   tab.click("Face the host")
   act_out(each(Meanwhile.all), other)
-  saved = other.stored(:local, "guestbook")
+  saved = other.stored(:local, "guestbook-2")
   tab.click("I’m ready")
-  expect saved is not none and tab.stored(:local, "guestbook") == saved
+  expect saved is not none and tab.stored(:local, "guestbook-2") == saved
 }

@@ -1,7 +1,10 @@
 // Each round keeps its own evening, however the player moves between them.
 import random
 import test_tabs { BrowserTab, css, open_tab }
-import ./playing { answer, compose, drawn_in, face_the_host, go_to, note, on_rail, say, sit_down }
+import ./playing {
+  answer, compose, drawn_in, face_the_host, go_to, note, on_rail, saved_before_feasts, say,
+  sit_down,
+}
 
 with test_tabs
 
@@ -55,16 +58,16 @@ test "a tab that hasn't heard of a move spends nothing at the new table" {
   tab = sit_down()
   go_to(tab, "dinner-2")
   say(tab, "thi")
-  at_dinner = tab.stored(:local, "guestbook")
+  at_dinner = tab.stored(:local, "guestbook-2")
   go_to(tab, "supper-1")
-  tab.store(:local, "guestbook", at_dinner, is_heard: false)
+  tab.store(:local, "guestbook-2", at_dinner, is_heard: false)
   match each("speak", "note", "face the host") {
     "speak" => for label in [css(".rack .tile", text: "pim"), "Say it"] { tab.click(label) }
     "note" => note(tab, "pim", "cup")
     else => face_the_host(tab)
   }
 
-  expect tab.stored(:local, "guestbook") == at_dinner and tab.is_visible("7 experiments left")
+  expect tab.stored(:local, "guestbook-2") == at_dinner and tab.is_visible("7 experiments left")
 }
 
 test "a guess picker that's open in one tab doesn't follow another tab to the next round" {
@@ -81,6 +84,30 @@ test "a tab that still has the first release can't spoil the guestbook" {
   tab.store(:local, "evening", each(`{"invitation":{"meal":"supper","seed":1}}`, "[1, 2"))
   tab.reload()
   expect tab.is_visible("5 experiments left")
+}
+
+test "the second release's evenings open as they were, and its save is left for it to read" {
+  tab = open_tab("/")
+  tab.store(:local, "guestbook", saved_before_feasts)
+  tab.reload()
+  expect tab.is_visible("9 experiments left") and tab.texts("Note on ven") == ["-what"]
+  say(tab, "eth")
+  go_to(tab, "supper-1")
+  expect tab.is_visible("2 of 3 requests met")
+  expect tab.stored(:local, "guestbook") == saved_before_feasts
+}
+
+test "a tab that still has the second release is followed until this one saves, and no further" {
+  tab = open_tab("/")
+  expect tab.is_visible("Skip")
+  tab.store(:local, "guestbook", saved_before_feasts)
+  expect tab.is_visible("9 experiments left") and not tab.is_visible("Skip")
+  say(tab, "eth")
+  tab.store(:local, "guestbook", each(`{"seat":{"meal":"dinner","seed":2},"kept":[]}`, "[1, 2"))
+  tab.reload()
+  expect tab.is_visible("8 experiments left") and written(tab, ".experiments").last() == "eth"
+  go_to(tab, "supper-1")
+  expect tab.is_visible("2 of 3 requests met")
 }
 
 // What the player has done in one round, written down from the rules alone.

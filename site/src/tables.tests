@@ -135,7 +135,7 @@ fn with_finished_banquets(count: Int) -> BrowserTab {
   }
 
   tab = open_tab("/")
-  tab.store(:local, "guestbook", json.encode(book))
+  tab.store(:local, "guestbook-2", json.encode(book))
   tab
 }
 
