@@ -1,4 +1,4 @@
-import ./commands { Command, all_commands }
+import ./commands { Command }
 import ./dishes { Dish }
 import ./samples { just, plain_grammar, sample_table, the, twins_table }
 import ./waiter { hear }
@@ -8,7 +8,7 @@ fn exchange_for(command: Command) -> Exchange {
 }
 
 test "every performance starts at the table before, stays in the picture, and ends at the table after" {
-  for command in all_commands() {
+  for command in plain_grammar().commands() {
     exchange = exchange_for(command)
     script = script_for(exchange)
     expect script.pose_at(0.0) == at_rest(exchange.before)

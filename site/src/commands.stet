@@ -1,11 +1,14 @@
 // What a sentence can mean, in any language.
 import json { Json }
-import ./dishes { Color, Dish, Guest, Vessel }
+import ./dishes { Color, Dish, Fullness, Guest, Vessel }
 
 pub type Verb is Json = bring | swap | pour
 
-// "The cup", or "the red cup".
-pub data Description { vessel: Vessel, color: Color? = none }
+// A dish's owner is whoever it's in front of.
+pub type Qualifier = color(Color) | fullness(Fullness) | owner(Guest)
+
+// "The cup", "the red cup", "the full cup" or "the Fox's cup".
+pub data Description { vessel: Vessel, qualifier: Qualifier? = none }
 
 pub type Command =
   | bring(what: Description, goal: Guest)
@@ -15,9 +18,18 @@ pub type Command =
 pub fn Description.fits(self, dish: Dish) -> Bool {
   claim result
     == (self == Description { vessel: dish.vessel }
-      or self == Description { vessel: dish.vessel, color: dish.color })
+      or self == Description { vessel: dish.vessel, qualifier: :color(dish.color) }
+      or self == Description { vessel: dish.vessel, qualifier: :owner(dish.guest) }
+      or (self == Description { vessel: dish.vessel, qualifier: :fullness(:full) } and dish.is_full)
+      or (self == Description { vessel: dish.vessel, qualifier: :fullness(:empty) }
+        and not dish.is_full))
 
-  dish.vessel == @vessel and (@color is none or @color == dish.color)
+  dish.vessel == @vessel and match @qualifier {
+    none => true
+    some(:color(color)) => dish.color == color
+    some(:fullness(fullness)) => dish.fullness() == fullness
+    some(:owner(guest)) => dish.guest == guest
+  }
 }
 
 pub fn Command.verb(self) -> Verb {
@@ -48,27 +60,37 @@ pub fn Command.descriptions(self) -> List<Description> {
   }
 }
 
-fn all_descriptions() -> List<Description> {
+pub fn all_descriptions() -> List<Description> {
   claim every description: Description { result.has(description) }
 
-  colors: List<Color?> = [none, some(:red), some(:blue), some(:yellow)]
-  Vessel.all.flat_map(vessel => colors.map(color => Description { vessel, color }))
+  qualifiers: List<Qualifier?> = [
+    none,
+    some(:color(:red)), some(:color(:blue)), some(:color(:yellow)),
+    some(:fullness(:full)), some(:fullness(:empty)),
+    some(:owner(:fox)), some(:owner(:bear)), some(:owner(:owl)), some(:owner(:hare)),
+  ]
+  Vessel.all.flat_map(vessel => qualifiers.map(qualifier => Description { vessel, qualifier }))
 }
 
-fn commands_about(what: Description) -> List<Command> {
-  claim every guest: Guest { result.has(:bring(what, guest)) }
-  claim every goal: Description {
-    result.has(:swap(what, goal)) and result.has(:pour(what, goal))
+fn commands_about(what: Description, goals: [Description]) -> List<Command> {
+  claim every command: Command {
+    result.has(command)
+      == (command.what() == what and match command {
+        :bring(_, _) => true
+        :swap(_, goal) | :pour(_, goal) => goals.has(goal)
+      })
   }
 
   Guest.all.map(guest => Command.bring(what, guest))
-    + all_descriptions().map(goal => Command.swap(what, goal))
-    + all_descriptions().map(goal => Command.pour(what, goal))
+    + goals.map(goal => Command.swap(what, goal))
+    + goals.map(goal => Command.pour(what, goal))
 }
 
-pub fn all_commands() -> List<Command> {
-  claim every command: Command { result.has(command) }
+// Every command that uses only these descriptions.
+pub fn commands_from(descriptions: [Description]) -> List<Command> {
+  claim every command: Command {
+    result.has(command) == command.descriptions().all(named => descriptions.has(named))
+  }
 
-  prove every command: Command { commands_about(command.what()).has(command) }
-  all_descriptions().flat_map(what => commands_about(what))
+  descriptions.flat_map(what => commands_about(what, descriptions))
 }

@@ -12,4 +12,5 @@
 .glaze-blue .pattern { stroke-width: 6 }
 
 .tea ellipse { fill: var(--tea); stroke: none }
+.filling { fill: var(--tea) }
 .steam { fill: none; stroke: #b98a5c; stroke-width: 3 }

@@ -1,5 +1,5 @@
 // Drawings of the dishes. Each stands on the origin, with any handle on its left.
-import ./dishes { Color, Dish, Vessel }
+import ./dishes { Color, Dish, Fullness, Vessel }
 import ./pose { DishPose, rim_height }
 
 table rim_radius(vessel: Vessel) -> F64 {
@@ -52,6 +52,16 @@ pub view Swatch(color: Color) {
   <svg class="crockery glaze-{color.name}" viewBox="-21 -21 42 42">
     <circle class="body" r="19"/>
     <path class="pattern" d={pattern(color)}/>
+  </svg>
+}
+
+// A glass shows how full it is, and can't be taken for one of the vessels.
+pub view Gauge(fullness: Fullness) {
+  <svg class="crockery" viewBox="-21 -21 42 42">
+    <path class="inside" d="M -14 -18 H 14 L 10 18 H -10 Z"/>
+    if fullness == :full {
+      <path class="filling" d="M -13.3 -12 H 13.3 L 10 18 H -10 Z"/>
+    }
   </svg>
 }
 

@@ -4,11 +4,16 @@ import json { Json }
 pub type Vessel is Json = cup | bowl | jug
 pub type Color is Json = red | blue | yellow
 pub type Guest is Json = fox | bear | owl | hare
+pub type Fullness is Json = full | empty
 
 // This many dishes fit in front of one guest.
 pub const room_per_guest = 3
 
 pub data Dish { vessel: Vessel, color: Color, guest: Guest, is_full: Bool = false }
+
+pub fn Dish.fullness(self) -> Fullness {
+  if @is_full { :full } else { :empty }
+}
 
 // A deed names each dish by its index in the table's list, which never changes.
 pub type Deed =

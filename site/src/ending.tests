@@ -101,7 +101,7 @@ test "nothing in the dictionary overlaps, whatever was guessed and however wide 
   for guess in all_tiles {
     tab.store(:local, "evening", json.encode(finished_with(guess)))
     boxes = tab.bounding_boxes(css(".words li > *, .primer"))
-    expect boxes.size == 3 * all_tiles.size + 1
+    expect boxes.size == 3 * 17 + 1
     for i, box in boxes { expect not boxes[..i].any(earlier => earlier.overlaps(box)) }
     expect not tab.overflows_horizontally(css(".words .noted"))
   }

@@ -15,11 +15,12 @@ const rehearsal = Evening(Invitation { meal: :supper, seed: 1 })
 // one of them would write over anything that it can't read, such as a feast. So this release has a
 // key of its own, and only reads theirs until it has saved something.
 live first_save = storage.slot("evening", rehearsal)
-live second_save = storage.slot("guestbook", Guestbook(@first_save.found), on.outside_change: follow_older_tab())
+
+live second_save =
+  storage.slot("guestbook", Guestbook(@first_save.found), on.outside_change: follow_older_tab())
 
 // A slot doesn't save its default over text that it can't read, so that mustn't be a new evening.
-live saved =
-  storage.slot("guestbook-2", @second_save.value, on.outside_change: performance.stop())
+live saved = storage.slot("guestbook-2", @second_save.value, on.outside_change: performance.stop())
 
 fn follow_older_tab() {
   if @saved.found is none { performance.stop() }

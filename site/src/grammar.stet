@@ -1,8 +1,8 @@
 // How a language puts tiles together. A sentence is a verb and two phrases, and the ending on each
 // phrase says whether it's what goes, or where it goes.
 import json { Json }
-import ./commands { Command, Description, Verb, all_commands }
-import ./dishes { Color, Guest, Vessel }
+import ./commands { Command, Description, Qualifier, Verb, all_descriptions, commands_from }
+import ./dishes { Color, Fullness, Guest, Vessel }
 
 pub type Role is Json = what | goal
 
@@ -16,6 +16,8 @@ pub type Tile is Json =
   | vessel(Vessel)
   | guest(Guest)
   | ending(Role, Family)
+  | fullness(Fullness)
+  | possessive
 
 // Which family is called the first is arbitrary, so a player's guess at an ending leaves that out.
 pub fn Tile.gist(self) -> Tile {
@@ -23,6 +25,7 @@ pub fn Tile.gist(self) -> Tile {
 }
 
 pub type VerbPlace = first | middle | last
+pub type OwnerPlace = before | after
 
 pub data Grammar {
   verb_place: VerbPlace,
@@ -30,6 +33,8 @@ pub data Grammar {
   // If colors agree, each word of a phrase takes the ending. Otherwise only its last word does.
   do_colors_agree: Bool,
   second_family: List<Tile> = [],
+  // A language that has no place for owners has no words for full and empty either.
+  owner_place: OwnerPlace? = none,
 }
 
 pub const longest_sentence = 9
@@ -39,28 +44,59 @@ pub fn Grammar.family(self, noun: Tile) -> Family {
 }
 
 pub fn Grammar.has_tile(self, tile: Tile) -> Bool {
-  tile is not :ending(_, :second) or not @second_family.is_empty()
+  match tile {
+    :ending(_, :second) => not @second_family.is_empty()
+    :fullness(_) | :possessive => @owner_place is not none
+    else => true
+  }
 }
 
-fn Grammar.phrase(self, noun: Tile, color: Color?, role: Role) -> List<Tile> {
+fn Grammar.can_describe(self, description: Description) -> Bool {
+  @owner_place is not none or description.qualifier is none | some(:color(_))
+}
+
+pub fn Grammar.can_say(self, command: Command) -> Bool {
+  command.descriptions().all(description => @can_describe(description))
+}
+
+pub fn Grammar.commands(self) -> List<Command> {
+  claim every command: Command { result.has(command) == @can_say(command) }
+
+  commands_from(all_descriptions().filter(description => @can_describe(description)))
+}
+
+fn word_for(qualifier: Qualifier) -> Tile {
+  match qualifier {
+    :color(color) => :color(color)
+    :fullness(fullness) => :fullness(fullness)
+    :owner(guest) => :guest(guest)
+  }
+}
+
+fn Grammar.phrase(self, noun: Tile, qualifier: Qualifier?, role: Role) -> List<Tile> {
   ending = Tile.ending(role, @family(noun))
-  adjective = Tile.color(color else return [noun, ending])
-  (first, second) = if @is_color_first { (adjective, noun) } else { (noun, adjective) }
+  word = word_for(qualifier else return [noun, ending])
+  if qualifier is some(:owner(_)) {
+    if @owner_place == :after { return [noun, ending, word, :possessive] }
+    return [word, :possessive, noun, ending]
+  }
+
+  (first, second) = if @is_color_first { (word, noun) } else { (noun, word) }
   if @do_colors_agree { [first, ending, second, ending] } else { [first, second, ending] }
 }
 
 fn Grammar.phrase_for(self, command: Command, role: Role) -> List<Tile> {
   match (command, role) {
     (:bring(_, guest), :goal) => @phrase(:guest(guest), none, role)
-    (:swap(_, goal) | :pour(_, goal), :goal) => @phrase(:vessel(goal.vessel), goal.color, role)
-    (_, :what) => @phrase(:vessel(command.what().vessel), command.what().color, role)
+    (:swap(_, goal) | :pour(_, goal), :goal) => @phrase(:vessel(goal.vessel), goal.qualifier, role)
+    (_, :what) => @phrase(:vessel(command.what().vessel), command.what().qualifier, role)
   }
 }
 
 // The endings tell the two phrases apart, so either may lead.
 pub fn Grammar.say(self, command: Command, leading: Role) -> List<Tile> {
   claim result.size <= longest_sentence
-  claim every tile in result { @has_tile(tile) }
+  claim @can_say(command) == every tile in result { @has_tile(tile) }
 
   verb: List<Tile> = [:verb(command.verb())]
   first = @phrase_for(command, leading)
@@ -87,30 +123,39 @@ pub fn Grammar.can_mean(self, sentence: [Tile], command: Command) -> Bool {
   @say(command, :what) == sentence or @say(command, :goal) == sentence
 }
 
-// A language has only 672 sentences, so the waiter simply knows them all.
+fn is_mentioned(description: Description, sentence: [Tile]) -> Bool {
+  sentence.has(:vessel(description.vessel))
+    and (description.qualifier is not some(qualifier) or sentence.has(word_for(qualifier)))
+}
+
+// Only a few commands can be made of the words that he has heard, so the waiter tries them all.
 pub fn Grammar.understand(self, sentence: [Tile]) -> Command? {
   claim every command: Command {
-    (result == command) == (any leading: Role { @say(command, leading) == sentence })
+    (result == command)
+      == (@can_say(command) and any leading: Role { @say(command, leading) == sentence })
   }
 
-  all_commands().first_where(command => @can_mean(sentence, command))
+  mentioned =
+    all_descriptions().filter(named => @can_describe(named) and is_mentioned(named, sentence))
+  commands_from(mentioned).first_where(command => @can_mean(sentence, command))
 }
 
 // How many tiles make sense as the start of some sentence.
 pub fn Grammar.follows(self, sentence: [Tile]) -> Int {
   claim 0 <= result <= sentence.size
   claim any command: Command {
-    any leading: Role { @say(command, leading).starts_with(sentence[..result]) }
+    @can_say(command)
+      and any leading: Role { @say(command, leading).starts_with(sentence[..result]) }
   }
 
   claim result == sentence.size or every command: Command {
-    every leading: Role {
+    not @can_say(command) or every leading: Role {
       not @say(command, leading).starts_with(sentence[..result + 1])
     }
   }
 
   var most = 0
-  known = all_commands()
+  known = @commands()
   for at, command in known {
     invariant every earlier in known[..at] {
       every leading: Role { shared_start(sentence, @say(earlier, leading)) <= most }

@@ -1,4 +1,4 @@
-import ./samples { just, plain_grammar, the }
+import ./samples { feast_grammar, just, owned, plain_grammar, the, tiles }
 
 const what = Tile.ending(:what, :first)
 const goal = Tile.ending(:goal, :first)
@@ -57,4 +57,34 @@ test "a sentence with a slip in it means nothing, and is followed up to the slip
   }
 }
 
-expect all_commands().size * Role.all.size == 672
+test "a vessel takes one qualifier, and full takes the vessel's ending" {
+  expect feast_grammar().follows(tiles("Fox -’s red -what cup -what Hare -where bring")) == 2
+  expect feast_grammar().follows(tiles("full -what bowl -what2 Hare -where bring")) == 2
+  expect Grammar { ..feast_grammar(), is_color_first: false }.understand(
+    tiles("bowl -what2 full -what2 Hare -where bring")
+  ) == some(:bring(Description { vessel: :bowl, qualifier: :fullness(:full) }, :hare))
+}
+
+test "an owner goes before the vessel or after its ending, whichever side colors go" {
+  (ahead, behind) =
+    (tiles("Bear -’s cup -what Hare -where bring"), tiles("cup -what Bear -’s Hare -where bring"))
+  command = Command.bring(owned(:bear, :cup), :hare)
+  before = Grammar { ..feast_grammar(), is_color_first: each(true, false) }
+  after = Grammar { ..before, owner_place: :after }
+  expect before.understand(ahead) == command and after.understand(behind) == command
+  expect before.understand(behind) is none and before.follows(behind) == 4
+  expect after.understand(ahead) is none and after.follows(ahead) == 1
+}
+
+test "one owner's ending serves both families" {
+  expect feast_grammar().say(:pour(owned(:owl, :cup), owned(:fox, :bowl)), :what)
+    == tiles("Owl -’s cup -what Fox -’s bowl -where2 pour")
+}
+
+test "in a language without owners, a guest never begins a dish's phrase" {
+  expect plain_grammar().follows(tiles("swap cup -what Bear")) == 3
+  expect plain_grammar().understand(tiles("bring Bear -’s cup -what Hare -where")) is none
+}
+
+expect plain_grammar().commands().size * Role.all.size == 672
+expect feast_grammar().commands().size * Role.all.size == 3840

@@ -4,14 +4,31 @@ import ./dishes { Color, Guest, Vessel }
 import ./grammar { Family, Grammar, Role, Tile, VerbPlace }
 import ./meal { Meal }
 
-// A language takes all its syllables from one of these, which gives it a sound of its own.
-const accents: List<Text> = [
-  "ka lu mi mo pe ru su ti vo wa ye zu ha fi ge bo da nu ki le",
-  "dro vek zul kra mov tesh bri gan osk pel sko yev nur ish lod fra zim ket",
-  "ael wyn lir sho fae nim oru thi vel eth mae rho ula syl ven dai quo ith",
-  "bok tam gul pim zeb nok dak wum fip lom yub kel mub ruk sib jom teg vop",
-  "xa tli qua zol ix mek cho pok ul teo nah kin wi ots hua lak yo sem",
+// A language takes all its syllables from one accent, which gives it a sound of its own. Only a
+// feast needs the rare ones, and shuffling them in at another meal would change all its rounds.
+data Accent { common: Text, rare: Text = "" }
+
+const accents: List<Accent> = [
+  Accent { common: "ka lu mi mo pe ru su ti vo wa ye zu ha fi ge bo da nu ki le" },
+  Accent {
+    common: "dro vek zul kra mov tesh bri gan osk pel sko yev nur ish lod fra zim ket",
+    rare: "stav grel",
+  },
+  Accent {
+    common: "ael wyn lir sho fae nim oru thi vel eth mae rho ula syl ven dai quo ith",
+    rare: "nae isil",
+  },
+  Accent {
+    common: "bok tam gul pim zeb nok dak wum fip lom yub kel mub ruk sib jom teg vop",
+    rare: "hup zog",
+  },
+  Accent {
+    common: "xa tli qua zol ix mek cho pok ul teo nah kin wi ots hua lak yo sem",
+    rare: "tza mol",
+  },
 ]
+
+fn Accent.syllables(self) -> List<Str> { @common.words().list() + @rare.words().list() }
 
 // Every tile that any language has.
 pub const all_tiles: List<Tile> = [
@@ -20,6 +37,7 @@ pub const all_tiles: List<Tile> = [
   :color(:red), :color(:blue), :color(:yellow),
   :guest(:fox), :guest(:bear), :guest(:owl), :guest(:hare),
   :ending(:what, :first), :ending(:goal, :first), :ending(:what, :second), :ending(:goal, :second),
+  :possessive, :fullness(:full), :fullness(:empty),
 ]
 
 pub type Language {
@@ -53,11 +71,11 @@ pub fn Language.rack(self) -> List<Tile> {
 
 pub fn Language.invent(meal: Meal, edit rng: Rng) -> Language {
   accent = accents[rng.below(accents.size)]
-  var stock = accent.words().list()
+  var stock = accent.common.words().list()
   rng.shuffle(edit stock)
 
   var syllables = List<Text>()
-  for syllable in stock {
+  for syllable in stock + accent.syllables() {
     if syllables.size < all_tiles.size and not syllables.has(syllable) { syllables.push(syllable) }
   }
 

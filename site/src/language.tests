@@ -9,7 +9,7 @@ fn invented(meal: Meal, seed: Int) -> Language {
 
 test "every accent has enough syllables, with none twice" {
   for accent in accents {
-    syllables = accent.words().list()
+    syllables = accent.syllables()
     expect syllables.size >= all_tiles.size and Set.of(syllables).size == syllables.size
   }
 }
@@ -67,8 +67,8 @@ fn is_coarse(text: Str) -> Bool {
 
 test "no two syllables of an accent are offensive, side by side or as a name" {
   for accent in accents {
-    for first in accent.words() {
-      for second in accent.words() {
+    for first in accent.syllables() {
+      for second in accent.syllables() {
         if second == first { continue }
         readings: List<Text> = [first + second, name_from(first + second).lower_ascii()]
         expect readings.filter(reading => is_coarse(reading)) == []
@@ -80,6 +80,6 @@ test "no two syllables of an accent are offensive, side by side or as a name" {
 test "a language's tiles all come from one accent" (meal: Meal, seed: Int) {
   language = invented(meal, seed)
   expect accents.any(accent => {
-    all_tiles.all(tile => accent.words().list().has(language.syllable(tile)))
+    all_tiles.all(tile => accent.syllables().has(language.syllable(tile)))
   })
 }

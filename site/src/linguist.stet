@@ -3,7 +3,7 @@
 // experiment on the sentence that best tells them apart.
 //
 // The page doesn't use her. She's for fairness.tests, and for slow/every_round.stet.
-import ./commands { Command, all_commands }
+import ./commands { Command }
 import ./dishes { Guest, Table, Vessel }
 import ./grammar { Grammar, Role, Tile, VerbPlace, longest_sentence }
 import ./language { all_tiles }
@@ -17,9 +17,11 @@ type Meaning = Size
 type Syllable = Size
 type Errand = Size
 
-const repertoire = all_commands()
+const repertoire =
+  Grammar { verb_place: :first, is_color_first: true, do_colors_agree: true }.commands()
+
 const errand_count = 336
-const tile_count = 17
+const tile_count = 20
 
 expect repertoire.size == errand_count and all_tiles.size == tile_count
 
@@ -192,7 +194,7 @@ fn Linguist.theories(self, clues: [Clue], rack_size: Size) -> List<Theory> {
 // The waiter always shows what he took such a command to mean.
 fn is_clear(command: Command, laid: Table) -> Bool {
   command.descriptions()
-    .all(named => named.color is not none and laid.dishes.any(dish => named.fits(dish)))
+    .all(named => named.qualifier is not none and laid.dishes.any(dish => named.fits(dish)))
 }
 
 // How many pairs of theories would still be tied after this sentence. Where the waiter gets lost

@@ -21,6 +21,8 @@ pub fn gloss(tile: Tile) -> Text {
     :guest(guest) => guest_name(guest)
     :ending(:what, _) => "-what"
     :ending(:goal, _) => "-where"
+    :fullness(fullness) => fullness.name
+    :possessive => "-’s"
   }
 }
 
@@ -31,12 +33,8 @@ pub fn listed(items: [Text]) -> Text {
 
 fn kind_of(dish: Dish) -> Text { "{dish.color.name} {dish.vessel.name}" }
 
-fn fullness_of(dish: Dish) -> Str {
-  if dish.is_full { "full" } else { "empty" }
-}
-
 fn with_contents(dish: Dish) -> Text {
-  "{if dish.is_full { "a" } else { "an" }} {fullness_of(dish)} {kind_of(dish)}"
+  "{if dish.is_full { "a" } else { "an" }} {dish.fullness().name} {kind_of(dish)}"
 }
 
 // Says all that the picture of a table shows.
@@ -55,7 +53,7 @@ fn name_of(dish: Dish, dishes: [Dish]) -> Text {
   if dishes.count(other => other == dish) > 1 { return "both {kind_of(dish)}s" }
   twin = dishes.first_where(other => other != dish and are_alike(other, dish))
     else return "the {kind_of(dish)}"
-  if twin.guest == dish.guest { return "the {fullness_of(dish)} {kind_of(dish)}" }
+  if twin.guest == dish.guest { return "the {dish.fullness().name} {kind_of(dish)}" }
   "the {guest_name(dish.guest)}’s {kind_of(dish)}"
 }
 
@@ -78,7 +76,7 @@ pub fn describe_wish(laid: Table, wanted: Table) -> Text {
     if dish.guest != was.guest {
       changes.push("{name_of(was, laid.dishes)} in front of the {guest_name(dish.guest)}")
     } else if dish.is_full != was.is_full {
-      changes.push("{name_of(was, laid.dishes)} {fullness_of(dish)}")
+      changes.push("{name_of(was, laid.dishes)} {dish.fullness().name}")
     }
   }
 
@@ -101,8 +99,13 @@ pub fn narrate(exchange: Exchange) -> Text {
 }
 
 fn in_english(description: Description) -> Text {
-  color = description.color else return "the {description.vessel.name}"
-  "the {color.name} {description.vessel.name}"
+  vessel = description.vessel.name
+  match description.qualifier {
+    none => "the {vessel}"
+    some(:color(color)) => "the {color.name} {vessel}"
+    some(:fullness(fullness)) => "the {fullness.name} {vessel}"
+    some(:owner(guest)) => "the {guest_name(guest)}’s {vessel}"
+  }
 }
 
 table deed_verb(deed: Deed) -> Str {

@@ -2,6 +2,7 @@
 .kind-verb { --tint: #f8cdbb }
 .kind-vessel { --tint: #cfe3f0 }
 .kind-color { --tint: #e6d5f0 }
+.kind-fullness { --tint: #c9e8e0 }
 .kind-guest { --tint: #d3e8c4 }
 .kind-ending { --tint: #f7dd90 }
 

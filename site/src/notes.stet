@@ -1,7 +1,7 @@
 // The player's guesses at what the tiles mean. A guess shows wherever its tile does.
 import icons { Icon }
 import widgets/menus
-import ./crockery { Crockery, Swatch }
+import ./crockery { Crockery, Gauge, Swatch }
 import ./game
 import ./grammar { Tile }
 import ./guests { Portrait }
@@ -19,6 +19,8 @@ pub table kind_of(meaning: Tile?) -> Literal {
   some(:color(_))     => "color"
   some(:guest(_))     => "guest"
   some(:ending(_, _)) => "ending"
+  some(:possessive)   => "ending"
+  some(:fullness(_))  => "fullness"
   none                => "unknown"
 }
 
@@ -59,10 +61,13 @@ fn is_used_up(meaning: Tile, tile: Tile) -> Bool {
 
 view Choices(tile: Tile) {
   live guess = game.guess(tile)
+  live meanings = all_tiles.filter(
+    meaning => meaning == meaning.gist() and game.current.language.grammar.has_tile(meaning)
+  )
 
   <div class="choices">
     <p class="question" aria-hidden="true">"I think " <b>{game.syllable(tile)}</b> " means…"</p>
-    for meaning in all_tiles if meaning == meaning.gist() key meaning {
+    for meaning in @meanings key meaning {
       <menus.Option
         class="choice kind-{kind_of(meaning)}"
         class.taken={is_used_up(meaning, tile)}
@@ -99,6 +104,8 @@ pub view Pictogram(meaning: Tile) {
         <Crockery vessel={vessel}/>
       </svg>
       :color(color) => <Swatch color={color}/>
+      :fullness(fullness) => <Gauge fullness={fullness}/>
+      :possessive => <Icon name={icons.tag}/>
     }
   </span>
 }

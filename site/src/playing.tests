@@ -81,5 +81,6 @@ pub fn answer(tab: BrowserTab, first: Str, second: Str, third: Str) {
   tab.click("Finish the meal")
 }
 
-// The second release wrote this, after a finished supper-1, and an experiment and a note in banquet-1.
+// The second release wrote this, after a finished supper-1, and an experiment and a note in
+// banquet-1.
 pub const saved_before_feasts = `{"seat":{"meal":"banquet","seed":1},"kept":[[{"meal":"supper","seed":1},{"invitation":{"meal":"supper","seed":1},"stage":"over","experiments":[[{"color":"red"},{"vessel":"jug"},{"ending":["what","first"]},{"verb":"bring"},{"guest":"fox"},{"ending":["goal","first"]}]],"answers":[[{"color":"blue"},{"vessel":"bowl"},{"ending":["what","first"]},{"verb":"bring"},{"guest":"fox"},{"ending":["goal","first"]}],[{"vessel":"cup"}],[{"color":"yellow"},{"vessel":"bowl"},{"ending":["what","first"]},{"verb":"pour"},{"color":"red"},{"vessel":"cup"},{"ending":["goal","first"]}]],"notes":[]}],[{"meal":"banquet","seed":1},{"invitation":{"meal":"banquet","seed":1},"stage":"experimenting","experiments":[[{"vessel":"cup"},{"ending":["what","second"]},{"color":"yellow"},{"ending":["what","second"]},{"verb":"bring"},{"guest":"hare"},{"ending":["goal","second"]}]],"answers":[],"notes":[[{"ending":["what","second"]},{"ending":["what","first"]}]]}]]}`

@@ -1,7 +1,9 @@
 // Values that several files of tests share.
 import ./commands { Description }
-import ./dishes { Color, Dish, Table, Vessel }
-import ./grammar { Grammar }
+import ./dishes { Color, Dish, Guest, Table, Vessel }
+import ./grammar { Grammar, Tile }
+import ./language { all_tiles }
+import ./narration { gloss }
 
 // The Fox has no room for more, the Hare has nothing, and there's only one jug.
 pub fn sample_table() -> Table {
@@ -17,20 +19,50 @@ pub fn sample_table() -> Table {
 
 // The table of the feast's ticket. The red cups are twins.
 pub fn twins_table() -> Table {
-  Table([
-    Dish { vessel: :cup, color: :red, guest: :fox, is_full: true },
-    Dish { vessel: :bowl, color: :blue, guest: :fox },
-    Dish { vessel: :cup, color: :red, guest: :bear },
-    Dish { vessel: :cup, color: :yellow, guest: :owl },
-    Dish { vessel: :bowl, color: :yellow, guest: :owl, is_full: true },
-    Dish { vessel: :jug, color: :blue, guest: :hare, is_full: true },
-  ], allows_twins: true)
+  Table(
+    [
+      Dish { vessel: :cup, color: :red, guest: :fox, is_full: true },
+      Dish { vessel: :bowl, color: :blue, guest: :fox },
+      Dish { vessel: :cup, color: :red, guest: :bear },
+      Dish { vessel: :cup, color: :yellow, guest: :owl },
+      Dish { vessel: :bowl, color: :yellow, guest: :owl, is_full: true },
+      Dish { vessel: :jug, color: :blue, guest: :hare, is_full: true },
+    ],
+    allows_twins: true,
+  )
 }
 
-pub fn the(color: Color, vessel: Vessel) -> Description { Description { vessel, color } }
+pub fn the(color: Color, vessel: Vessel) -> Description {
+  Description { vessel, qualifier: :color(color) }
+}
+
 pub fn just(vessel: Vessel) -> Description { Description { vessel } }
+
+pub fn owned(guest: Guest, vessel: Vessel) -> Description {
+  Description { vessel, qualifier: :owner(guest) }
+}
 
 // It goes as English does, apart from its endings.
 pub fn plain_grammar() -> Grammar {
   Grammar { verb_place: :first, is_color_first: true, do_colors_agree: false }
+}
+
+// The language of the feast's ticket.
+pub fn feast_grammar() -> Grammar {
+  Grammar {
+    verb_place: :last,
+    is_color_first: true,
+    do_colors_agree: true,
+    second_family: [:vessel(:bowl), :guest(:owl)],
+    owner_place: :before,
+  }
+}
+
+// Reads tiles by their meanings, where a 2 marks an ending of the second family.
+pub fn tiles(meanings: Str) -> List<Tile> {
+  meanings.words().list().map(word => {
+    all_tiles.first_where(
+      tile => word == "{gloss(tile)}{if tile == tile.gist() { "" } else { "2" }}"
+    ) else panic("no tile means that")
+  })
 }

@@ -27,6 +27,8 @@ fn meaning(tile: Tile) -> Text {
     :vessel(vessel) => vessel.name
     :guest(guest) => guest.name
     :ending(role, family) => "{family.name}-{role.name}"
+    :fullness(fullness) => fullness.name
+    :possessive => "possessive"
   }
 }
 

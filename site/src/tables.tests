@@ -125,10 +125,10 @@ fn with_finished_banquets(count: Int) -> BrowserTab {
   for seed in 0..count {
     banquet = Invitation { meal: :banquet, seed }
     book.sit_down(banquet)
-    for tile in all_tiles { expect book.play(banquet, :note(tile, tile.gist())) }
+    for tile in all_tiles[..17] { expect book.play(banquet, :note(tile, tile.gist())) }
     for _ in 0..10 { expect book.play(banquet, :speak(all_tiles[..9])) }
     for _ in 0..3 {
-      expect book.play(banquet, :move_on) and book.play(banquet, :speak(all_tiles[8..]))
+      expect book.play(banquet, :move_on) and book.play(banquet, :speak(all_tiles[8..17]))
     }
 
     expect book.play(banquet, :move_on)

@@ -133,7 +133,9 @@ pub fn command_for(deed: Deed, laid: Table) -> Command {
   }
 }
 
-fn in_full(dish: Dish) -> Description { Description { vessel: dish.vessel, color: dish.color } }
+fn in_full(dish: Dish) -> Description {
+  Description { vessel: dish.vessel, qualifier: :color(dish.color) }
+}
 
 proof fn singles_out(laid: Table, at: Size) {
   require at < laid.dishes.size and has_no_twins(laid.dishes)
