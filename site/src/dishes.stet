@@ -21,6 +21,13 @@ pub type Deed =
   | swap(first: Size, second: Size)
   | pour(from: Size, into: Size)
 
+pub fn Deed.dishes(self) -> List<Size> {
+  match self {
+    :bring(dish, _) => [dish]
+    :swap(a, b) | :pour(a, b) => [a, b]
+  }
+}
+
 // `:trades_twins` is a deed that would only turn each of two twins into the other.
 pub type Obstacle =
   | already_there
@@ -86,6 +93,10 @@ fn Table.has_room(self, guest: Guest) -> Bool {
 
 pub fn Table.are_twins(self, a: Size, b: Size) -> Bool {
   a != b and are_alike(@dishes[a], @dishes[b])
+}
+
+pub fn Table.is_twin(self, dish: Dish) -> Bool {
+  @dishes.count(other => are_alike(other, dish)) > 1
 }
 
 pub fn Table.has_dishes_for(self, deed: Deed) -> Bool {

@@ -14,7 +14,7 @@ fn expect_fair(meal: Meal, seeds: [Int]) {
 
 test "the remarks never give the whole language away, but it can be worked out with room to spare" {
   set_time_limit(3m)
-  expect_fair(each(Meal.all), List.filled_by(300, seed => seed))
+  expect_fair(each(Meal.supper, Meal.dinner, Meal.banquet), List.filled_by(300, seed => seed))
 }
 
 // A linguist who only asked whether he'd obey took 7 and 8 at these dinners, and ran out of

@@ -1,7 +1,7 @@
 // Invents a language: its grammar, its syllables and its name.
 import random { Rng }
 import ./dishes { Color, Guest, Vessel }
-import ./grammar { Family, Grammar, Role, Tile, VerbPlace }
+import ./grammar { Family, Grammar, OwnerPlace, Role, Tile, VerbPlace }
 import ./meal { Meal }
 
 // A language takes all its syllables from one accent, which gives it a sound of its own. Only a
@@ -71,7 +71,7 @@ pub fn Language.rack(self) -> List<Tile> {
 
 pub fn Language.invent(meal: Meal, edit rng: Rng) -> Language {
   accent = accents[rng.below(accents.size)]
-  var stock = accent.common.words().list()
+  var stock = if meal == :feast { accent.syllables() } else { accent.common.words().list() }
   rng.shuffle(edit stock)
 
   var syllables = List<Text>()
@@ -96,7 +96,12 @@ fn invent_grammar(meal: Meal, edit rng: Rng) -> Grammar {
     verb_place,
     is_color_first,
     do_colors_agree: meal != :supper,
-    second_family: if meal == :banquet { some_nouns(edit rng) } else { [] },
+    second_family: if meal is :banquet | :feast { some_nouns(edit rng) } else { [] },
+    owner_place: if meal == :feast {
+      some(OwnerPlace.all[rng.below(OwnerPlace.all.size)])
+    } else {
+      none
+    },
   }
 }
 

@@ -14,14 +14,14 @@ test "every accent has enough syllables, with none twice" {
   }
 }
 
-test "the rack is alphabetical, and has two more endings at a state banquet" (
+test "the rack is alphabetical, and has two more tiles at a banquet and five at a feast" (
   meal: Meal,
   seed: Int,
 ) {
   language = invented(meal, seed)
   syllables = language.rack().map(tile => "{language.syllable(tile)}")
   expect syllables == syllables.sorted()
-  expect syllables.size == (if meal == :banquet { 17 } else { 15 })
+  expect syllables.size == [15, 15, 17, 20][Int(meal)]
 }
 
 test "languages differ in their words and in their order" {

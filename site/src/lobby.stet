@@ -67,7 +67,7 @@ view MealCard(meal: Meal) {
       class.primary={meal == :supper and @invitation is none}
       on.click={attend(Invitation { meal, seed: Random.below(seed_limit) })}
     >
-      "Sit down to {if meal == :banquet { "the banquet" } else { meal.name }}"
+      "Sit down to {if meal is :banquet | :feast { "the " } else { "" }}{meal.name}"
     </button>
   </div>
 }

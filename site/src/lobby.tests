@@ -9,6 +9,7 @@ test "each meal starts with its own allowance, remarks and tiles" {
     ("Sit down to supper", "6 experiments left", 5, 15),
     ("Sit down to dinner", "8 experiments left", 3, 15),
     ("Sit down to the banquet", "10 experiments left", 4, 17),
+    ("Sit down to the feast", "12 experiments left", 4, 20),
   )
   tab = open_tab("/")
   tab.click(button)

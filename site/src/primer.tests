@@ -18,7 +18,8 @@ test "the primer agrees with a sentence of its language" (meal: Meal, seed: Int)
   expect rules.contains("each takes the ending") == (sentence.size == 7)
 
   owl_ending = language.syllable(sentence[place_of(:guest(:owl), sentence) + 1])
-  rule = primer(language).last_where(line => meal != :banquet or line.contains("Owl")) else ""
+  rule =
+    primer(language).last_where(line => meal is :supper | :dinner or line.contains("Owl")) else ""
   expect rule.contains("“{owl_ending}” for where it goes")
 }
 

@@ -2,7 +2,8 @@
 // will ask for. A meal and a seed always give the same round.
 import random { Rng }
 import ./commands { Command, Description, Verb }
-import ./dishes { Color, Deed, Dish, Guest, Table, Vessel }
+import ./dishes { Color, Deed, Dish, Guest, Table, Vessel, has_no_twins }
+import ./feast { feast_command, feast_requests, has_both_needs, lay_twins }
 import ./grammar { Grammar, Role, Tile, longest_sentence }
 import ./language { Language }
 import ./meal { Cue, Meal, cues }
@@ -21,7 +22,7 @@ pub data Remark { speaker: Guest, exchange: Exchange }
 // The table is laid afresh for each request, so one slip doesn't spoil the next.
 pub data Request { laid: Table, wanted: Table, solution: List<Tile> }
 
-spec fn can_be_met(request: Request, language: Language) -> Bool {
+pub spec fn can_be_met(request: Request, language: Language) -> Bool {
   not request.wanted.looks_like(request.laid)
     and hear(language.grammar, request.laid, request.solution).after == request.wanted
     and request.solution.size <= longest_sentence
@@ -39,10 +40,16 @@ pub type Round {
   claim every request in @requests { can_be_met(request, @language) }
 
 pub fn Round.new(meal: Meal, seed: Int) -> Round {
+  claim if meal == :feast { has_both_needs(result.requests, result.language.grammar) }
+
   var rng = random.stream(seed, Int(meal))
   language = Language.invent(meal, edit rng)
   remarks = overhear(meal, language.grammar, edit rng)
   laid = (remarks.last() else panic("every meal has cues")).exchange.after
+  if meal == :feast {
+    return Round { language, remarks, laid, requests: feast_requests(language, remarks, edit rng) }
+  }
+
   requests: List<Request> = [
     make_request(:bring, language, remarks, edit rng),
     make_request(:swap, language, remarks, edit rng),
@@ -51,7 +58,7 @@ pub fn Round.new(meal: Meal, seed: Int) -> Round {
   Round { language, remarks, laid, requests }
 }
 
-fn pick<T: Copy>(options: [T], edit rng: Rng) -> T {
+pub fn pick<T: Copy>(options: [T], edit rng: Rng) -> T {
   claim options.has(result)
 
   if options.is_empty() { panic("there's nothing to pick from") }
@@ -60,7 +67,9 @@ fn pick<T: Copy>(options: [T], edit rng: Rng) -> T {
 
 // Lays three of one vessel, two of another and one of the last, so that some need a color to single
 // them out and one doesn't. Half are full, and every guest has room for one more.
-fn lay_table(edit rng: Rng) -> Table {
+pub fn lay_table(edit rng: Rng) -> Table {
+  claim has_no_twins(result.dishes)
+
   var kinds = List<(Vessel, Color)>()
   for i, vessel in rng.sample(Vessel.all, 3) {
     for color in rng.sample(Color.all, i + 1) { kinds.push((vessel, color)) }
@@ -77,7 +86,7 @@ fn lay_table(edit rng: Rng) -> Table {
   }))
 }
 
-fn possible_deeds(verb: Verb, laid: Table) -> List<Deed> {
+pub fn possible_deeds(verb: Verb, laid: Table) -> List<Deed> {
   claim every deed in result { laid.allows(deed) }
 
   places = List.filled_by(laid.dishes.size, i => i)
@@ -103,7 +112,8 @@ fn variety(remarks: [Remark]) -> Int {
 }
 
 fn converse(meal: Meal, grammar: Grammar, edit rng: Rng) -> List<Remark> {
-  var laid = lay_table(edit rng), remarks = List<Remark>()
+  var laid = if meal == :feast { lay_twins(edit rng) } else { lay_table(edit rng) }
+  var remarks = List<Remark>()
   speakers = rng.sample(Guest.all, 4)
   habit = pick(Role.all, edit rng)
   for i, cue in cues(meal) {
@@ -125,9 +135,13 @@ fn command_on(cue: Cue, laid: Table, earlier: [Remark], edit rng: Rng) -> Comman
     :swap => possible_deeds(:swap, laid)
     :pour => possible_deeds(:pour, laid)
     :vague => return vague_command(laid, edit rng)
+    :swap_by_owner => return feast_command(:swap, :owner, laid, edit rng)
+    :pour_by_fullness => return feast_command(:pour, :fullness, laid, edit rng)
   }
 
-  command_for(pick(deeds, edit rng), laid)
+  // A color doesn't single a twin out.
+  clear = deeds.filter(deed => not deed.dishes().any(i => laid.is_twin(laid.dishes[i])))
+  command_for(pick(clear, edit rng), laid)
 }
 
 fn brings_again(deed: Deed, earlier: [Remark]) -> Bool {

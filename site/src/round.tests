@@ -50,7 +50,7 @@ test "no request is met by repeating a remark" {
       for request in round.requests {
         for remark in round.remarks {
           repeated = hear(round.language.grammar, request.laid, remark.exchange.sentence)
-          expect repeated.after != request.wanted
+          expect not repeated.after.looks_like(request.wanted)
         }
       }
     }

@@ -5,6 +5,7 @@ pub table blurb(meal: Meal) -> Str {
   :supper  => "The gentlest. The guests are chatty, and a single ending closes each phrase."
   :dinner  => "You overhear much less, the guests vary their word order, and colors take endings too."
   :banquet => "Colors take endings, and the nouns fall into two families, each with endings of its own."
+  :feast   => "Like a banquet, but two dishes are twins. You’ll have to say whose, or whether it’s full."
 }
 
 pub view Rules() {

@@ -1,0 +1,152 @@
+// What a royal feast adds to a round: twins on the table, and remarks and requests that take more
+// than a color.
+import random { Rng }
+import ./commands { Command, Description, Qualifier, Verb }
+import ./dishes { Deed, Dish, Table, are_alike }
+import ./grammar { Grammar, Role, Tile }
+import ./language { Language }
+import ./round { Remark, Request, can_be_met, lay_table, pick, possible_deeds, request_count }
+import ./waiter { hear, respond }
+
+// The two ways to tell twins apart.
+pub type Means = owner | fullness
+
+fn Means.is_in(self, description: Description) -> Bool {
+  (self, description.qualifier) is (:owner, some(:owner(_))) | (:fullness, some(:fullness(_)))
+}
+
+fn Means.is_used_by(self, command: Command) -> Bool {
+  command.descriptions().any(named => @is_in(named))
+}
+
+// No sentence at all meets the request without the tile for these means.
+spec fn needs(request: Request, means: Means, grammar: Grammar) -> Bool {
+  every sentence: List<Tile> {
+    if hear(grammar, request.laid, sentence).after.looks_like(request.wanted) {
+      match means {
+        :owner => sentence.has(:possessive)
+        :fullness => sentence.has(:fullness(:full)) or sentence.has(:fullness(:empty))
+      }
+    }
+  }
+}
+
+pub spec fn has_both_needs(requests: [Request], grammar: Grammar) -> Bool {
+  any i in 0..requests.size {
+    any j in 0..requests.size {
+      i != j and needs(requests[i], :owner, grammar) and needs(requests[j], :fullness, grammar)
+    }
+  }
+}
+
+// Lays a table as for any meal, and then repaints one dish to match another of its vessel. Every
+// color is still there.
+pub fn lay_twins(edit rng: Rng) -> Table {
+  loop {
+    var dishes = copy lay_table(edit rng).dishes
+    [model, painted] =
+      rng.sample(List.filled_by(dishes.size, i => i), 2) else panic("the table is bare")
+    is_color_spare = dishes.count(dish => dish.color == dishes[painted].color) > 1
+    dishes[painted].color = dishes[model].color
+    laid = Table(dishes, allows_twins: true)
+    if is_color_spare and are_alike(dishes[model], dishes[painted]) and can_be_parted(laid) {
+      return laid
+    }
+  }
+}
+
+// Twins that stand together, equally full, would stay so for good.
+fn can_be_parted(laid: Table) -> Bool { laid.dishes.all(dish => laid.copies_of(dish) == 1) }
+
+// The descriptions that single a dish out, with its color first if that will do.
+fn names_for(dish: Dish, laid: Table) -> List<Description> {
+  qualifiers: List<Qualifier> = [:color(dish.color), :owner(dish.guest), :fullness(dish.fullness())]
+  qualifiers
+    .map(qualifier => Description { vessel: dish.vessel, qualifier })
+    .filter(named => laid.dishes.count(other => named.fits(other)) == 1)
+}
+
+fn ways_to_ask(deed: Deed, laid: Table) -> List<Command> {
+  names = deed.dishes().map(i => names_for(laid.dishes[i], laid))
+  names[0].flat_map(what => match deed {
+    :bring(_, guest) => [Command.bring(what, guest)]
+    :swap(_, _) => names[1].map(goal => Command.swap(what, goal))
+    :pour(_, _) => names[1].map(goal => Command.pour(what, goal))
+  })
+}
+
+// A remark that he'll obey. If it can, it uses the means on a twin, which shows what they're for.
+pub fn feast_command(verb: Verb, means: Means, laid: Table, edit rng: Rng) -> Command {
+  commands = possible_deeds(verb, laid)
+    .filter(deed => can_be_parted(laid.after(deed)))
+    .flat_map(deed => ways_to_ask(deed, laid))
+    .filter(command => means.is_used_by(command))
+  twins = laid.dishes.filter(dish => laid.is_twin(dish))
+  telling = commands.filter(command => {
+    command.descriptions().any(named => means.is_in(named) and twins.any(twin => named.fits(twin)))
+  })
+
+  pick(if telling.is_empty() { commands } else { telling }, edit rng)
+}
+
+pub fn feast_requests(language: Language, remarks: [Remark], edit rng: Rng) -> List<Request> {
+  claim result.size == request_count and every request in result { can_be_met(request, language) }
+  claim has_both_needs(result, language.grammar)
+
+  verbs = rng.sample(Verb.all, request_count)
+  by_owner = rng.below(request_count)
+  by_fullness = (by_owner + 1 + rng.below(request_count - 1)) % request_count
+  var requests = List<Request>()
+  for course in 0..request_count {
+    needed: Means? = if course == by_owner {
+      :owner
+    } else if course == by_fullness {
+      :fullness
+    } else {
+      none
+    }
+
+    requests.push(feast_request(verbs[course], needed, language, remarks, edit rng))
+  }
+
+  requests
+}
+
+// Tries deeds on fresh tables, until one makes the request that's wanted.
+fn feast_request(
+  verb: Verb,
+  needed: Means?,
+  language: Language,
+  remarks: [Remark],
+  edit rng: Rng,
+) -> Request {
+  claim can_be_met(result, language)
+  claim if needed is some(means) { needs(result, means, language.grammar) }
+
+  grammar = language.grammar
+  loop {
+    laid = lay_twins(edit rng)
+    deed = pick(possible_deeds(verb, laid), edit rng)
+    ways = ways_to_ask(deed, laid)
+    command = ways.first() else continue
+
+    // Most deeds fail this, which is far quicker than the search that has the last word.
+    if needed is some(means) and not ways.all(way => means.is_used_by(way)) { continue }
+    if not grammar.can_say(command) or respond(command, laid) != :does(deed) { continue }
+    request = Request { laid, wanted: laid.after(deed), solution: grammar.say(command, :what) }
+    if needed is some(means) and has_way_round(request, means, grammar) { continue }
+    if not remarks.any(
+      remark => hear(grammar, laid, remark.exchange.sentence).after.looks_like(request.wanted)
+    ) {
+      return request
+    }
+  }
+}
+
+fn has_way_round(request: Request, means: Means, grammar: Grammar) -> Bool {
+  grammar.commands().any(command => {
+    not means.is_used_by(command)
+      and respond(command, request.laid) is :does(deed)
+      and request.laid.after(deed).looks_like(request.wanted)
+  })
+}
