@@ -1,7 +1,9 @@
-// Plays every round that the lobby can deal. That takes some 20 minutes on four cores, so the gate
-// leaves it out. Run it after a change to the linguist, the waiter or the number of experiments:
+// Plays every supper, dinner and banquet that the lobby can deal, and feasts for twenty minutes.
+// That takes nearly an hour on four cores, so the gate leaves it out. Run it after a change to the
+// linguist, the waiter or the number of experiments. It plays just the meals that you name, if you
+// name any:
 //
-//     stet build slow/every_round.stet -o tmp/every_round && tmp/every_round
+//     stet build slow/every_round.stet -o tmp/every_round && tmp/every_round feast
 import parallel
 import /site/src/linguist { Linguist }
 import /site/src/meal { Meal }
@@ -9,6 +11,8 @@ import /site/src/round { Round, seed_limit }
 import /site/src/waiter { hear }
 
 const experiments_to_spare = 2
+const time_for_feasts = 20m
+const batch_size = 1000
 
 type Verdict = learned(experiments: Int) | not_learned | met_by_repeating
 
@@ -16,7 +20,7 @@ fn judge(round: Round, linguist: Linguist) -> Verdict {
   for request in round.requests {
     for remark in round.remarks {
       repeated = hear(round.language.grammar, request.laid, remark.exchange.sentence)
-      if repeated.after == request.wanted { return :met_by_repeating }
+      if repeated.after.looks_like(request.wanted) { return :met_by_repeating }
     }
   }
 
@@ -26,7 +30,14 @@ fn judge(round: Round, linguist: Linguist) -> Verdict {
 // Prints each unfair round and a tally, and returns how many were unfair.
 fn play_all(meal: Meal) -> Int {
   linguist = Linguist(meal)
-  verdicts = parallel.filled_by(seed_limit, seed => judge(Round(meal, seed), linguist))
+  started = Clock.monotonic()
+  var verdicts = List<Verdict>()
+  for first in 0..seed_limit by batch_size {
+    if meal == :feast and Clock.monotonic() - started >= time_for_feasts { break }
+    verdicts += parallel.filled_by(batch_size, i => judge(Round(meal, first + i), linguist))
+  }
+
+  Console.print("{meal.name}: played the first {verdicts.size} rounds")
   var unfair = 0
   for seed, verdict in verdicts {
     complaint: Text = match verdict {
@@ -52,7 +63,11 @@ fn play_all(meal: Meal) -> Int {
 
 fn main() -> u8 {
   var unfair = 0
-  for meal in Meal.all { unfair += play_all(meal) }
+  named = Env.args()
+  for meal in Meal.all {
+    if named.is_empty() or named.any(name => name == meal.name) { unfair += play_all(meal) }
+  }
+
   Console.print("{unfair} rounds were unfair")
   if unfair == 0 { 0 } else { 1 }
 }

@@ -29,3 +29,15 @@ test "so can the hardest rounds that the lobby deals" {
   expect_fair(:dinner, [33_061])
   expect_fair(:banquet, [3243])
 }
+
+// A feast takes her some ten times as long as a banquet.
+test "a feast can be worked out with room to spare too" {
+  set_time_limit(3m)
+  expect_fair(:feast, List.filled_by(40, seed => seed))
+}
+
+// In these, no sentence tells a color from full or empty until some tea has been poured.
+test "so can the feasts whose table has to be changed first" {
+  set_time_limit(2m)
+  expect_fair(:feast, [241, 1828])
+}

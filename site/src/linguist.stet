@@ -5,47 +5,38 @@
 // The page doesn't use her. She's for fairness.tests, and for slow/every_round.stet.
 import ./commands { Command }
 import ./dishes { Guest, Table, Vessel }
-import ./grammar { Grammar, Role, Tile, VerbPlace, longest_sentence }
+import ./grammar { Grammar, OwnerPlace, Role, Tile, VerbPlace, longest_sentence }
 import ./language { all_tiles }
 import ./meal { Meal }
 import ./round { Round }
 import ./waiter { Exchange, Response, hear, respond }
 
-// She has three million rounds to play, so she works with small numbers. A meaning is a place in
-// `all_tiles`, a syllable is a place on the rack, and an errand is a place in `repertoire`.
+// She has millions of rounds to play, so she works with small numbers. A meaning is a place in
+// `all_tiles`, a syllable is a place on the rack, and an errand is a place in her repertoire.
 type Meaning = Size
 type Syllable = Size
 type Errand = Size
 
-const repertoire =
-  Grammar { verb_place: :first, is_color_first: true, do_colors_agree: true }.commands()
-
-const errand_count = 336
 const tile_count = 20
 
-expect repertoire.size == errand_count and all_tiles.size == tile_count
+expect all_tiles.size == tile_count
 
-// How one grammar words each errand, with either phrase leading. The forks make a tree of all those
-// sentences, with its root at place 0.
-data Phrasebook {
-  what_first: List<List<Meaning>>,
-  goal_first: List<List<Meaning>>,
-  forks: List<Fork>,
-}
+// The forks make a tree of all a grammar's sentences, with its root at place 0.
+data Phrasebook { grammar: Grammar, forks: List<Fork> }
 
 // A point partway through a sentence: where each meaning would lead, and the errand if it can end
 // here.
 data Fork { next: [u16?; tile_count] = [none; tile_count], errand: Errand? = none }
 
-fn Phrasebook.new(grammar: Grammar) -> Phrasebook {
-  (what_first, goal_first) = (wordings(grammar, :what), wordings(grammar, :goal))
+fn Phrasebook.new(grammar: Grammar, repertoire: [Command]) -> Phrasebook {
   var forks: List<Fork> = [Fork {}]
-  for errand in 0..errand_count {
-    add_path(edit forks, what_first[errand], errand)
-    add_path(edit forks, goal_first[errand], errand)
+  for errand, command in repertoire {
+    for leading in Role.all {
+      add_path(edit forks, wording(grammar, command, leading), errand)
+    }
   }
 
-  Phrasebook { what_first, goal_first, forks }
+  Phrasebook { grammar, forks }
 }
 
 fn add_path(edit forks: List<Fork>, sentence: [Meaning], errand: Errand) {
@@ -63,8 +54,8 @@ fn add_path(edit forks: List<Fork>, sentence: [Meaning], errand: Errand) {
   forks[at].errand = errand
 }
 
-fn wordings(grammar: Grammar, leading: Role) -> List<List<Meaning>> {
-  repertoire.map(command => grammar.say(command, leading).map(tile => place_of(tile, all_tiles)))
+fn wording(grammar: Grammar, command: Command, leading: Role) -> List<Meaning> {
+  grammar.say(command, leading).map(tile => place_of(tile, all_tiles))
 }
 
 fn place_of<T: Equal>(item: T, items: [T]) -> Size { items.find(item) else panic("it isn't there") }
@@ -95,30 +86,38 @@ fn Theory.spell(self, sentence: [Meaning]) -> List<Syllable> {
   sentence.map(meaning => @syllables[meaning] else panic("the theory has a hole"))
 }
 
-pub type Linguist { meal: Meal, books: List<Phrasebook> }
+pub type Linguist { meal: Meal, repertoire: List<Command>, books: List<Phrasebook> }
 
 // She knows what kinds of grammar a meal can have.
 pub fn Linguist.new(meal: Meal) -> Linguist {
-  var books = List<Phrasebook>()
+  owner_places: List<OwnerPlace?> = if meal == :feast {
+    [some(:before), some(:after)]
+  } else {
+    [none]
+  }
+
+  var grammars = List<Grammar>()
   for verb_place in VerbPlace.all {
     for is_color_first in [true, false] {
       for second_family in possible_families(meal) {
         do_colors_agree = meal != :supper
-        books.push(Phrasebook(Grammar {
+        grammars += owner_places.map(owner_place => Grammar {
           verb_place,
           is_color_first,
           do_colors_agree,
           second_family,
-        }))
+          owner_place,
+        })
       }
     }
   }
 
-  Linguist { meal, books }
+  repertoire = grammars[0].commands()
+  Linguist { meal, repertoire, books: grammars.map(grammar => Phrasebook(grammar, repertoire)) }
 }
 
 fn possible_families(meal: Meal) -> List<List<Tile>> {
-  if meal != :banquet { return [[]] }
+  if meal is :supper | :dinner { return [[]] }
   var families: List<List<Tile>> = [[]]
   for noun in Vessel.all.map(vessel => Tile.vessel(vessel))
       + Guest.all.map(guest => Tile.guest(guest)) {
@@ -145,18 +144,9 @@ fn Linguist.read(self, theory: Theory, spoken: [Syllable]) -> Reading {
 
 fn Linguist.predict(self, theory: Theory, spoken: [Syllable], laid: Table) -> Response {
   match @read(theory, spoken) {
-    :understood(errand) => respond(repertoire[errand], laid)
+    :understood(errand) => respond(@repertoire[errand], laid)
     :lost(followed) => :is_puzzled(followed)
   }
-}
-
-fn errands_where(is_wanted: fn(Command) -> Bool) -> List<Errand> {
-  var errands = List<Errand>()
-  for errand, command in repertoire {
-    if is_wanted(command) { errands.push(errand) }
-  }
-
-  errands
 }
 
 // All that she gets to see of a remark.
@@ -164,13 +154,16 @@ data Clue { spoken: List<Syllable>, laid: Table, response: Response }
 
 // Each way to extend these theories so that they explain the clue.
 fn Linguist.explain(self, clue: Clue, theories: [Theory]) -> List<Theory> {
-  errands = errands_where(command => respond(command, clue.laid) == clue.response)
+  commands = @repertoire.filter(command => respond(command, clue.laid) == clue.response)
   var readings = List<Theory>()
   for theory in theories {
-    book = @books[theory.book]
-    for errand in errands {
-      if theory.assuming(book.what_first[errand], clue.spoken) is some(one) { readings.push(one) }
-      if theory.assuming(book.goal_first[errand], clue.spoken) is some(one) { readings.push(one) }
+    grammar = @books[theory.book].grammar
+    for command in commands {
+      for leading in Role.all {
+        if theory.assuming(wording(grammar, command, leading), clue.spoken) is some(one) {
+          readings.push(one)
+        }
+      }
     }
   }
 
@@ -191,24 +184,39 @@ fn Linguist.theories(self, clues: [Clue], rack_size: Size) -> List<Theory> {
   theories
 }
 
-// The waiter always shows what he took such a command to mean.
-fn is_clear(command: Command, laid: Table) -> Bool {
-  command.descriptions()
-    .all(named => named.qualifier is not none and laid.dishes.any(dish => named.fits(dish)))
+// Numbers the responses that this table can bring, and gives each errand's. Two errands may get the
+// same one, as when the full cup is also the Fox's.
+fn Linguist.outcomes(self, laid: Table) -> List<Size> {
+  var numbers = Map<Response, Size>(), outcomes = List<Size>()
+  for command in @repertoire {
+    next = numbers.size
+    outcomes.push(numbers.get_or_insert(respond(command, laid), next))
+  }
+
+  outcomes
 }
 
-// How many pairs of theories would still be tied after this sentence. Where the waiter gets lost
-// tells her as much as what he does.
-fn Linguist.ties(self, theories: [Theory], spoken: [Syllable]) -> Int {
-  var understood = [0; errand_count], lost = [0; longest_sentence + 1], ties = 0
+// How many pairs of theories would still be tied after this sentence, if it's under the limit.
+// Where the waiter gets lost tells her as much as what he does.
+fn Linguist.ties(
+  self,
+  theories: [Theory],
+  spoken: [Syllable],
+  outcomes: [Size],
+  limit: Int,
+) -> Int? {
+  var understood = List.filled(outcomes.size, i32(0))
+  var lost = [i32(0); longest_sentence + 1]
+  var ties = 0
   for theory in theories {
     edit alike = match @read(theory, spoken) {
-      :understood(errand) => understood[errand]
+      :understood(errand) => understood[outcomes[errand]]
       :lost(followed) => lost[followed]
     }
 
     ties += alike
     alike += 1
+    if ties >= limit { return none }
   }
 
   ties
@@ -216,14 +224,24 @@ fn Linguist.ties(self, theories: [Theory], spoken: [Syllable]) -> Int {
 
 // The first theory's sentence that best tells them all apart.
 fn Linguist.best_experiment(self, theories: [Theory], laid: Table) -> List<Syllable> {
-  (first, book) = (theories[0], @books[theories[0].book])
-  errands_where(command => is_clear(command, laid))
-      .flat_map(errand => [
-        first.spell(book.what_first[errand]),
-        first.spell(book.goal_first[errand]),
-      ])
-      .min_by(spoken => @ties(theories, spoken))
-    else panic("the table is bare")
+  (first, grammar) = (theories[0], @books[theories[0].book].grammar)
+  outcomes = @outcomes(laid)
+  var best: List<Syllable>? = none, fewest = theories.size * (theories.size - 1) / 2
+  for command in @repertoire {
+    if fewest == 0 { break }
+    for leading in Role.all {
+      spoken = first.spell(wording(grammar, command, leading))
+      fewest = @ties(theories, spoken, outcomes, fewest) else continue
+      best = spoken
+    }
+  }
+
+  if best is some(spoken) { return spoken }
+
+  // Nothing tells "red" from "full" while the red dishes are just the full ones. Any pour ends
+  // that.
+  pour = @repertoire.first_where(command => respond(command, laid) is :does(:pour(_, _)))
+  first.spell(wording(grammar, pour else panic("nothing can be poured"), :what))
 }
 
 // Plays a round, and returns how many experiments it took her to learn the whole language. It's
@@ -246,8 +264,8 @@ pub fn Linguist.experiments_needed(self, round: Round) -> Int? {
   }
 
   [learned] = theories else return none
-  for errand, command in repertoire {
-    sentence = learned.spell(@books[learned.book].what_first[errand])
+  for command in @repertoire {
+    sentence = learned.spell(wording(@books[learned.book].grammar, command, :what))
     if sentence != spell(grammar.say(command, :what), rack) { return none }
   }
 
