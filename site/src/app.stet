@@ -11,7 +11,7 @@ import ./host { HostCard }
 import ./lobby { Lobby }
 import ./notebook { Notebook }
 import ./notes
-import ./rules { Rules, blurb }
+import ./rules { FeastRules, Rules, blurb }
 import ./sharing
 import ./stage { Stage }
 
@@ -83,6 +83,7 @@ view Toolbar() {
     <dialog.Dialog class="sheet light" aria-label="How to play" on.close={@shows_help = false}>
       <Rules/>
       <p class="tonight"><b>"Tonight’s {@meal.title.lower_ascii()}. "</b>{blurb(@meal)}</p>
+      if @meal == :feast { <div class="tonight"><FeastRules/></div> }
       <button class="primary" on.click={@shows_help = false}>"Back to the table"</button>
     </dialog.Dialog>
   }

@@ -61,6 +61,9 @@
   list-style: none;
 }
 
+/* A feast's twenty tiles make two rows of ten, if there's room. */
+.rack.long { grid-template-columns: repeat(auto-fill, minmax(max(4.1rem, 9%), 1fr)) }
+
 .rack li { display: grid; margin: 0 }
 
 .tile {
@@ -108,5 +111,5 @@
   .prompt { align-content: center; text-align: center }
   .strung :global(.syllable) { font-size: 0.95rem }
   .strung :global(.gloss) { font-size: 0.6rem }
-  .rack { grid-template-columns: repeat(5, minmax(0, 1fr)); gap: 0.2rem 0.35rem }
+  .rack, .rack.long { grid-template-columns: repeat(5, minmax(0, 1fr)); gap: 0.2rem 0.35rem }
 }

@@ -37,7 +37,7 @@ pub view Composer() {
         </button>
       </div>
     </div>
-    <ul class="rack" aria-label="Tiles">
+    <ul class="rack" class.long={game.progress.invitation.meal == :feast} aria-label="Tiles">
       for tile in game.current.language.rack() key tile {
         <RackTile tile={tile}/>
       }

@@ -37,6 +37,8 @@ ol li { display: flex; align-items: center; gap: 0.6rem }
   list-style: none;
 }
 
+.words.long { grid-template-columns: repeat(auto-fill, minmax(max(3.6rem, 9%), 1fr)) }
+
 .words li {
   display: grid;
   grid-template-rows: auto auto minmax(1rem, 1fr);
@@ -57,5 +59,5 @@ ol li { display: flex; align-items: center; gap: 0.6rem }
 }
 
 @media (max-width: 40rem) {
-  .words { grid-template-columns: repeat(5, minmax(0, 1fr)) }
+  .words, .words.long { grid-template-columns: repeat(5, minmax(0, 1fr)) }
 }

@@ -63,7 +63,7 @@ pub view Dictionary() {
         <small>"Your notes had {@guessed} of {@tiles.size} right"</small>
       }
     </h2>
-    <ul class="words">
+    <ul class="words" class.long={game.progress.invitation.meal == :feast}>
       for tile in @tiles key tile { <Definition tile={tile}/> }
     </ul>
     <ul class="primer">

@@ -1,6 +1,7 @@
 import json
 import test_tabs { css, open_tab }
 import ./evening { Evening, Invitation }
+import ./meal { Meal }
 import ./playing { answer, note, say, sit_down }
 
 with test_tabs
@@ -81,9 +82,9 @@ test "a long wrong guess isn't hidden behind the dictionary's next picture" {
   expect not tab.bounding_boxes(css(".words .pictogram")).any(box => box.overlaps(correction))
 }
 
-// A finished banquet, in which the player took every tile to mean the same thing.
-fn finished_with(guess: Tile) -> Evening {
-  var evening = Evening(Invitation { meal: :banquet, seed: 1 })
+// A finished evening, in which the player took every tile to mean the same thing.
+fn finished_with(guess: Tile, meal: Meal) -> Evening {
+  var evening = Evening(Invitation { meal, seed: 1 })
   for tile in all_tiles { evening.note(tile, guess) }
   for _ in 0..request_count {
     evening.move_on()
@@ -98,10 +99,11 @@ test "nothing in the dictionary overlaps, whatever was guessed and however wide 
   set_time_limit(2m)
   tab = open_tab("/")
   tab.resize(each(320, 390, 660, 1100, 1440), 800)
-  for guess in all_tiles {
-    tab.store(:local, "evening", json.encode(finished_with(guess)))
+  (meal, cards) = each((Meal.banquet, 17), (Meal.feast, 20))
+  for guess in all_tiles[..cards] {
+    tab.store(:local, "evening", json.encode(finished_with(guess, meal)))
     boxes = tab.bounding_boxes(css(".words li > *, .primer"))
-    expect boxes.size == 3 * 17 + 1
+    expect boxes.size == 3 * cards + 1
     for i, box in boxes { expect not boxes[..i].any(earlier => earlier.overlaps(box)) }
     expect not tab.overflows_horizontally(css(".words .noted"))
   }

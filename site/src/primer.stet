@@ -1,5 +1,5 @@
 // The interpreter's account of a grammar, in English.
-import ./grammar { Family, Role, Tile, VerbPlace }
+import ./grammar { Family, OwnerPlace, Role, Tile, VerbPlace }
 import ./language { Language, all_tiles }
 import ./narration { gloss, listed }
 
@@ -7,6 +7,11 @@ table verb_rule(place: VerbPlace) -> Str {
   :first  => "The verb comes first."
   :middle => "The verb goes between the two phrases."
   :last   => "The verb comes last."
+}
+
+table owner_rule(place: OwnerPlace) -> Str {
+  :before => "Owners go before the vessel."
+  :after  => "Owners go after the vessel’s ending."
 }
 
 pub fn primer(language: Language) -> List<Text> {
@@ -26,7 +31,18 @@ pub fn primer(language: Language) -> List<Text> {
     return order + ["The endings are {endings(language, :first)}."]
   }
 
-  order + Family.all.map(family => "{members(language, family)} take {endings(language, family)}.")
+  families =
+    Family.all.map(family => "{members(language, family)} take {endings(language, family)}.")
+  order + families + feast_rules(language)
+}
+
+fn feast_rules(language: Language) -> List<Text> {
+  place = language.grammar.owner_place else return []
+  [
+    "Full and empty stand where colors do, and take the vessel’s ending.",
+    "An owner is any guest followed by “{language.syllable(:possessive)}”, and means a dish in front of that guest. {owner_rule(place)}",
+    "A vessel takes a color, full, empty or an owner, but never two of them.",
+  ]
 }
 
 fn endings(language: Language, family: Family) -> Text {

@@ -1,6 +1,6 @@
 import random
 import ./meal { Meal }
-import ./samples { the }
+import ./samples { owned, the }
 
 fn invented(meal: Meal, seed: Int) -> Language {
   var rng = random.new(seed)
@@ -21,6 +21,16 @@ test "the primer agrees with a sentence of its language" (meal: Meal, seed: Int)
   rule =
     primer(language).last_where(line => meal is :supper | :dinner or line.contains("Owl")) else ""
   expect rule.contains("“{owl_ending}” for where it goes")
+}
+
+test "a feast's primer says where owners go, and no other mentions them" (meal: Meal, seed: Int) {
+  language = invented(meal, seed)
+  rules = primer(language).join(" ")
+  sentence = language.grammar.say(:bring(owned(:fox, :cup), :owl), :what)
+  is_before = place_of(:possessive, sentence) < place_of(:vessel(:cup), sentence)
+  expect rules.contains("Owners go before") == (meal == :feast and is_before)
+  expect rules.contains("Owners go after") == (meal == :feast and not is_before)
+  expect rules.contains("followed by “{language.syllable(:possessive)}”") == (meal == :feast)
 }
 
 fn place_of(tile: Tile, sentence: [Tile]) -> Int {

@@ -42,6 +42,7 @@ fn transcript(round: Round) -> List<Text> {
     "verb {grammar.verb_place.name}, color first {grammar.is_color_first}, agreeing {grammar.do_colors_agree}",
     "second family: {second_family.map(tile => meaning(tile)).join(" ")}",
   ]
+  if grammar.owner_place is some(place) { lines.push("owners {place.name}") }
   for remark in round.remarks {
     spoken = remark.exchange.sentence.map(tile => "{language.syllable(tile)}").join(" ")
     lines.push("{remark.speaker.name} says: {spoken}")
@@ -72,6 +73,7 @@ test "each meal's seeds give the rounds that they always have" {
     (Meal.supper, "a7c49343fe95efb3"),
     (Meal.dinner, "1d6b57ed0e09efbd"),
     (Meal.banquet, "928843639ced7d66"),
+    (Meal.feast, "3ed3e0d3724d49c7"),
   )
   expect fingerprint(meal, pinned_seeds()) == pinned
 }
@@ -100,8 +102,12 @@ test "banquet-1 is the round that it always was" {
 // The tests above run as native code. The page's JavaScript has to agree, even on a seed that a
 // float would round.
 test "the page makes the same round from a seed, before and after a reload" with test_tabs {
-  (meal, seed) =
-    each((Meal.supper, 999_999), (Meal.dinner, -5), (Meal.banquet, 9_007_199_254_740_993))
+  (meal, seed) = each(
+    (Meal.supper, 999_999),
+    (Meal.dinner, -5),
+    (Meal.banquet, 9_007_199_254_740_993),
+    (Meal.feast, 77),
+  )
   round = Round(meal, seed)
   overheard = round.remarks
     .flat_map(remark => remark.exchange.sentence)

@@ -1,0 +1,72 @@
+// A royal feast, as it's played on the page.
+import test_tabs { css, open_tab }
+import ./playing {
+  answer, caption, face_the_host, feast_answers, note, saved_before_feasts, say, sit_down,
+}
+
+with test_tabs
+
+test "a feast is kept beside the evenings of the release before, and can be won" {
+  set_time_limit(2m)
+  tab = open_tab("/")
+  tab.store(:local, "guestbook", saved_before_feasts)
+  tab.visit("/?invitation=feast-1")
+  tab.click("Accept the invitation")
+  expect tab.count(css(".rack .tile")) == 20 and tab.is_visible("12 experiments left")
+  say(tab, "ket")
+  note(tab, "ket", "-’s")
+
+  // A tab that still has that release finds nothing new in its save, and then writes over it.
+  expect tab.stored(:local, "guestbook") == saved_before_feasts
+  tab.store(:local, "guestbook", `{"seat":{"meal":"dinner","seed":2},"kept":[]}`)
+  tab.reload()
+  expect tab.is_visible("11 experiments left") and tab.texts("Note on ket") == ["-’s"]
+  tab.click("New language")
+  expect tab.texts(css(".tables li")) == [
+    "Brigrelian royal feast 11 experiments left",
+    "Quonimian state banquet 9 experiments left",
+    "Tammubian supper 2 of 3 requests met",
+  ]
+
+  tab.click(css(".tables li button", showing: "Brigrelian"))
+  answer(tab, feast_answers[0], feast_answers[1], feast_answers[2])
+  expect tab.texts(css(".report small")) == ["3 of 3 requests met"]
+  expect tab.count(css(".words li")) == 20 and tab.count(css(".words .pictogram svg")) == 20
+  expect tab.texts(css(".words .gloss"))[17..] == ["-’s", "full", "empty"]
+  expect tab.texts(css(".words .syllable"))[17..] == ["ket", "ish", "bri"]
+  expect tab.has_text(css(".primer"), "Owners go after the vessel’s ending.")
+}
+
+test "the host names a twin by where it stands or by its tea, and a color won't do" {
+  tab = sit_down(invitation: "feast-1")
+  face_the_host(tab)
+  expect tab.texts(css(".wish"))
+    == ["“I should like the red jug full and the Bear’s blue bowl empty.”"]
+  say(tab, "fra yev pel yev dro kra lod kra gan")
+  expect caption(tab)
+    == "He points to the Fox’s blue bowl and the Bear’s blue bowl, and moves nothing."
+  expect tab.texts(css(".verdict b")) == ["Wrong."] and tab.count(css(".marker")) == 2
+  tab.click("Next request")
+  expect tab.texts(css(".wish")) == ["“I should like the empty blue bowl in front of the Hare.”"]
+}
+
+test "only a feast's picker and help have the new meanings" {
+  meal = each("supper", "banquet", "feast")
+  tab = sit_down(invitation: "{meal}-1")
+  tab.click("How to play")
+  expect tab.has_text(css("dialog"), "in front of the Fox just then") == (meal == "feast")
+  tab.click("Back to the table")
+  tab.click(css(".rack li:first-child .guess"))
+  extras: List<Text> = if meal == "feast" { ["-’s", "full", "empty"] } else { [] }
+  expect tab.texts(css(".choice:has(.pictogram svg)"))[14..] == ["-where"] + extras
+}
+
+test "the lobby's four meals fit the window" {
+  tab = open_tab("/")
+  tab.resize(each(320, 390, 660, 1100, 1280), 800)
+  expect tab.count(css(".meal")) == 4
+  expect not tab.overflows_horizontally(css("html"))
+  for card in 1..=4 {
+    expect not tab.overflows_horizontally(css(".meal:nth-child({card})"))
+  }
+}
