@@ -50,6 +50,7 @@
 
 .strung :global(.syllable) { font-size: 1.25rem }
 .gap { display: block; height: 2.8rem; border: 2px dashed var(--gold); border-radius: 8px }
+.to-notebook { display: none }
 .actions { display: flex; gap: 0.25rem; margin-left: auto }
 
 .rack {
@@ -105,10 +106,15 @@
 .guess:hover { background: #24494a }
 .guess.noted { color: var(--paper) }
 
-@media (max-width: 40rem) {
-  .rail { gap: 0.1rem; padding: 0.4rem }
+/* In one column, the notebook is out of sight. Its button shares a line with the others. */
+@media (max-width: 66rem) {
+  .to-notebook { display: inline-flex }
   .prompt, .sentence { flex-basis: 100%; height: 4.1rem }
   .prompt { align-content: center; text-align: center }
+}
+
+@media (max-width: 40rem) {
+  .rail { gap: 0.1rem; padding: 0.4rem }
   .strung :global(.syllable) { font-size: 0.95rem }
   .strung :global(.gloss) { font-size: 0.6rem }
   .rack, .rack.long { grid-template-columns: repeat(5, minmax(0, 1fr)); gap: 0.2rem 0.35rem }

@@ -5,6 +5,7 @@ import ./draft
 import ./game
 import ./grammar { Tile }
 import ./narration { gloss }
+import ./notebook { turn_to_notebook }
 import ./notes { Glossed, GuessPicker, Pictogram, spotlight }
 import ./rail { Slot }
 
@@ -24,6 +25,9 @@ pub view Composer() {
       } else {
         <Rail/>
       }
+      <button id="to-notebook" class="ghost to-notebook" on.click={turn_to_notebook()}>
+        <Icon name={icons.notebook_text}/>"See the notebook"
+      </button>
       <div class="actions">
         <button class="ghost" disabled={draft.sentence.is_empty()} on.click={draft.clear()}>
           "Clear"

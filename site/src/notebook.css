@@ -1,11 +1,24 @@
-.notebook {
+.binder {
+  display: flex;
+  flex-direction: column;
   min-height: 0;
-  padding: 0.25rem 0.75rem 0.75rem;
-  overflow-y: auto;
+  overflow: clip;
   border-radius: 12px;
   background: var(--paper);
   color: var(--ink);
 }
+
+.bookmarks {
+  display: flex;
+  padding: 0.15rem 0.25rem;
+  border-bottom: 1px solid var(--rule);
+  background: var(--paper);
+}
+
+.to-rail { display: none; margin-left: auto }
+.notebook { min-height: 0; padding: 0 0.75rem; overflow-y: auto; outline-offset: -2px }
+#overheard { scroll-margin-top: 0.6rem }
+#last-line { height: 0.75rem }
 
 h2 {
   margin: 0.6rem 0 0.2rem;
@@ -74,3 +87,11 @@ ol { margin: 0; padding: 0; list-style: none }
 }
 
 .mark.right { background: var(--right) }
+
+/* In one column, it's the whole page that scrolls. */
+@media (max-width: 66rem) {
+  .bookmarks { position: sticky; top: 0; z-index: 1 }
+  .bookmarks button { min-height: 2.5rem }
+  .to-rail { display: inline-flex }
+  #overheard { scroll-margin-top: 3.5rem }
+}

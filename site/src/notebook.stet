@@ -1,4 +1,5 @@
 // The record of all that's been said, which the player reasons from.
+import browser
 import icons { Icon }
 import ./draft
 import ./game
@@ -10,20 +11,50 @@ import ./performance { Act }
 import ./rail { Rail }
 import ./waiter { Exchange }
 
+// How far down the page the player was, when they last turned from the rail to the notebook.
+var left_at = 0
+
+// In one column, the notebook is a screen below the rail.
+pub fn turn_to_notebook() {
+  @left_at = window.scroll_y.round().to_int() else 0
+  Window.focus("to-rail")
+  Window.scroll_to("binder")
+}
+
+fn turn_to_rail() {
+  Window.focus("to-notebook")
+  Window.scroll("html", 0, @left_at)
+  Window.scroll_into_view("rail")
+}
+
+// The bookmarks stay in sight while the pages scroll.
 pub view Notebook() {
+  <div id="binder" class="binder light">
+    <nav class="bookmarks" aria-label="Bookmarks">
+      <button class="ghost small" on.click={Window.scroll_into_view("overheard")}>
+        <Icon name={icons.arrow_up_to_line}/>"Remarks"
+      </button>
+      <button class="ghost small" on.click={Window.scroll_into_view("last-line")}>
+        <Icon name={icons.arrow_down_to_line}/>"Latest"
+      </button>
+      if not game.is_over {
+        <button id="to-rail" class="ghost small to-rail" on.click={turn_to_rail()}>
+          <Icon name={icons.undo_2}/>"Back to the rail"
+        </button>
+      }
+    </nav>
+    <Pages/>
+  </div>
+}
+
+view Pages() {
   // The newest sentence is written up once the waiter has finished with it.
   live written =
     game.experiments.size + game.answers.size - (if performance.is_in_suspense { 1 } else { 0 })
   live answers_written = @written - game.experiments.size
 
-  <section
-    id="notebook"
-    class="notebook light"
-    aria-label="Notebook"
-    tabindex="0"
-    follow={@written}
-  >
-    <h2>"Overheard in {game.current.language.name}"</h2>
+  <section id="notebook" class="notebook" aria-label="Notebook" tabindex="0" follow={@written}>
+    <h2 id="overheard">"Overheard in {game.current.language.name}"</h2>
     if not game.is_over {
       <p class="hint">"Click a tile to note what you think it means."</p>
     }
@@ -60,6 +91,7 @@ pub view Notebook() {
         </Entry>
       }
     </ol>
+    <div id="last-line"></div>
   </section>
 }
 

@@ -1,4 +1,8 @@
-import test_tabs { css, wait }
+import json
+import test_tabs { BrowserTab, css, open_tab, wait }
+import ./evening { Evening, Invitation }
+import ./guestbook { Guestbook }
+import ./round { Round }
 import ./playing { caption, compose, drawn_in, first_table, on_rail, say, sit_down, x_of }
 
 with test_tabs
@@ -46,4 +50,76 @@ test "a replay shows the table as it was, costs nothing, and then puts it back" 
   wait(6s)
   expect drawn_in(tab, ".scene") == first_table
   expect tab.is_visible("6 experiments left")
+}
+
+// A feast's second request, after twelve experiments of nine tiles each.
+fn late_in_a_feast(width: Int) -> BrowserTab {
+  var evening = Evening(Invitation { meal: :feast, seed: 1 })
+  sentence = copy Round(:feast, 1).requests[0].solution
+  for _ in 0..12 { expect evening.speak(sentence) }
+  evening.move_on()
+  expect evening.speak(sentence)
+  evening.move_on()
+  tab = open_tab("/")
+  tab.resize(width, 800)
+  tab.store(:local, "guestbook-2", json.encode(Guestbook(evening)))
+  tab.reload()
+  expect tab.is_visible("Request 2 of 3")
+  tab
+}
+
+fn is_in_window(tab: BrowserTab, target: Str) -> Bool {
+  box = tab.bounding_box(target)
+  box.y >= 0.0 and box.y + box.height <= 800.0
+}
+
+// Whether all of an entry shows, clear of the bookmarks and of the notebook's edges.
+fn can_be_read(tab: BrowserTab, entry: Str) -> Bool {
+  (box, pages) = (tab.bounding_box(css(entry)), tab.bounding_box(css("#notebook")))
+  is_in_window(tab, css(entry))
+    and not box.overlaps(tab.bounding_box(css(".bookmarks")))
+    and box.y >= pages.y
+    and box.y + box.height <= pages.y + pages.height
+}
+
+const first_remark = ".remarks .entry:first-child"
+const latest_sentence = ".answers .entry:last-child"
+
+test "on a phone, one tap shows the notebook, and another the rail as it was" {
+  set_time_limit(2m)
+  tab = late_in_a_feast(each(390, 820))
+  compose(tab, "bri dro fra")
+  tab.scroll_by(css("#rail"), 0.0, each(0.0, 150.0))
+  rail = tab.bounding_box(css("#rail"))
+  expect is_in_window(tab, "See the notebook") and not can_be_read(tab, first_remark)
+  tab.tap("See the notebook")
+  expect can_be_read(tab, first_remark) and not is_in_window(tab, css("#rail"))
+  expect not tab.overflows_horizontally(css("html"))
+  for (label, entry) in [
+    ("Latest", latest_sentence),
+    ("Remarks", first_remark),
+    ("Latest", latest_sentence),
+  ] {
+    tab.tap(label)
+    expect can_be_read(tab, entry) and is_in_window(tab, "Back to the rail")
+  }
+
+  tab.tap("Back to the rail")
+  expect tab.bounding_box(css("#rail")) == rail and on_rail(tab) == "bri dro fra"
+  expect not tab.overflows_horizontally(css("html"))
+}
+
+test "on a desktop, one click shows the remarks, and another the latest sentence" {
+  tab = late_in_a_feast(1280)
+  expect not tab.is_visible("See the notebook") and not tab.is_visible("Back to the rail")
+  expect not can_be_read(tab, first_remark) and is_in_window(tab, "Remarks")
+  tab.click("Remarks")
+  expect can_be_read(tab, first_remark) and not can_be_read(tab, latest_sentence)
+  tab.click("Latest")
+  expect can_be_read(tab, latest_sentence)
+
+  // The notebook still turns to each new sentence by itself.
+  tab.click("Remarks")
+  say(tab, "bri")
+  expect tab.count(css(".answers .entry")) == 2 and can_be_read(tab, latest_sentence)
 }
