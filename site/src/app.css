@@ -1,9 +1,8 @@
-/* The page is no wider than lets the picture, the rail and the rack share the window's height. */
 .page {
-  max-width: clamp(70rem, (100dvh - 25.5rem) * 2.34 + 31rem, 100rem);
+  max-width: var(--page-width);
   min-height: 100dvh;
   margin: 0 auto;
-  padding: 0 1.25rem 1.25rem;
+  padding: 0 var(--gutter) var(--gutter);
   background: none;
 }
 
@@ -13,8 +12,8 @@ nav { display: flex }
 
 main {
   display: grid;
-  grid-template-columns: minmax(0, 1fr) 27rem;
-  gap: 1.25rem;
+  grid-template-columns: minmax(0, 1fr) var(--aside-width);
+  gap: var(--gutter);
   align-items: start;
 }
 

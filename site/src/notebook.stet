@@ -173,7 +173,7 @@ view Word(tile: Tile) {
     <Glossed tile={tile} meaning={tile}/>
   } else {
     // The keyboard reaches the same picker under each tile in the rack.
-    <GuessPicker tile={tile} class="plain picker" tabindex="-1">
+    <GuessPicker tile={tile} is_in_notebook={true} class="plain picker" tabindex="-1">
       <Glossed tile={tile} meaning={game.guess(tile)}/>
     </GuessPicker>
   }

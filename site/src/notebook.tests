@@ -87,13 +87,14 @@ const latest_sentence = ".answers .entry:last-child"
 
 test "on a phone, one tap shows the notebook, and another the rail as it was" {
   set_time_limit(2m)
-  tab = late_in_a_feast(each(390, 820))
+  tab = late_in_a_feast(each(320, 390, 820))
   compose(tab, "bri dro fra")
   tab.scroll_by(css("#rail"), 0.0, each(0.0, 150.0))
   rail = tab.bounding_box(css("#rail"))
   expect is_in_window(tab, "See the notebook") and not can_be_read(tab, first_remark)
   tab.tap("See the notebook")
   expect can_be_read(tab, first_remark) and not is_in_window(tab, css("#rail"))
+  expect not tab.overflows_horizontally(css(".bookmarks"))
   expect not tab.overflows_horizontally(css("html"))
   for (label, entry) in [
     ("Latest", latest_sentence),
@@ -122,4 +123,23 @@ test "on a desktop, one click shows the remarks, and another the latest sentence
   tab.click("Remarks")
   say(tab, "bri")
   expect tab.count(css(".answers .entry")) == 2 and can_be_read(tab, latest_sentence)
+}
+
+test "on a desktop, a guess picker covers none of the notebook, wherever it's opened from" {
+  set_time_limit(2m)
+  tab = late_in_a_feast(1280)
+  (width, height) = each((1280, 800), (1060, 600), (1920, 1080))
+  tab.resize(width, height)
+  openers = [8, 10, 16, 20].map(place => ".rack li:nth-child({place}) .guess")
+    + [first_remark, ".experiments .entry:nth-child(10)", latest_sentence].flat_map(entry => [
+      "{entry} .word:first-child .picker",
+      "{entry} .word:last-child .picker",
+    ])
+  for opener in openers {
+    tab.click(css(opener))
+    picker = tab.bounding_box(css(".guesses"))
+    expect not picker.overlaps(tab.bounding_box(css("#binder")))
+    expect picker.x >= 0.0 and picker.y >= 0.0 and picker.y + picker.height <= F64(height)
+    tab.press("escape")
+  }
 }

@@ -1,5 +1,6 @@
 // The player's guesses at what the tiles mean. A guess shows wherever its tile does.
 import icons { Icon }
+import widgets/floating
 import widgets/menus
 import ./crockery { Crockery, Gauge, Swatch }
 import ./game
@@ -37,11 +38,13 @@ pub view Glossed(tile: Tile, meaning: Tile?) {
   </span>
 }
 
-pub view GuessPicker(tile: Tile, children: view(), ...menus.Select) {
+// It opens to the left, so as to leave the notebook readable.
+pub view GuessPicker(tile: Tile, is_in_notebook: Bool = false, children: view(), ...menus.Select) {
   // A picker that stayed open in another round would give away its word for the same meaning.
   <menus.Select
     key={game.progress.invitation}
-    popup_class="guesses light"
+    popup_class={if is_in_notebook { "guesses light beside-notebook" } else { "guesses light" }}
+    placement={floating.Placement { align: :end }}
     popup_label="What {game.syllable(tile)} means"
     ...
   >
