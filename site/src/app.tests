@@ -21,7 +21,20 @@ test "each guest sits behind their own name" {
   expect tab.texts(css(".place-name")) == ["Fox", "Bear", "Owl", "Hare"]
   for seat, guest in ["fox", "bear", "owl", "hare"] {
     expect 240.0 * F64(seat) < x_of(tab, "g:has(> .seated.{guest})") < 240.0 * F64(seat + 1)
+    expect x_of(tab, "g:has(> .blinking.{guest})") == x_of(tab, "g:has(> .seated.{guest})")
   }
+}
+
+// In a drawing, whatever comes later covers what came before.
+test "his arm passes behind the Hare's head when he serves there" {
+  tab = sit_down()
+  compose(tab, "wum pim gul mub wum kel yub")
+  tab.click("Say it")
+  wait(1.6s)
+  hare = tab.bounding_box(css(".scene .head.hare"))
+  expect tab.bounding_boxes(css(".sleeve")).any(sleeve => sleeve.overlaps(hare))
+  expect tab.count(css(".scene > :has(.head.hare) ~ * .sleeve")) == 0
+  expect tab.count(css(".scene > :has(.seated.hare) ~ * .sleeve")) == 1
 }
 
 test "he points to all the bowls, and moves nothing" {

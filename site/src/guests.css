@@ -21,10 +21,15 @@
 .chain { fill: none; stroke: var(--gold); stroke-width: 6; stroke-dasharray: 0.1 8 }
 
 @media (prefers-reduced-motion: no-preference) {
-  .seated .eyes { transform-box: fill-box; transform-origin: center; animation: blink 7s infinite }
-  .seated.bear .eyes { animation-duration: 9s }
-  .seated.owl .eyes { animation-duration: 11s }
-  .seated.hare .eyes { animation-duration: 5s }
+  .blinking .eyes {
+    transform-box: fill-box;
+    transform-origin: center;
+    animation: blink 7s infinite;
+  }
+
+  .blinking.bear .eyes { animation-duration: 9s }
+  .blinking.owl .eyes { animation-duration: 11s }
+  .blinking.hare .eyes { animation-duration: 5s }
 }
 
 @keyframes blink {

@@ -24,13 +24,17 @@ pub view Portrait(guest: Guest, label: Str? = none) {
   </svg>
 }
 
-pub view SeatedGuest(guest: Guest) {
+// A seated guest is drawn in two parts, so that the waiter's arm can go between them.
+pub view SeatedHead(guest: Guest) {
+  <g class="blinking {guest.name}"><Head guest={guest}/></g>
+}
+
+pub view Shoulders(guest: Guest) {
   <g class="seated {guest.name}">
     <path class="coat" d="M -56 90 C -56 44 -36 30 0 28 C 36 30 56 44 56 90 Z"/>
     <path class="pale" d="M -17 30 L 0 68 L 17 30 Z"/>
     // The Bear is the host, and wears the chain of office.
     if guest == :bear { <path class="chain" d="M -34 40 Q 0 84 34 40"/> }
-    <Head guest={guest}/>
   </g>
 }
 

@@ -57,6 +57,12 @@ test "a request is drawn and told, and the verdict waits for the waiter" {
   expect tab.texts(css(".verdict b")) == ["Right."] and drawn_in(tab, ".scene") == wanted
 }
 
+test "the sketch has room for the Hare's ears" {
+  tab = sit_down()
+  face_the_host(tab)
+  expect tab.bounding_box(css(".sketch .head.hare")).y > tab.bounding_box(css(".sketch")).y
+}
+
 test "a wrong answer stands, even after a reload" {
   tab = sit_down()
   face_the_host(tab)

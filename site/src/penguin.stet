@@ -1,4 +1,4 @@
-// The drawing of the waiter. He stands behind the guests, and reaches over them.
+// The drawing of the waiter. He stands behind the guests, and reaches over their shoulders.
 import ./pose { Point, Pose, left_hand_at_rest, right_hand_at_rest }
 
 const shoulder_y = 136.0

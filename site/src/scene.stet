@@ -1,7 +1,7 @@
 // The picture of the dining room.
 import ./crockery { PlacedDish }
 import ./dishes { Dish, Guest, Table }
-import ./guests { SeatedGuest }
+import ./guests { SeatedHead, Shoulders }
 import ./narration { describe_table, guest_name }
 import ./penguin
 import ./pose { Point, Pose, cloth_y, dish_poses, guest_x, rim_height, scene_height, scene_width }
@@ -18,10 +18,12 @@ pub view Scene(laid: Table, pose: Pose, speaker: Guest?, children: view()) {
     <Room/>
     <penguin.Body pose={pose}/>
     <penguin.Arms pose={pose} are_reaching={false}/>
-    <Guests/>
-    if speaker is some(guest) { <SpeechBubble guest={guest}/> }
+    <Seats/>
     <Cloth/>
+    // He reaches over the guests' shoulders, but behind their heads.
     <penguin.Arms pose={pose} are_reaching={true}/>
+    <Heads/>
+    if speaker is some(guest) { <SpeechBubble guest={guest}/> }
     for i, dish in laid.dishes key i {
       <PlacedDish dish={dish} placed={pose.dishes[i]}/>
     }
@@ -42,12 +44,13 @@ pub view Sketch(laid: Table, wanted: Table) {
 
   <svg
     class="sketch"
-    viewBox="0 126 {scene_width} 236"
+    viewBox="0 98 {scene_width} 264"
     role="img"
     aria-label="Wanted: {describe_table(wanted)}"
   >
     <rect class="wall" width={scene_width} height={scene_height}/>
-    <Guests/>
+    <Seats/>
+    <Heads/>
     <Cloth/>
     for i, dish in wanted.dishes key i {
       if dish != laid.dishes[i] {
@@ -58,9 +61,15 @@ pub view Sketch(laid: Table, wanted: Table) {
   </svg>
 }
 
-view Guests() {
+view Seats() {
   for guest in Guest.all {
-    <g transform="translate({guest_x(guest)} {face_y})"><SeatedGuest guest={guest}/></g>
+    <g transform="translate({guest_x(guest)} {face_y})"><Shoulders guest={guest}/></g>
+  }
+}
+
+view Heads() {
+  for guest in Guest.all {
+    <g transform="translate({guest_x(guest)} {face_y})"><SeatedHead guest={guest}/></g>
   }
 }
 
