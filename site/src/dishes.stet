@@ -71,7 +71,8 @@ fn Table.add(edit self, dish: Dish) {
 pub fn Table.looks_like(self, other: Table) -> Bool {
   claim result == is_permutation(@dishes, other.dishes)
 
-  (@dishes + other.dishes).all(dish => @copies_of(dish) == other.copies_of(dish))
+  @dishes.all(dish => @copies_of(dish) == other.copies_of(dish))
+    and other.dishes.all(dish => @copies_of(dish) > 0)
 }
 
 pub fn Table.copies_of(self, dish: Dish) -> Int { @dishes.count(other => other == dish) }
@@ -188,4 +189,57 @@ pub fn Table.after(self, deed: Deed) -> Table {
   }
 
   Table { dishes }
+}
+
+// Two tables that look the same are the same to the host, who only asks if one looks like another.
+pub proof fn are_judged_alike(a: Table, b: Table, wanted: Table) {
+  require a.looks_like(b)
+  claim a.looks_like(wanted) == b.looks_like(wanted)
+    and wanted.looks_like(a) == wanted.looks_like(b)
+}
+
+// Whether the same is done at two tables, to dishes that look the same.
+pub spec fn is_same_deed(a: Deed, at_a: [Dish], b: Deed, at_b: [Dish]) -> Bool {
+  match (a, b) {
+    (:bring(i, guest), :bring(j, also)) => at_a[i] == at_b[j] and guest == also
+    (:swap(i, k), :swap(j, l)) | (:pour(i, k), :pour(j, l)) =>
+      at_a[i] == at_b[j] and at_a[k] == at_b[l]
+    else => false
+  }
+}
+
+pub proof fn meets_same_obstacle(a: Table, x: Deed, b: Table, y: Deed) {
+  require a.looks_like(b) and a.has_dishes_for(x) and b.has_dishes_for(y)
+  require is_same_deed(x, a.dishes, y, b.dishes)
+  claim a.obstacle(x) == b.obstacle(y)
+}
+
+proof fn changes_copies(laid: Table, deed: Deed, dish: Dish) {
+  require laid.allows(deed)
+
+  claim laid.after(deed).dishes.count_of(dish)
+    == laid.dishes.count_of(dish) + match deed {
+      :bring(i, _) => gain(deed, laid.dishes, i, dish)
+      :swap(i, k) | :pour(i, k) =>
+        gain(deed, laid.dishes, i, dish) + gain(deed, laid.dishes, k, dish)
+    }
+}
+
+// How many more copies of the dish there are, for what the deed does at this index.
+spec fn gain(deed: Deed, dishes: [Dish], at: Int, dish: Dish) -> Int {
+  Int(fate(deed, dishes, at) == dish) - Int(dishes[at] == dish)
+}
+
+pub proof fn still_look_alike(a: Table, x: Deed, b: Table, y: Deed) {
+  require a.looks_like(b) and a.allows(x) and b.allows(y)
+  require is_same_deed(x, a.dishes, y, b.dishes)
+  claim a.after(x).looks_like(b.after(y))
+
+  prove every dish: Dish {
+    a.after(x).dishes.count_of(dish) == b.after(y).dishes.count_of(dish)
+  } by {
+    changes_copies(a, x, dish)
+    changes_copies(b, y, dish)
+    permutation_count_of(a.dishes, b.dishes, dish)
+  }
 }

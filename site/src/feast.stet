@@ -22,12 +22,18 @@ fn Means.is_used_by(self, command: Command) -> Bool {
 // No sentence at all meets the request without the tile for these means.
 spec fn needs(request: Request, means: Means, grammar: Grammar) -> Bool {
   every sentence: List<Tile> {
-    if hear(grammar, request.laid, sentence).after.looks_like(request.wanted) {
-      match means {
-        :owner => sentence.has(:possessive)
-        :fullness => sentence.has(:fullness(:full)) or sentence.has(:fullness(:empty))
-      }
-    }
+    if meets(sentence, request, grammar) { shows(sentence, means) }
+  }
+}
+
+spec fn meets(sentence: [Tile], request: Request, grammar: Grammar) -> Bool {
+  hear(grammar, request.laid, sentence).after.looks_like(request.wanted)
+}
+
+spec fn shows(sentence: [Tile], means: Means) -> Bool {
+  match means {
+    :owner => sentence.has(:possessive)
+    :fullness => sentence.has(:fullness(:full)) or sentence.has(:fullness(:empty))
   }
 }
 
@@ -144,9 +150,27 @@ fn feast_request(
 }
 
 fn has_way_round(request: Request, means: Means, grammar: Grammar) -> Bool {
+  claim if not result and not request.laid.looks_like(request.wanted) {
+    needs(request, means, grammar)
+  }
+
+  prove every command: Command {
+    every leading: Role {
+      not means.is_used_by(command) or shows(grammar.say(command, leading), means)
+    }
+  } by {
+    is_shown(means, command, grammar)
+  }
+
   grammar.commands().any(command => {
     not means.is_used_by(command)
       and respond(command, request.laid) is :does(deed)
       and request.laid.after(deed).looks_like(request.wanted)
   })
+}
+
+proof fn is_shown(means: Means, command: Command, grammar: Grammar) {
+  claim every leading: Role {
+    not means.is_used_by(command) or shows(grammar.say(command, leading), means)
+  }
 }

@@ -95,7 +95,7 @@ fn Grammar.phrase_for(self, command: Command, role: Role) -> List<Tile> {
 
 // The endings tell the two phrases apart, so either may lead.
 pub fn Grammar.say(self, command: Command, leading: Role) -> List<Tile> {
-  claim result.size <= longest_sentence
+  claim 1 <= result.size <= longest_sentence
   claim @can_say(command) == every tile in result { @has_tile(tile) }
 
   verb: List<Tile> = [:verb(command.verb())]
@@ -128,6 +128,10 @@ fn is_mentioned(description: Description, sentence: [Tile]) -> Bool {
     and (description.qualifier is not some(qualifier) or sentence.has(word_for(qualifier)))
 }
 
+proof fn mentions(grammar: Grammar, command: Command, leading: Role) {
+  claim every named in command.descriptions() { is_mentioned(named, grammar.say(command, leading)) }
+}
+
 // Only a few commands can be made of the words that he has heard, so the waiter tries them all.
 pub fn Grammar.understand(self, sentence: [Tile]) -> Command? {
   claim every command: Command {
@@ -137,7 +141,24 @@ pub fn Grammar.understand(self, sentence: [Tile]) -> Command? {
 
   mentioned =
     all_descriptions().filter(named => @can_describe(named) and is_mentioned(named, sentence))
-  commands_from(mentioned).first_where(command => @can_mean(sentence, command))
+  candidates = commands_from(mentioned)
+  prove every command: Command {
+    if @can_say(command) and @can_mean(sentence, command) { candidates.has(command) }
+  } by {
+    mentions(self, command, :what)
+    mentions(self, command, :goal)
+  }
+
+  meant = try candidates.first_where(command => @can_mean(sentence, command))
+  prove every command: Command {
+    if @can_mean(sentence, command) { command == meant }
+  } by {
+    spec leading: Role = if @say(meant, :what) == sentence { :what } else { :goal }
+    has_one_meaning(self, meant, leading, command, :what)
+    has_one_meaning(self, meant, leading, command, :goal)
+  }
+
+  meant
 }
 
 // How many tiles make sense as the start of some sentence.
@@ -156,7 +177,12 @@ pub fn Grammar.follows(self, sentence: [Tile]) -> Int {
 
   var most = 0
   known = @commands()
+  prove known.has(:bring(Description { vessel: :cup }, :fox))
   for at, command in known {
+    invariant any best in known {
+      any leading: Role { shared_start(sentence, @say(best, leading)) >= most }
+    }
+
     invariant every earlier in known[..at] {
       every leading: Role { shared_start(sentence, @say(earlier, leading)) <= most }
     }

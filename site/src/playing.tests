@@ -85,8 +85,8 @@ pub fn answer(tab: BrowserTab, first: Str, second: Str, third: Str) {
 // banquet-1.
 pub const saved_before_feasts = `{"seat":{"meal":"banquet","seed":1},"kept":[[{"meal":"supper","seed":1},{"invitation":{"meal":"supper","seed":1},"stage":"over","experiments":[[{"color":"red"},{"vessel":"jug"},{"ending":["what","first"]},{"verb":"bring"},{"guest":"fox"},{"ending":["goal","first"]}]],"answers":[[{"color":"blue"},{"vessel":"bowl"},{"ending":["what","first"]},{"verb":"bring"},{"guest":"fox"},{"ending":["goal","first"]}],[{"vessel":"cup"}],[{"color":"yellow"},{"vessel":"bowl"},{"ending":["what","first"]},{"verb":"pour"},{"color":"red"},{"vessel":"cup"},{"ending":["goal","first"]}]],"notes":[]}],[{"meal":"banquet","seed":1},{"invitation":{"meal":"banquet","seed":1},"stage":"experimenting","experiments":[[{"vessel":"cup"},{"ending":["what","second"]},{"color":"yellow"},{"ending":["what","second"]},{"verb":"bring"},{"guest":"hare"},{"ending":["goal","second"]}]],"answers":[],"notes":[[{"ending":["what","second"]},{"ending":["what","first"]}]]}]]}`
 
-// Feast-1 puts the verb last, colors before the vessel and owners after. The jug and the Bear take the
-// second pair of endings, and these are its words:
+// Feast-1 puts the verb last, colors before the vessel and owners after. The jug and the Bear take
+// the second pair of endings, and these are its words:
 //
 //   osk bring   stav cup   dro red      tesh Fox    zim Owl    ish full    yev, vek what goes
 //   nur swap    pel bowl   fra blue     grel Bear   mov Hare   bri empty   zul, kra where it goes

@@ -40,7 +40,10 @@ pub view Rules() {
 pub view FeastRules() {
   <div class="rules">
     <p>
-      "Colors take endings, and there are two families of nouns. Twins have the same vessel and color, so there are three more tiles. Two mean " <i>"full"</i> " and " <i>"empty"</i>
+      "Colors take endings, and there are two families of nouns. Twins have the same vessel and color, so there are three more tiles. Two mean "
+      <i>"full"</i>
+      " and "
+      <i>"empty"</i>
       ", and go where colors do. The third is " <i>"-’s"</i>
       ", which follows a guest: the Fox’s cup is any cup that’s in front of the Fox just then. A vessel takes a color, full, empty or an owner, but never two. Only how the table looks counts, and not which twin is which."
     </p>

@@ -1,6 +1,8 @@
 // What the waiter does when he's spoken to.
 import ./commands { Command, Description }
-import ./dishes { Deed, Dish, Obstacle, Table, has_no_twins }
+import ./dishes {
+  Deed, Dish, Obstacle, Table, has_no_twins, is_same_deed, meets_same_obstacle, still_look_alike,
+}
 import ./grammar { Grammar, Role, Tile }
 
 pub type Response =
@@ -103,8 +105,11 @@ fn in_doubt(command: Command, laid: Table) -> List<Size> {
 
 fn missing(command: Command, laid: Table) -> List<Description> {
   var sought = List<Description>()
-  for description in command.descriptions() {
-    if find(description, laid) is none and not sought.has(description) { sought.push(description) }
+  if find(command.what(), laid) is none { sought.push(command.what()) }
+  if command is :swap(what, goal) | :pour(what, goal)
+      and goal != what
+      and find(goal, laid) is none {
+    sought.push(goal)
   }
 
   sought
@@ -164,4 +169,74 @@ pub proof fn can_ask_for(deed: Deed, laid: Table, grammar: Grammar, leading: Rol
   claim hear(grammar, laid, grammar.say(command_for(deed, laid), leading)).after == laid.after(deed)
 
   is_obeyed(deed, laid)
+}
+
+// Whether he's seen to do the same at two tables, whichever indexes their dishes have.
+spec fn seem_the_same(a: Response, at_a: [Dish], b: Response, at_b: [Dish]) -> Bool {
+  match (a, b) {
+    (:does(x), :does(y)) => is_same_deed(x, at_a, y, at_b)
+    (:balks(x, why), :balks(y, also)) => is_same_deed(x, at_a, y, at_b) and why == also
+    (:points(xs), :points(ys)) => every i, dish in at_a {
+      every j, other in at_b { dish != other or xs.has(i) == ys.has(j) }
+    }
+    else => a == b
+  }
+}
+
+proof fn finds_the_same(description: Description, a: Table, b: Table) {
+  require a.looks_like(b)
+
+  spec count = a.dishes.count(dish => description.fits(dish))
+  claim count == b.dishes.count(dish => description.fits(dish))
+  claim (find(description, a) is none) == (find(description, b) is none)
+  claim if count <= 1 and find(description, a) is some(i) and find(description, b) is some(j) {
+    a.dishes[i] == b.dishes[j]
+  }
+}
+
+proof fn misses_the_same(command: Command, a: Table, b: Table) {
+  require every named in command.descriptions() {
+    (find(named, a) is none) == (find(named, b) is none)
+  }
+
+  claim missing(command, a) == missing(command, b)
+}
+
+proof fn responds_by_looks(command: Command, a: Table, b: Table) {
+  require a.looks_like(b)
+  claim seem_the_same(respond(command, a), a.dishes, respond(command, b), b.dishes)
+
+  match command {
+    :bring(what, _) => finds_the_same(what, a, b)
+    :swap(what, goal) | :pour(what, goal) => {
+      finds_the_same(what, a, b)
+      finds_the_same(goal, a, b)
+    }
+  }
+
+  prove every dish: Dish {
+    is_vague_about(command, a, dish) == is_vague_about(command, b, dish)
+  }
+
+  prove every dish: Dish { a.dishes.has(dish) == b.dishes.has(dish) }
+  prove (respond(command, a) is :points(_)) == (respond(command, b) is :points(_))
+  misses_the_same(command, a, b)
+  if respond(command, a) is not :points(_)
+      and deed_for(command, a) is some(x)
+      and deed_for(command, b) is some(y) {
+    meets_same_obstacle(a, x, b, y)
+  }
+}
+
+// Two tables that look the same are the same to the waiter, and still look the same afterward.
+pub proof fn goes_by_looks(grammar: Grammar, a: Table, b: Table, sentence: [Tile]) {
+  require a.looks_like(b)
+
+  spec at_a = hear(grammar, a, sentence)
+  spec at_b = hear(grammar, b, sentence)
+  claim seem_the_same(at_a.response, a.dishes, at_b.response, b.dishes)
+  claim at_a.after.looks_like(at_b.after)
+
+  if grammar.understand(sentence) is some(command) { responds_by_looks(command, a, b) }
+  if at_a.response is :does(x) and at_b.response is :does(y) { still_look_alike(a, x, b, y) }
 }
