@@ -240,6 +240,5 @@ pub proof fn still_look_alike(a: Table, x: Deed, b: Table, y: Deed) {
   } by {
     changes_copies(a, x, dish)
     changes_copies(b, y, dish)
-    permutation_count_of(a.dishes, b.dishes, dish)
   }
 }

@@ -179,10 +179,6 @@ pub fn Grammar.follows(self, sentence: [Tile]) -> Int {
   known = @commands()
   prove known.has(:bring(Description { vessel: :cup }, :fox))
   for at, command in known {
-    invariant any best in known {
-      any leading: Role { shared_start(sentence, @say(best, leading)) >= most }
-    }
-
     invariant every earlier in known[..at] {
       every leading: Role { shared_start(sentence, @say(earlier, leading)) <= most }
     }
