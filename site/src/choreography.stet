@@ -37,7 +37,12 @@ fn eased(share: F64) -> F64 { share * share * (3.0 - 2.0 * share) }
 
 pub fn script_for(exchange: Exchange) -> Script {
   start = at_rest(exchange.before)
-  var director = Director { laid: exchange.before, ends: dish_poses(exchange.after), pose: start }
+  var director = Director {
+    laid: exchange.before,
+    ends: end_poses(exchange.after, start),
+    pose: start,
+  }
+
   director.play(0.5)
   match exchange.response {
     :does(deed) => director.attempt(deed, true)
@@ -48,6 +53,17 @@ pub fn script_for(exchange: Exchange) -> Script {
   }
 
   Script { start, steps: director.steps }
+}
+
+// Twins that end up just the same keep their order, and don't slide past each other.
+fn end_poses(after: Table, start: Pose) -> List<DishPose> {
+  var ends = dish_poses(after)
+  for i, dish in after.dishes {
+    twin = after.dishes[..i].find(dish) else continue
+    if start.dishes[i].at.x < start.dishes[twin].at.x { ends.swap(i, twin) }
+  }
+
+  ends
 }
 
 // A director arranges `pose`, and then calls `play` to say how long the waiter takes to get there.

@@ -1,6 +1,6 @@
 import ./commands { Command }
 import ./dishes { Dish }
-import ./samples { just, plain_grammar, sample_table, the, twins_table }
+import ./samples { feast_grammar, just, plain_grammar, sample_table, the, tiles, twins_table }
 import ./waiter { hear }
 
 fn exchange_for(command: Command) -> Exchange {
@@ -45,4 +45,17 @@ test "the picture doesn't show which twin is which" {
   var traded = copy laid.dishes
   traded.swap(0, 2)
   expect from_left_to_right(Table(traded, allows_twins: true)) == from_left_to_right(laid)
+}
+
+test "filling the empty one of two twins that stand together moves neither" {
+  laid = twins_table()
+    .after(:pour(0, 2))
+    .after(:bring(2, :fox))
+    .after(:bring(3, :hare))
+    .after(:pour(5, 3))
+  exchange =
+    hear(feast_grammar(), laid, tiles("yellow -what cup -what empty -where cup -where pour"))
+  script = script_for(exchange)
+  expect exchange.response == :does(:pour(3, 0))
+  expect script.last_pose().dishes.map(dish => dish.at) == script.start.dishes.map(dish => dish.at)
 }
