@@ -50,6 +50,21 @@ test "the host names a twin by where it stands or by its tea, and a color won't 
   expect tab.texts(css(".wish")) == ["“I should like the empty blue bowl in front of the Hare.”"]
 }
 
+test "an answer is right whichever twin ends up where, and the table is then drawn as it was wanted" {
+  tab = sit_down(invitation: "feast-30")
+  face_the_host(tab)
+  expect tab.texts(css(".wish"))
+    == ["“I should like the Fox’s red jug empty and the Owl’s red jug full.”"]
+  (sentence, deed) = each(
+    ("dak zeb hup ruk fip zog hup ruk pim", "He pours the Fox’s red jug into the Owl’s red jug."),
+    ("tam kel fip ruk fip zeb hup ruk pim", "He swaps the Owl’s red jug with the Fox’s red jug."),
+  )
+  say(tab, sentence)
+  expect caption(tab) == deed and tab.texts(css(".verdict b")) == ["Right."]
+  expect tab.attribute(css(".sketch"), "aria-label")
+    == "Wanted: {tab.attribute(css(".scene"), "aria-label") else ""}"
+}
+
 test "only a feast's picker and help have the new meanings" {
   meal = each("supper", "banquet", "feast")
   tab = sit_down(invitation: "{meal}-1")
