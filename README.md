@@ -35,6 +35,15 @@ It's written in Stet, whose pages are experimental. It has only been tried in Ch
   together, equally full, are "both red cups", and no sentence can part them.
 - He obeys a remark with an owner, and one with full or empty. The requests are a bring, a swap and
   a pour, in any order. One needs an owner, and another needs full or empty.
+- It has four remarks, as a banquet does. No table starts with twins that can't be parted, though
+  the player's experiments can leave them so. Twins that stand together are drawn full one first.
+
+## Looking back
+
+- "Remarks" and "Latest" stay at the top of the notebook, and go to its two ends.
+- In one column, as on a phone, the rail has "See the notebook", and the notebook has "Back to the
+  rail", which puts the page back where it was.
+- In two columns, a guess picker opens to the left of the notebook.
 
 ## Leaving and coming back
 
@@ -63,19 +72,26 @@ experimental model of one. No proof says what the page draws.
 - **If a description fits several dishes, he points to just those, and moves nothing.** If both
   descriptions do, he points to both sets.
 - **Otherwise he does just what he's told,** to the dishes described. He only refuses if a dish
-  isn't there, nothing would change, a guest would have more than three dishes, or the pouring
-  isn't from a full dish into an empty one. The obstacle that he names is a real one. No dish or
-  tea is ever lost.
+  isn't there, the table would look no different, a guest would have more than three dishes, or the
+  pouring isn't from a full dish into an empty one. The obstacle that he names is a real one, and
+  what he says he looked for is just what fits nothing. No dish or tea is ever lost.
+- **Two tables that look the same are the same to the waiter and the host.** Given one sentence, he
+  moves, points to or looks for the same at both, or refuses for the same reason, and they still
+  look the same afterward. The host judges them alike. That the picture and the captions don't show
+  which twin is which is only tested.
 - **Every request can be met** by a sentence that fits the rail, uses only tiles from the rack, and
   is judged right. None is met already. That holds for any round that's made, and that making one
   succeeds is only tested.
+- **Every feast has a request that no sentence meets without "-’s",** and another that none meets
+  without full or empty. Each is checked against every command as the round is made, and drawn
+  again if it fails. So here too, that making a round succeeds is only tested.
 - **A sentence isn't changed on its way to the waiter.** The rack and "Borrow" hand the rail just
   the tiles that were chosen, the rail takes any nine, and what's on it is what's sent to be saved.
   That each tile has a button that works, and shows the right syllable, is only tested.
 - **Experiments are limited, and each request gets one sentence.** Nothing said can be taken back,
   no request can be skipped, and there are no experiments once the host has asked. An answer is
-  right just when it leaves the table as the host wanted it. A note costs no experiment, and a
-  guess stays until the player changes it.
+  right just when it leaves the table looking as the host wanted it. A note costs no experiment,
+  and a guess stays until the player changes it.
 - **Nothing wins back an experiment or an answer, in any round.** An evening is kept just when the
   rule above says, and from then on its sentences are only added to. Sitting down to it again gives
   it back just as it was.
@@ -97,7 +113,9 @@ experimental model of one. No proof says what the page draws.
 - That each of those rounds can be made, and that repeating a remark never meets a request. The
   same script tries them all.
 - That a seed still names the round that it used to. The tests pin 104 rounds of each meal, and
-  open a banquet that the first release saved.
+  open what each earlier release saved.
+- That a feast's tables have six dishes with one pair of twins, that he obeys remarks with an owner
+  and with full or empty, and that its requests have the three verbs, in every order.
 - That the grammars put their words in the intended order, and that the interpreter's account of
   them is right.
 - Taking tiles off the rail, which is compared with a plain model, and that the page leaves a
@@ -109,7 +127,8 @@ experimental model of one. No proof says what the page draws.
 - That each round shows just what was done in it, while two tabs wander between rounds, and that
   sitting down is saved even over a save that can't be read.
 - All that the page shows: the drawings, the animation, the English, the notes, saving, invitations,
-  "Your tables" and fitting a phone. Rounds of each meal are played to the end on the page.
+  "Your tables", looking back and fitting a phone. Rounds of each meal are played to the end on the
+  page.
 
 ## Where the brief was silent
 
@@ -131,10 +150,11 @@ experimental model of one. No proof says what the page draws.
 - If two tabs save within a few milliseconds, one's turn may be lost.
 - A browser gives the page about 5 MB, which holds over 1,300 of the longest banquets. When it's
   full or refused, the page says so and plays on, but what wasn't saved doesn't outlast a reload.
+  Evenings from before there were feasts count twice, since their old save is left in place.
 - All the evenings are in one save. If that's damaged from outside, the page starts again from
-  whatever the first release saved, and sets the text aside under "guestbook.unread".
-- A tab that still has the first release open can't harm the kept evenings. But once this release
-  has saved anything, what's played in that tab isn't carried over.
+  whatever an earlier release saved, and sets the text aside under "guestbook-2.unread".
+- Once this release has saved anything, what's played in a tab that still has an earlier one isn't
+  carried over.
 
 ## The code
 
@@ -143,7 +163,7 @@ It's all in site/src, with each file's tests and styles beside it.
 | Files | What they have |
 |-|-|
 | dishes, commands, grammar, waiter | The table, what can be said, and what comes of saying it |
-| meal, language, round, evening, guestbook, rail | Inventing a round, and the player's progress through each |
+| meal, language, round, feast, evening, guestbook, rail | Inventing a round, and the player's progress through each |
 | pose, choreography, narration, primer | Turning those into movement and English |
 | game, draft, performance, sharing | The page's state |
 | scene, crockery, guests, penguin, finale | The SVG drawings |
@@ -156,5 +176,5 @@ If seeds.tests fails, that's what has happened.
 The page uses Stet's look, icons, sortable list, dialogs, menus, toasts and tooltips. It leaves out
 data_table, since the dictionary is a few picture cards and "Your tables" is a list of buttons in a
 fixed order, and neither has anything to sort or filter. It leaves out combobox, since a guess is
-picked from 15 pictures and not typed, and shortcuts, since its only one is Backspace, which takes
+picked from 15 or 18 pictures and not typed, and shortcuts, since its only one is Backspace, which takes
 back the last tile.
