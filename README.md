@@ -105,11 +105,18 @@ experimental model of one. No proof says what the page draws.
 ## What's only tested
 
 - That a round can be won without luck. A solver that knows what kinds of grammar there are, and
-  sees only the syllables and the waiter's responses, has played all the million rounds of each meal
-  that the lobby can deal. It always learned the whole language, in at most 2 of supper's 6
-  experiments, 6 of dinner's 8 and 7 of the banquet's 10. That's slow/every_round.stet, which is run
-  by hand, and `stet test` plays 300 of each and the hardest. People may need more, and a
-  hand-written invitation can name a seed that wasn't played.
+  sees only the syllables and the waiter's responses, has played all the million suppers, dinners
+  and banquets that the lobby can deal. It always learned the whole language, in at most 2 of
+  supper's 6 experiments, 6 of dinner's 8 and 7 of the banquet's 10. In twenty minutes on four cores
+  it played feast-0 to feast-86999, and learned every one in at most 8 of the 12:
+
+  | Experiments | 2 | 3 | 4 | 5 | 6 | 7 | 8 |
+  |-|-|-|-|-|-|-|-|
+  | Feasts | 3,982 | 32,192 | 33,866 | 14,400 | 2,250 | 293 | 17 |
+
+  That's slow/every_round.stet, which is run by hand. `stet test` plays 40 feasts, 300 of each other
+  meal, and the hardest. People may need more experiments. The lobby's other 913,000 feasts weren't
+  played, and a hand-written invitation can name any seed.
 - That each of those rounds can be made, and that repeating a remark never meets a request. The
   same script tries them all.
 - That a seed still names the round that it used to. The tests pin 104 rounds of each meal, and

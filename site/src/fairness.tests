@@ -1,8 +1,11 @@
 // Can a round be won without luck? These tests have the linguist play a sample of rounds, and
-// slow/every_round.stet has her play all that the lobby can deal.
+// slow/every_round.stet has her play far more.
 import ./linguist { Linguist }
 import ./meal { Meal }
 import ./round { Round }
+
+// Of those that she has played, this is the first that took her eight experiments.
+const hardest_feast = 4226
 
 fn expect_fair(meal: Meal, seeds: [Int]) {
   linguist = Linguist(meal)
@@ -26,14 +29,14 @@ test "so can the rounds that once looked unfair" {
 
 test "so can the hardest rounds that the lobby deals" {
   expect_fair(:supper, [3635])
-  expect_fair(:dinner, [33_061])
+  expect_fair(:dinner, [33_061, 101_695])
   expect_fair(:banquet, [3243])
 }
 
 // A feast takes her some ten times as long as a banquet.
 test "a feast can be worked out with room to spare too" {
   set_time_limit(3m)
-  expect_fair(:feast, List.filled_by(40, seed => seed))
+  expect_fair(:feast, List.filled_by(40, seed => seed) + [hardest_feast])
 }
 
 // In these, no sentence tells a color from full or empty until some tea has been poured.
