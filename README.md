@@ -51,13 +51,24 @@ It's written in Stet, whose pages are experimental. It has only been tried in Ch
   kept, even if that guess is rubbed out. There's no limit on how many, and no way to restart one.
 - Coming back by any route carries on where it was left, with an empty rail and no opening remarks.
   An invitation to a kept round says "Return to this table".
-- The lobby lists the kept evenings under "Your tables", the one last sat at first, each with its
-  language, its meal and where it stands. It shows five, and a button shows the rest.
+- "Your tables" lists the kept evenings that haven't been removed, the one last sat at first, each
+  with its language, its meal and where it stands. It shows five, and a button shows the rest.
 - The page opens at the current evening, and every tab follows that one. An invitation to it just
   carries on. Looking at the lobby isn't leaving, so the rail stays until another round is chosen.
 - The one evening that the first release saved opens as the current one, and is kept like any other.
 - The evenings that were kept before there were feasts open as they were. A tab that still has an
   earlier release can't harm them, or a kept feast.
+
+## Taking a table off the list
+
+- Every row of "Your tables" but the current table's has a "Remove" button, which asks first. The
+  row then goes in every tab, the others keep their order, and the heading goes with the last one.
+- Only the row goes. The evening is still kept, since erasing it would win back its experiments. An
+  invitation to it says "Return to this table", and sitting down there puts it back on the list.
+- A yes removes nothing if another tab has sat down at that table and is still there, or has played
+  at it, since the question was asked. The page says so.
+- The keyboard carries on at the row that took its place, or else the one above, or else at "Back to
+  my table".
 
 ## The rules, and what's proved
 
