@@ -16,8 +16,8 @@ import ./sharing
 import ./stage { Stage }
 
 // These cover every handler, even one that's added later. What's saved only changes by way of
-// `Guestbook.play` and `Guestbook.sit_down`, which have claims of their own.
-claim never uses Storage.set except [game.save_turn, game.save_seat]
+// the methods of Guestbook and Listing, which have claims of their own.
+claim never uses Storage.set except [game.save_turn, game.save_seat, game.save_removal]
 
 // Only the lobby moves the player to another table.
 claim never uses Guestbook.sit_down except [game.save_seat]

@@ -1,7 +1,7 @@
 // A royal feast, as it's played on the page.
 import test_tabs { css, open_tab }
 import ./playing {
-  answer, caption, face_the_host, feast_answers, note, saved_before_feasts, say, sit_down,
+  answer, caption, face_the_host, feast_answers, listed, note, saved_before_feasts, say, sit_down,
 }
 
 with test_tabs
@@ -22,7 +22,7 @@ test "a feast is kept beside the evenings of the release before, and can be won"
   tab.reload()
   expect tab.is_visible("11 experiments left") and tab.texts("Note on ket") == ["-’s"]
   tab.click("New language")
-  expect tab.texts(css(".tables li")) == [
+  expect listed(tab) == [
     "Brigrelian royal feast 11 experiments left",
     "Quonimian state banquet 9 experiments left",
     "Tammubian supper 2 of 3 requests met",

@@ -5,6 +5,7 @@ import ./draft
 import ./evening { Evening, Invitation, Turn }
 import ./grammar { Tile }
 import ./guestbook { Guestbook }
+import ./listing { Listing }
 import ./performance { Act }
 import ./round { Round }
 
@@ -22,6 +23,9 @@ live second_save =
 // A slot doesn't save its default over text that it can't read, so that mustn't be a new evening.
 live saved = storage.slot("guestbook-2", @second_save.value, on.outside_change: performance.stop())
 
+// This is saved apart, since a tab that has the third release would drop it from the guestbook.
+live listing = storage.slot("listing", Listing())
+
 fn follow_older_tab() {
   if @saved.found is none { performance.stop() }
 }
@@ -32,8 +36,7 @@ pub live is_over = @progress.stage == :over
 live invitation = @progress.invitation
 pub live current = Round(@invitation.meal, @invitation.seed)
 
-// The one that was last sat at comes first.
-pub live kept = @saved.value.kept.values().reversed()
+pub live listed = @listing.value.rows(@saved.value)
 
 pub live experiments = @progress.experiments_heard(@current)
 pub live answers = @progress.answers_heard(@current)
@@ -53,12 +56,22 @@ pub fn guess(tile: Tile) -> Tile? { @progress.notes.get(tile) }
 
 pub fn is_kept(wanted: Invitation) -> Bool { @saved.value.kept.has(wanted) }
 
-// Only these two can change what's saved, as app.stet claims. Keep each to its one call, since that
-// is where the proof stops.
-fn save_seat(chosen: Invitation) { @saved.change(it => it.sit_down(chosen)) }
+// Only these three can change what's saved, as app.stet claims. Keep them to passing changes on,
+// since that is where the proof stops.
+fn save_seat(chosen: Invitation) {
+  @listing.change(it => it.put_back(chosen))
+  @saved.change(it => it.sit_down(chosen))
+}
 
 fn save_turn(meant_for: Invitation, turn: Turn) -> Bool {
   @saved.change(it => it.play(meant_for, turn))
+}
+
+pub fn save_removal(asked_about: Evening) -> Bool {
+  // This tab may not have heard yet that another has sat down there.
+  @saved.read_again()
+  book = @saved.value
+  @listing.change(it => it.remove(book, asked_about))
 }
 
 pub fn note(tile: Tile, meaning: Tile?) { _ = save_turn(@invitation, :note(tile, meaning)) }

@@ -55,7 +55,7 @@ pub view Lobby() {
     <div class="meals">
       for meal in Meal.all { <MealCard meal={meal}/> }
     </div>
-    if not game.kept.is_empty() { <YourTables on.choose={attend(value)}/> }
+    if not game.listed.is_empty() { <YourTables on.choose={attend(value)}/> }
   </section>
 }
 

@@ -20,6 +20,11 @@ pub fn go_to(tab: BrowserTab, invitation: Str) {
   tab.click(css(".invitation button"))
 }
 
+// What each row of "Your tables" says, apart from its "Remove".
+pub fn listed(tab: BrowserTab) -> List<Text> { tab.texts(css(".tables li > .plain")) }
+
+pub fn choose(tab: BrowserTab, name: Str) { tab.click(css(".tables li button", showing: name)) }
+
 pub fn compose(tab: BrowserTab, sentence: Str) {
   for syllable in sentence.words() { tab.click(css(".rack .tile", text: syllable)) }
 }

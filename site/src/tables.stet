@@ -1,7 +1,10 @@
 // The lobby's list of the evenings that are kept.
 import icons { Icon }
+import widgets/dialog
+import widgets/toasts
 import ./evening { Evening, Invitation }
 import ./game
+import ./meal { Meal }
 import ./narration { standing }
 import ./round { Round }
 
@@ -10,16 +13,36 @@ const shown_at_first = 5
 // Each row has to make its round, so hundreds at once would freeze the page.
 const rows_per_frame = 10
 
+fn title(language: Str, meal: Meal) -> Text { "the {language} {meal.title.lower_ascii()}" }
+
+fn confirm_removal(evening: Evening) -> Bool {
+  Invitation { meal, seed } = evening.invitation
+  await dialog.confirm(
+    "Remove {title(Round(meal, seed).language.name, meal)}?",
+    accept: "Remove",
+    decline: "Keep it",
+    is_destructive: true,
+  )
+}
+
+action ask_to_remove(evening: Evening) {
+  skip if running
+
+  if await confirm_removal(evening) and not game.save_removal(evening) {
+    toasts.show("You’ve been back to that table in another tab, so it wasn’t removed.")
+  }
+}
+
 pub view YourTables(on.choose: Invitation) {
   var room = shown_at_first
-  live shown = min(@room, game.kept.size)
+  live shown = min(@room, game.listed.size)
 
   action show_the_rest() {
     skip if running
 
     // The button goes, so the keyboard carries on from the first row that it adds.
     Window.focus("table-{@room}")
-    while @room < game.kept.size {
+    while @room < game.listed.size {
       @room += rows_per_frame
       _ = await Window.next_frame()
     }
@@ -28,15 +51,13 @@ pub view YourTables(on.choose: Invitation) {
   <section class="tables" aria-label="Your tables">
     <h2>"Your tables"</h2>
     <ul class="light">
-      for i, evening in game.kept[..@shown] key evening.invitation {
-        <li>
-          <KeptTable id="table-{i}" evening={evening} on.click={on.choose(evening.invitation)}/>
-        </li>
+      for i, evening in game.listed[..@shown] key evening.invitation {
+        <KeptTable id="table-{i}" evening={evening} on.click={on.choose(evening.invitation)}/>
       }
     </ul>
-    if @shown < game.kept.size and not show_the_rest.running {
+    if @shown < game.listed.size and not show_the_rest.running {
       <button class="ghost" on.click={show_the_rest()}>
-        "Show {game.kept.size - @shown} more"
+        "Show {game.listed.size - @shown} more"
       </button>
     }
   </section>
@@ -46,12 +67,23 @@ view KeptTable(evening: Evening, ...button) {
   live invitation = evening.invitation
   live round = Round(@invitation.meal, @invitation.seed)
 
-  <button class="plain" ...>
-    <span class="name">
-      <b>{@round.language.name}</b> " " <i>{@invitation.meal.title.lower_ascii()}</i>
-    </span>
-    " "
-    <span class="standing">{standing(evening, @round)}</span>
-    <Icon name={icons.chevron_right}/>
-  </button>
+  <li>
+    <button class="plain" ...>
+      <span class="name">
+        <b>{@round.language.name}</b> " " <i>{@invitation.meal.title.lower_ascii()}</i>
+      </span>
+      " "
+      <span class="standing">{standing(evening, @round)}</span>
+      <Icon name={icons.chevron_right}/>
+    </button>
+    if @invitation != game.progress.invitation {
+      <button
+        class="remove ghost small"
+        aria-label="Remove {title(@round.language.name, @invitation.meal)}"
+        on.click={ask_to_remove(evening)}
+      >
+        "Remove"
+      </button>
+    }
+  </li>
 }

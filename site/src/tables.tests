@@ -2,13 +2,9 @@ import json
 import test_tabs { BrowserTab, becomes_true, css, open_tab }
 import ./guestbook { Guestbook }
 import ./language { all_tiles }
-import ./playing { compose, face_the_host, go_to, note, on_rail, say, sit_down }
+import ./playing { choose, compose, face_the_host, go_to, listed, note, on_rail, say, sit_down }
 
 with test_tabs
-
-fn listed(tab: BrowserTab) -> List<Text> { tab.texts(css(".tables li")) }
-
-fn choose(tab: BrowserTab, name: Str) { tab.click(css(".tables li button", showing: name)) }
 
 test "there's no list until an evening is kept" {
   tab = open_tab("/")
@@ -144,8 +140,9 @@ test "the list fits the window, and no row's words run together" {
   tab = with_finished_banquets(6)
   tab.resize(each(320, 660, 1100), 800)
   tab.click("New language")
-  boxes = tab.bounding_boxes(css(".meals, .tables :is(h2, b, i, .standing, svg), .tables > button"))
-  expect boxes.size == 5 * 4 + 3
+  parts = ".meals, .tables :is(h2, b, i, .standing, svg, .remove), .tables > button"
+  boxes = tab.bounding_boxes(css(parts))
+  expect boxes.size == 5 * 4 + 4 + 3
   for i, box in boxes { expect not boxes[..i].any(earlier => earlier.overlaps(box)) }
   expect not tab.overflows_horizontally(css("html"))
   expect not tab.overflows_horizontally(css(".tables ul"))

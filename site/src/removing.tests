@@ -1,0 +1,147 @@
+// Taking a table off "Your tables".
+import test_tabs { BrowserTab, css, open_tab }
+import ./playing { answer, choose, compose, go_to, listed, on_rail, say, sit_down }
+
+with test_tabs
+
+const feast = "Brigrelian royal feast 11 experiments left"
+const dinner = "Faeulanese dinner 7 experiments left"
+const supper = "Tammubian supper 5 experiments left"
+
+// Says one tile at each table, and opens the lobby.
+fn after_a_tile_at(invitations: [Str]) -> BrowserTab {
+  tab = open_tab("/")
+  for invitation in invitations {
+    go_to(tab, invitation)
+    say(tab, tab.texts(css(".rack .tile"))[0])
+  }
+
+  tab.click("New language")
+  tab
+}
+
+fn three_tables() -> BrowserTab { after_a_tile_at(["supper-1", "dinner-2", "feast-1"]) }
+
+fn second_lobby() -> BrowserTab {
+  tab = open_tab("/")
+  tab.click("New language")
+  tab
+}
+
+fn say_yes(tab: BrowserTab) { tab.click(css("dialog button", text: "Remove")) }
+
+fn remove(tab: BrowserTab, title: Str) {
+  tab.click("Remove the {title}")
+  say_yes(tab)
+}
+
+fn reopen_lobby(tab: BrowserTab) {
+  tab.reload()
+  tab.click("New language")
+}
+
+fn languages(tab: BrowserTab) -> Text { tab.texts(css(".tables li b")).join(" ") }
+
+test "it asks first, and a table that's removed is still gone after a reload" {
+  tab = three_tables()
+  expect tab.texts(css(".tables li:first-child button")) == [feast]
+  expect tab.texts(css(".tables .remove")) == ["Remove", "Remove"]
+  for uses_escape in [false, true] {
+    tab.click("Remove the Faeulanese dinner")
+    expect tab.is_visible("Remove the Faeulanese dinner?")
+    if uses_escape { tab.press("escape") } else { tab.click("Keep it") }
+    expect tab.count(css("dialog")) == 0 and listed(tab) == [feast, dinner, supper]
+  }
+
+  remove(tab, "Faeulanese dinner")
+  expect listed(tab) == [feast, supper]
+  reopen_lobby(tab)
+  expect listed(tab) == [feast, supper]
+}
+
+test "removing a table leaves the seat, the rail and the other tables alone" {
+  tab = three_tables()
+  tab.click("Back to my table")
+  compose(tab, "bri yev")
+  tab.click("New language")
+  saved = tab.stored(:local, "guestbook-2")
+  remove(tab, "Tammubian supper")
+  expect saved is not none and tab.stored(:local, "guestbook-2") == saved
+  tab.click("Back to my table")
+  expect on_rail(tab) == "bri yev" and tab.is_visible("11 experiments left")
+  tab.click("New language")
+  choose(tab, "Faeulanese")
+  expect tab.is_visible("7 experiments left") and tab.count(css(".experiments .entry")) == 1
+  tab.click("New language")
+  expect tab.is_visible("Remove the Brigrelian royal feast")
+  expect tab.texts(css(".tables li:first-child button")) == [dinner]
+}
+
+fn seven_suppers() -> BrowserTab {
+  after_a_tile_at([
+    "supper-1", "supper-2", "supper-3", "supper-4", "supper-5", "supper-6", "supper-7",
+  ])
+}
+
+test "the next row moves up, and the button counts only those that are left" {
+  set_time_limit(2m)
+  tab = seven_suppers()
+  expect languages(tab) == "Rukfipian Yubmubian Oskketian Drozulian Pimnokian"
+  expect tab.is_visible("Show 2 more")
+  remove(tab, "Oskketian supper")
+  expect languages(tab) == "Rukfipian Yubmubian Drozulian Pimnokian Pedanese"
+  expect tab.is_visible("Show 1 more")
+  remove(tab, "Yubmubian supper")
+  expect languages(tab) == "Rukfipian Drozulian Pimnokian Pedanese Tammubian"
+  expect tab.count(css(".tables > button")) == 0
+}
+
+test "the rest stay shown" {
+  set_time_limit(2m)
+  tab = seven_suppers()
+  tab.click("Show 2 more")
+  remove(tab, "Oskketian supper")
+  expect languages(tab) == "Rukfipian Yubmubian Drozulian Pimnokian Pedanese Tammubian"
+}
+
+test "the heading goes with the last row" {
+  tab = sit_down()
+  answer(tab, "pim", "pim", "pim")
+  go_to(tab, "dinner-2")
+  tab.click("New language")
+  expect tab.is_visible("Your tables") and listed(tab) == ["Tammubian supper 0 of 3 requests met"]
+  remove(tab, "Tammubian supper")
+  expect not tab.is_visible("Your tables")
+  tab.click("Back to my table")
+  expect tab.is_visible("8 experiments left")
+}
+
+test "a yes removes the table that was asked about, though another tab has moved its row" {
+  (tab, other) = (three_tables(), second_lobby())
+  tab.click("Remove the Tammubian supper")
+  remove(other, "Faeulanese dinner")
+  say_yes(tab)
+  expect listed(tab) == [feast] and listed(other) == [feast]
+}
+
+test "removing a table wins nothing back, and its invitation puts it on the list again" {
+  tab = three_tables()
+  remove(tab, "Tammubian supper")
+  tab.visit("/?invitation=supper-1")
+  expect listed(tab) == [feast, dinner]
+  tab.click("Return to this table")
+  expect tab.is_visible("5 experiments left") and tab.count(css(".experiments .entry")) == 1
+  go_to(tab, "feast-1")
+  reopen_lobby(tab)
+  expect listed(tab) == [feast, supper, dinner]
+}
+
+test "on a phone, no row's words run into each other or into its button" {
+  set_time_limit(2m)
+  tab = three_tables()
+  tab.resize(390, 800)
+  boxes = tab.bounding_boxes(css(".tables :is(b, i, .standing, svg, .remove)"))
+  expect boxes.size == 3 * 4 + 2
+  for i, box in boxes { expect not boxes[..i].any(earlier => earlier.overlaps(box)) }
+  for part in ["html", ".tables ul"] { expect not tab.overflows_horizontally(css(part)) }
+}
