@@ -49,7 +49,7 @@ pub view Lobby() {
     <div class="heading">
       <h2>"Choose a meal. A new language is invented for each."</h2>
       if game.has_begun {
-        <button class="ghost" on.click={leave()}>"Back to my table"</button>
+        <button id="back-to-my-table" class="ghost" on.click={leave()}>"Back to my table"</button>
       }
     </div>
     <div class="meals">

@@ -40,6 +40,8 @@ fn reopen_lobby(tab: BrowserTab) {
   tab.click("New language")
 }
 
+fn is_on_row(tab: BrowserTab, row: Str) -> Bool { tab.is_focused(css(".tables .plain", text: row)) }
+
 fn languages(tab: BrowserTab) -> Text { tab.texts(css(".tables li b")).join(" ") }
 
 test "it asks first, and a table that's removed is still gone after a reload" {
@@ -90,7 +92,7 @@ test "the next row moves up, and the button counts only those that are left" {
   expect tab.is_visible("Show 2 more")
   remove(tab, "Oskketian supper")
   expect languages(tab) == "Rukfipian Yubmubian Drozulian Pimnokian Pedanese"
-  expect tab.is_visible("Show 1 more")
+  expect tab.is_visible("Show 1 more") and is_on_row(tab, "Drozulian supper 5 experiments left")
   remove(tab, "Yubmubian supper")
   expect languages(tab) == "Rukfipian Drozulian Pimnokian Pedanese Tammubian"
   expect tab.count(css(".tables > button")) == 0
@@ -104,16 +106,41 @@ test "the rest stay shown" {
   expect languages(tab) == "Rukfipian Yubmubian Drozulian Pimnokian Pedanese Tammubian"
 }
 
-test "the heading goes with the last row" {
+test "the heading goes with the last row, and the keyboard to the way back" {
   tab = sit_down()
   answer(tab, "pim", "pim", "pim")
   go_to(tab, "dinner-2")
   tab.click("New language")
   expect tab.is_visible("Your tables") and listed(tab) == ["Tammubian supper 0 of 3 requests met"]
   remove(tab, "Tammubian supper")
-  expect not tab.is_visible("Your tables")
-  tab.click("Back to my table")
+  expect not tab.is_visible("Your tables") and tab.is_focused("Back to my table")
+  tab.press("enter")
   expect tab.is_visible("8 experiments left")
+}
+
+test "by the keyboard alone, the player carries on at the row that took its place" {
+  tab = three_tables()
+  tab.focus(css(".tables .plain", text: dinner))
+  for key in ["tab", "enter", "enter"] { tab.press(key) }
+  expect listed(tab) == [feast, dinner, supper] and tab.is_focused("Remove the Faeulanese dinner")
+  for key in ["enter", "tab", "enter"] { tab.press(key) }
+  expect listed(tab) == [feast, supper] and is_on_row(tab, supper)
+  tab.press("enter")
+  expect tab.is_visible("Overheard in Tammubian") and tab.is_visible("5 experiments left")
+}
+
+test "after the bottom row, the keyboard carries on at the one above" {
+  tab = three_tables()
+  remove(tab, "Tammubian supper")
+  expect is_on_row(tab, dinner)
+}
+
+test "the keyboard goes by where the row was at the yes, and not at the question" {
+  tab = after_a_tile_at(["banquet-1", "supper-1", "dinner-2", "supper-2", "feast-1"])
+  tab.click("Remove the Faeulanese dinner")
+  remove(second_lobby(), "Pedanese supper")
+  say_yes(tab)
+  expect languages(tab) == "Brigrelian Tammubian Quonimian" and is_on_row(tab, supper)
 }
 
 test "a yes removes the table that was asked about, though another tab has moved its row" {

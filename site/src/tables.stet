@@ -25,12 +25,8 @@ fn confirm_removal(evening: Evening) -> Bool {
   )
 }
 
-action ask_to_remove(evening: Evening) {
-  skip if running
-
-  if await confirm_removal(evening) and not game.save_removal(evening) {
-    toasts.show("You’ve been back to that table in another tab, so it wasn’t removed.")
-  }
+fn place_of(evening: Evening) -> Int? {
+  game.listed.find_where(row => row.invitation == evening.invitation)
 }
 
 pub view YourTables(on.choose: Invitation) {
@@ -48,11 +44,26 @@ pub view YourTables(on.choose: Invitation) {
     }
   }
 
+  action ask_to_remove(evening: Evening, place_when_asked: Int) {
+    skip if running
+
+    if not await confirm_removal(evening) { return }
+
+    // Another tab may have moved the row meanwhile, or removed it.
+    place = place_of(evening) else place_when_asked
+    if not game.save_removal(evening) {
+      toasts.show("You’ve been back to that table in another tab, so it wasn’t removed.")
+    }
+
+    next = place_of(evening) else place
+    Window.focus(if @shown == 0 { "back-to-my-table" } else { "table-{min(next, @shown - 1)}" })
+  }
+
   <section class="tables" aria-label="Your tables">
     <h2>"Your tables"</h2>
     <ul class="light">
       for i, evening in game.listed[..@shown] key evening.invitation {
-        <KeptTable id="table-{i}" evening={evening} on.click={on.choose(evening.invitation)}/>
+        <KeptTable id="table-{i}" evening={evening} on.click={on.choose(evening.invitation)} on.remove={ask_to_remove(evening, i)}/>
       }
     </ul>
     if @shown < game.listed.size and not show_the_rest.running {
@@ -63,7 +74,7 @@ pub view YourTables(on.choose: Invitation) {
   </section>
 }
 
-view KeptTable(evening: Evening, ...button) {
+view KeptTable(evening: Evening, on.remove, ...button) {
   live invitation = evening.invitation
   live round = Round(@invitation.meal, @invitation.seed)
 
@@ -80,7 +91,7 @@ view KeptTable(evening: Evening, ...button) {
       <button
         class="remove ghost small"
         aria-label="Remove {title(@round.language.name, @invitation.meal)}"
-        on.click={ask_to_remove(evening)}
+        on.click={on.remove()}
       >
         "Remove"
       </button>
