@@ -1,6 +1,8 @@
 // Taking a table off "Your tables".
 import test_tabs { BrowserTab, css, open_tab }
-import ./playing { answer, choose, compose, go_to, listed, on_rail, say, sit_down }
+import ./playing {
+  answer, choose, compose, go_to, listed, on_rail, saved_before_feasts, say, sit_down,
+}
 
 with test_tabs
 
@@ -171,4 +173,95 @@ test "on a phone, no row's words run into each other or into its button" {
   expect boxes.size == 3 * 4 + 2
   for i, box in boxes { expect not boxes[..i].any(earlier => earlier.overlaps(box)) }
   for part in ["html", ".tables ul"] { expect not tab.overflows_horizontally(css(part)) }
+}
+
+// The third release wrote this, after a finished supper-1, a banquet-1 that was left at its first
+// answer, and an experiment in feast-1.
+const saved_before_removing = `{"seat":{"meal":"feast","seed":1},"kept":[[{"meal":"supper","seed":1},{"invitation":{"meal":"supper","seed":1},"stage":"over","experiments":[],"answers":[[{"color":"blue"},{"vessel":"bowl"},{"ending":["what","first"]},{"verb":"bring"},{"guest":"fox"},{"ending":["goal","first"]}],[{"vessel":"cup"}],[{"vessel":"cup"}]],"notes":[]}],[{"meal":"banquet","seed":1},{"invitation":{"meal":"banquet","seed":1},"stage":"judged","experiments":[[{"vessel":"cup"}]],"answers":[[{"ending":["what","second"]}]],"notes":[[{"ending":["what","second"]},{"ending":["what","first"]}]]}],[{"meal":"feast","seed":1},{"invitation":{"meal":"feast","seed":1},"stage":"experimenting","experiments":[[{"fullness":"empty"},{"ending":["what","first"]}]],"answers":[],"notes":[]}]]}`
+
+const banquet = "Quonimian state banquet Request 1 of 3"
+
+fn lobby_with(key: Str, saved: Str) -> BrowserTab {
+  tab = open_tab("/")
+  tab.store(:local, key, saved)
+  reopen_lobby(tab)
+  tab
+}
+
+test "the third release's evenings are all listed, and removing one leaves the others as they were" {
+  tab = lobby_with("guestbook-2", saved_before_removing)
+  expect listed(tab) == [feast, banquet, "Tammubian supper 1 of 3 requests met"]
+  remove(tab, "Tammubian supper")
+  reopen_lobby(tab)
+  expect listed(tab) == [feast, banquet]
+  choose(tab, "Quonimian")
+  expect tab.texts(css(".verdict b")) == ["Wrong."] and tab.texts("Note on ven") == ["-what"]
+  expect tab.texts(css(":is(.experiments, .answers) .syllable")).sorted() == ["eth", "ven"]
+  tab.click("New language")
+  choose(tab, "Brigrelian")
+  expect tab.is_visible("11 experiments left")
+  expect tab.texts(css(".experiments .syllable")) == ["bri", "yev"]
+}
+
+test "a tab that still has the third release is followed, and doesn't bring a row back" {
+  tab = lobby_with("guestbook-2", saved_before_removing)
+  remove(tab, "Tammubian supper")
+  tab.store(:local, "guestbook-2", saved_before_removing.replace(`"experimenting"`, `"asked"`))
+  reopen_lobby(tab)
+  expect listed(tab) == ["Brigrelian royal feast Request 1 of 3", banquet]
+}
+
+test "a table can be removed from the second release's save" {
+  tab = lobby_with("guestbook", saved_before_feasts)
+  remove(tab, "Tammubian supper")
+  reopen_lobby(tab)
+  expect listed(tab) == ["Quonimian state banquet 9 experiments left"]
+}
+
+const not_removed = "You’ve been back to that table in another tab, so it wasn’t removed."
+
+test "a yes removes nothing if another tab is sitting at that table, or has played there" {
+  (tab, other) = (three_tables(), second_lobby())
+  tab.click("Remove the Tammubian supper")
+  choose(other, "Tammubian")
+  has_played = each(false, true)
+  if has_played {
+    say(other, "pim")
+    go_to(other, "feast-1")
+  }
+
+  say_yes(tab)
+  row = if has_played { "Tammubian supper 4 experiments left" } else { supper }
+  expect listed(tab) == if has_played { [feast, row, dinner] } else { [row, feast, dinner] }
+  expect tab.is_visible(not_removed) and is_on_row(tab, row)
+}
+
+test "a tab that hasn't heard of a move doesn't remove the new table" {
+  tab = three_tables()
+  go_to(tab, "supper-1")
+  at_supper = tab.stored(:local, "guestbook-2")
+  go_to(tab, "feast-1")
+  tab.click("New language")
+  tab.store(:local, "guestbook-2", at_supper, is_heard: false)
+  remove(tab, "Tammubian supper")
+  expect listed(tab) == [supper, feast, dinner] and tab.is_visible(not_removed)
+}
+
+test "when two tabs remove the same table, no other goes" {
+  (tab, other) = (three_tables(), second_lobby())
+  tab.click("Remove the Faeulanese dinner")
+  remove(other, "Faeulanese dinner")
+  say_yes(tab)
+  expect listed(tab) == [feast, supper] and listed(other) == [feast, supper]
+  expect is_on_row(tab, supper) and not tab.is_visible(not_removed)
+}
+
+test "when nothing can be saved, removing a table loses nothing that was played meanwhile" {
+  tab = after_a_tile_at(["supper-1", "feast-1", "dinner-2"])
+  tab.set_storage_full(true)
+  choose(tab, "Brigrelian")
+  say(tab, "bri")
+  tab.click("New language")
+  remove(tab, "Tammubian supper")
+  expect listed(tab) == ["Brigrelian royal feast 10 experiments left", dinner]
 }
