@@ -8,12 +8,14 @@ import ./ending { Dictionary, Report }
 import ./game
 import ./guestbook { Guestbook }
 import ./host { HostCard }
+import ./listing { Listing }
 import ./lobby { Lobby }
 import ./notebook { Notebook }
 import ./notes
 import ./rules { FeastRules, Rules, blurb }
 import ./sharing
 import ./stage { Stage }
+import ./tables
 
 // These cover every handler, even one that's added later. What's saved only changes by way of
 // the methods of Guestbook and Listing, which have claims of their own.
@@ -22,6 +24,13 @@ claim never uses Storage.set except [game.save_turn, game.save_seat, game.save_r
 // Only the lobby moves the player to another table.
 claim never uses Guestbook.sit_down except [game.save_seat]
 claim never uses game.save_seat except [lobby.attend]
+
+// A row only leaves the list after a yes about that very table.
+claim never uses Listing.remove except [game.save_removal]
+
+claim before game.save_removal(asked_about) {
+  dialog.confirm(title: tables.question(asked_about)) returned true
+}
 
 // What's recorded is what was on the rail, and it's meant for the round that's on show.
 claim before game.save_turn(meant_for, turn) {

@@ -68,6 +68,9 @@ fn save_turn(meant_for: Invitation, turn: Turn) -> Bool {
 }
 
 pub fn save_removal(asked_about: Evening) -> Bool {
+  claim never uses Guestbook.play
+  claim never uses Guestbook.sit_down
+
   // This tab may not have heard yet that another has sat down there.
   @saved.read_again()
   book = @saved.value

@@ -5,6 +5,10 @@ import ./evening { Evening, Invitation }
 import ./guestbook { Guestbook }
 
 pub type Listing { removed: Set<Invitation> }
+  // Nothing else takes a row off the list.
+  claim every method except [remove] {
+    every table: Invitation { (old @removed).has(table) or not @removed.has(table) }
+  }
 
 pub Listing is Json
 
@@ -31,10 +35,39 @@ pub fn Listing.remove(edit self, book: Guestbook, asked_about: Evening) -> Bool 
     @removed.has(other) == ((old @removed).has(other) or (result and other == table))
   }
 
+  // The other rows are as they were, and in the same order.
+  claim if result {
+    @rows(book) == (old self).rows(book).filter(row => row.invitation != table)
+  } else {
+    identical(self, old self)
+  }
+
   invitation = asked_about.invitation
   if book.seat == invitation or book.kept.get(invitation) != asked_about { return false }
+  spec before = @removed
   @removed.add(invitation)
+  proof one_fewer(book.kept.values().reversed(), before, @removed, invitation)
   true
+}
+
+proof fn one_fewer(
+  evenings: [Evening],
+  before: Set<Invitation>,
+  after: Set<Invitation>,
+  table: Invitation,
+) {
+  require every other: Invitation { after.has(other) == (before.has(other) or other == table) }
+
+  claim identical(
+    evenings.filter(evening => not after.has(evening.invitation)),
+    evenings
+      .filter(evening => not before.has(evening.invitation))
+      .filter(row => row.invitation != table),
+  )
+
+  if evenings.size > 0 {
+    one_fewer(evenings[..evenings.size - 1], before, after, table)
+  }
 }
 
 pub fn Listing.put_back(edit self, chosen: Invitation) {

@@ -15,14 +15,9 @@ const rows_per_frame = 10
 
 fn title(language: Str, meal: Meal) -> Text { "the {language} {meal.title.lower_ascii()}" }
 
-fn confirm_removal(evening: Evening) -> Bool {
+pub fn question(evening: Evening) -> Text {
   Invitation { meal, seed } = evening.invitation
-  await dialog.confirm(
-    "Remove {title(Round(meal, seed).language.name, meal)}?",
-    accept: "Remove",
-    decline: "Keep it",
-    is_destructive: true,
-  )
+  "Remove {title(Round(meal, seed).language.name, meal)}?"
 }
 
 fn place_of(evening: Evening) -> Int? {
@@ -44,10 +39,17 @@ pub view YourTables(on.choose: Invitation) {
     }
   }
 
-  action ask_to_remove(evening: Evening, place_when_asked: Int) {
+  action ask_to_remove(evening: Evening) {
     skip if running
 
-    if not await confirm_removal(evening) { return }
+    place_when_asked = place_of(evening) else return
+    is_sure = await dialog.confirm(
+      question(evening),
+      accept: "Remove",
+      decline: "Keep it",
+      is_destructive: true,
+    )
+    if not is_sure { return }
 
     // Another tab may have moved the row meanwhile, or removed it.
     place = place_of(evening) else place_when_asked
@@ -63,7 +65,12 @@ pub view YourTables(on.choose: Invitation) {
     <h2>"Your tables"</h2>
     <ul class="light">
       for i, evening in game.listed[..@shown] key evening.invitation {
-        <KeptTable id="table-{i}" evening={evening} on.click={on.choose(evening.invitation)} on.remove={ask_to_remove(evening, i)}/>
+        <KeptTable
+          id="table-{i}"
+          evening={evening}
+          on.click={on.choose(evening.invitation)}
+          on.remove={ask_to_remove(evening)}
+        />
       }
     </ul>
     if @shown < game.listed.size and not show_the_rest.running {
