@@ -250,6 +250,13 @@ test "a tab that hasn't heard of a move doesn't remove the new table" {
 test "when two tabs remove the same table, no other goes" {
   (tab, other) = (three_tables(), second_lobby())
   tab.click("Remove the Faeulanese dinner")
+  if each(false, true) {
+    choose(other, "Faeulanese")
+    say(other, "thi")
+    go_to(other, "feast-1")
+    other.click("New language")
+  }
+
   remove(other, "Faeulanese dinner")
   say_yes(tab)
   expect listed(tab) == [feast, supper] and listed(other) == [feast, supper]

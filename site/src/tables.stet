@@ -53,7 +53,7 @@ pub view YourTables(on.choose: Invitation) {
 
     // Another tab may have moved the row meanwhile, or removed it.
     place = place_of(evening) else place_when_asked
-    if not game.save_removal(evening) {
+    if not game.save_removal(evening) and place_of(evening) is not none {
       toasts.show("You’ve been back to that table in another tab, so it wasn’t removed.")
     }
 
