@@ -108,10 +108,15 @@ experimental model of one. No proof says what the page draws.
   it back just as it was.
 - **Playing one round, or moving between rounds, never changes or loses another's evening.** A turn
   only counts in the round that was on show when it was taken, and only if that's still current.
+- **A row only leaves the list after a yes** to a question that names its language and meal. It goes
+  just when the player isn't sitting there, and its evening is still the one that was asked about.
+  That each "Remove" asks about its own row, in the right words, is only tested.
+- **Removing a table takes just that row.** The others keep their order, no turn is taken in any
+  evening, and the player isn't moved.
 - **No handler can get around those,** even one that's added later. What's saved only changes by a
-  turn, or when the lobby seats the player. The proof stops at `save_turn` and `save_seat`, two
-  functions in game.stet that pass those changes to the browser's storage. That the storage gives
-  them back is only tested.
+  turn, a removal, or when the lobby seats the player. The proof stops at `save_turn`, `save_seat`
+  and `save_removal`, three functions in game.stet that pass those changes to the browser's storage.
+  That the storage gives them back is only tested.
 
 ## What's only tested
 
@@ -144,6 +149,8 @@ experimental model of one. No proof says what the page draws.
 - That a yes in a dialog doesn't act on an evening that another tab has changed since.
 - That each round shows just what was done in it, while two tabs wander between rounds, and that
   sitting down is saved even over a save that can't be read.
+- That a removed row stays gone in every tab and after a reload, that sitting down there brings it
+  back, and where the keyboard carries on.
 - All that the page shows: the drawings, the animation, the English, the notes, saving, invitations,
   "Your tables", looking back and fitting a phone. Rounds of each meal are played to the end on the
   page.
@@ -171,8 +178,12 @@ experimental model of one. No proof says what the page draws.
   Evenings from before there were feasts count twice, since their old save is left in place.
 - All the evenings are in one save. If that's damaged from outside, the page starts again from
   whatever an earlier release saved, and sets the text aside under "guestbook-2.unread".
-- Once this release has saved anything, what's played in a tab that still has an earlier one isn't
+- Removing a table frees no room, and doesn't hide the evening from anyone who has its invitation.
+  What's been removed is saved apart, under "listing". If that's damaged, the rows come back.
+- Once a release that has feasts has saved anything, what's played in a tab from before them isn't
   carried over.
+- A tab from before there was "Remove" lists every table. Sitting down in that tab doesn't put a
+  removed one back on the list in the others.
 
 ## The code
 
@@ -181,7 +192,7 @@ It's all in site/src, with each file's tests and styles beside it.
 | Files | What they have |
 |-|-|
 | dishes, commands, grammar, waiter | The table, what can be said, and what comes of saying it |
-| meal, language, round, feast, evening, guestbook, rail | Inventing a round, and the player's progress through each |
+| meal, language, round, feast, evening, guestbook, listing, rail | Inventing a round, and the player's progress through each |
 | pose, choreography, narration, primer | Turning those into movement and English |
 | game, draft, performance, sharing | The page's state |
 | scene, crockery, guests, penguin, finale | The SVG drawings |
