@@ -111,8 +111,8 @@ experimental model of one. No proof says what the page draws.
 - **A row only leaves the list after a yes** to a question that names its language and meal. It goes
   just when the player isn't sitting there, and its evening is still the one that was asked about.
   That each "Remove" asks about its own row, in the right words, is only tested.
-- **Removing a table takes just that row.** The others keep their order, no turn is taken in any
-  evening, and the player isn't moved.
+- **Removing a table takes just that row.** The others keep their order, and saving the removal
+  takes no turn and doesn't move the player. That its buttons do nothing more is only tested.
 - **No handler can get around those,** even one that's added later. What's saved only changes by a
   turn, a removal, or when the lobby seats the player. The proof stops at `save_turn`, `save_seat`
   and `save_removal`, three functions in game.stet that pass those changes to the browser's storage.
