@@ -72,8 +72,17 @@ It's written in Stet, whose pages are experimental. It has only been tried in Ch
 
 ## The rules, and what's proved
 
-These are proved for every language, table and sentence. Those about the page rest on Stet's
-experimental model of one. No proof says what the page draws.
+The rules below are proved for every language, table and sentence. Those about the page rest on
+Stet's experimental model of one. They share three gaps:
+
+- **What the page shows is only tested.** That includes the score and the rows of "Your tables".
+- **So is what each button does,** except where a rule says otherwise. No proof stops the page from
+  speaking, changing a guess, facing the host or changing tables without being asked.
+- **So is saving.** The proofs stop at `save_turn`, `save_seat` and `save_removal` in game.stet,
+  which hand each change to the browser. If its storage is full or damaged, or two tabs save at
+  once, turns can be lost, and so won back. See "Limits".
+
+The rules are:
 
 - **A grammatical sentence has one meaning,** and the waiter understands it as that. No two tiles
   have the same syllable. Of any other sentence, he follows just as much as could begin a good one.
@@ -91,32 +100,32 @@ experimental model of one. No proof says what the page draws.
   look the same afterward. The host judges them alike. That the picture and the captions don't show
   which twin is which is only tested.
 - **Every request can be met** by a sentence that fits the rail, uses only tiles from the rack, and
-  is judged right. None is met already. That holds for any round that's made, and that making one
-  succeeds is only tested.
+  is judged right. None is met already. That holds for any round that's made. That every seed makes
+  one is only tested.
 - **Every feast has a request that no sentence meets without "-’s",** and another that none meets
-  without full or empty. Each is checked against every command as the round is made, and drawn
-  again if it fails. So here too, that making a round succeeds is only tested.
+  without full or empty. That's checked as each round is made, and a request that fails is drawn
+  again.
 - **A sentence isn't changed on its way to the waiter.** The rack and "Borrow" hand the rail just
   the tiles that were chosen, the rail takes any nine, and what's on it is what's sent to be saved.
-  That each tile has a button that works, and shows the right syllable, is only tested.
+  Dragging loses no tile and adds none. That a tile lands where it's dropped, and that taking one
+  back leaves the others alone, is only tested.
 - **Experiments are limited, and each request gets one sentence.** Nothing said can be taken back,
   no request can be skipped, and there are no experiments once the host has asked. An answer is
   right just when it leaves the table looking as the host wanted it. A note costs no experiment,
-  and a guess stays until the player changes it.
-- **Nothing wins back an experiment or an answer, in any round.** An evening is kept just when the
-  rule above says, and from then on its sentences are only added to. Sitting down to it again gives
-  it back just as it was.
+  and nothing but a new note on that tile changes a guess.
+- **Nothing wins back an experiment or an answer, in any round.** An evening is kept from its
+  first sentence, guess or meeting with the host. From then on its sentences are only added to, and
+  sitting down to it again gives it back just as it was.
 - **Playing one round, or moving between rounds, never changes or loses another's evening.** A turn
   only counts in the round that was on show when it was taken, and only if that's still current.
-- **A row only leaves the list after a yes** to a question that names its language and meal. It goes
-  just when the player isn't sitting there, and its evening is still the one that was asked about.
-  That each "Remove" asks about its own row, in the right words, is only tested.
+- **A table is only removed after a yes about that very one,** and never while the player is sitting
+  there. It's proved that the yes was to the question for that language and meal, but two tables can
+  share those. That each "Remove" asks about its own row, in the right words, is only tested. So is
+  keeping a table that another tab has played at since the question was asked.
 - **Removing a table takes just that row.** The others keep their order, and saving the removal
-  takes no turn and doesn't move the player. That its buttons do nothing more is only tested.
-- **No handler can get around those,** even one that's added later. What's saved only changes by a
-  turn, a removal, or when the lobby seats the player. The proof stops at `save_turn`, `save_seat`
-  and `save_removal`, three functions in game.stet that pass those changes to the browser's storage.
-  That the storage gives them back is only tested.
+  takes no turn and doesn't move the player.
+- **What's saved only changes by a turn, a removal, or the lobby seating the player.** That holds
+  for handlers that are added later, too.
 
 ## What's only tested
 
