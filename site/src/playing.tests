@@ -42,6 +42,17 @@ pub fn note(tab: BrowserTab, syllable: Str, meaning: Str) {
 
 pub fn on_rail(tab: BrowserTab) -> Text { tab.texts(css(".sentence .syllable")).join(" ") }
 
+// Reads the rail from left to right. A lifted tile is drawn in its new place, but keeps its old one
+// in the document, which is what `on_rail` reads.
+pub fn seen_on_rail(tab: BrowserTab) -> Text {
+  syllables = tab.texts(css(".sentence .syllable"))
+  if syllables.is_empty() { return "" }
+  boxes = tab.bounding_boxes(css(".sentence .syllable"))
+  var places = List.filled_by(boxes.size, i => i)
+  places.sort_with((a, b) => boxes[a].x < boxes[b].x)
+  places.map(place => syllables[place]).join(" ")
+}
+
 pub fn caption(tab: BrowserTab) -> Text { tab.texts(css("figcaption p")).join("") }
 
 // Reads the dishes off a drawing from left to right, by where they stand and whether they steam.
