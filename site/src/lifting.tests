@@ -1,4 +1,5 @@
 // A tile that's lifted by its dots is shown in a new place before it has been put down.
+import random
 import test_tabs { BrowserTab, css }
 import ./playing { caption, compose, face_the_host, say, seen_on_rail, sit_down }
 
@@ -53,4 +54,63 @@ test "Backspace takes the last tile that's shown, and Escape still puts the lift
   expect seen_on_rail(tab) == shortened
   tab.press("escape")
   expect seen_on_rail(tab) == put_back
+}
+
+type Grip = dots | keyboard | dragging
+
+// Picks up one tile and shows it in another's place, without putting it down.
+fn lift(tab: BrowserTab, grip: Grip, syllable: Str, over: Str, arrows: [Str]) {
+  match grip {
+    :dots => tab.click("Move {syllable}")
+    :keyboard => tab.press_in("Move {syllable}", "space")
+    :dragging => {
+      tab.hover("Remove {syllable}")
+      tab.pointer_down()
+      tab.point_at("Remove {over}", 12.0, 20.0)
+      return
+    }
+  }
+
+  for arrow in arrows { tab.press(arrow) }
+}
+
+// The rail is read from the screen and the sentence from the caption, so this knows nothing of
+// how a move is kept.
+test "he hears just what the rail showed, however its tiles were being handled" {
+  set_time_limit(3m)
+  (seed, width) = each((1, 1280), (2, 1280), (3, 390))
+  var rng = random.new(seed)
+  tab = sit_down(invitation: "feast-1")
+  tab.resize(width, 900)
+  var rack = tab.texts(css(".rack .tile"))
+  for spent in 1..=12 {
+    rng.shuffle(edit rack)
+    size = 6 + rng.below(4)
+    compose(tab, rack[..size].join(" "))
+
+    // Only the first five are handled, so taking back any other may leave a gap.
+    if rng.below(2) == 0 { tab.click("Remove {rack[5 + rng.below(size - 5)]}") }
+    grip = Grip.all[spent % 3]
+    held = rng.below(5)
+    arrows = List.filled_by(1 + rng.below(3), _ => ["left", "right", "home", "end"][rng.below(4)])
+    lift(tab, grip, rack[held], rack[(held + 1 + rng.below(4)) % 5], arrows)
+    for _ in 0..rng.below(3) {
+      before = seen_on_rail(tab)
+      key = ["backspace", "backspace", "backspace", "left", "escape", "tab"][rng.below(6)]
+      tab.press(key)
+      if key == "backspace" { expect seen_on_rail(tab) == before.cut_last(' ').0 }
+    }
+
+    shown = seen_on_rail(tab)
+    match if grip == :dragging { 0 } else { rng.below(4) } {
+      0 => tab.press_in("Say it", "enter")
+      1 => tab.tap("Say it")
+      else => tab.click("Say it")
+    }
+
+    if grip == :dragging { tab.pointer_up() }
+    expect caption(tab) == "You say {shown}"
+    expect tab.count(css(".candle.lit")) == 12 - spent
+    tab.click("Skip")
+  }
 }
