@@ -20,6 +20,13 @@ It's written in Stet, whose pages are experimental. It has only been tried in Ch
     stet prove          # proves the claims
     stet release        # writes the site to site/dist, to be served at the top of a site
 
+## Moving a tile
+
+- A tile is moved by dragging, or by its dots and the arrow keys. It stays lifted until it's put down,
+  and Escape puts it back.
+- "Say it" and Backspace go by the order that's shown, even while a tile is lifted. A click anywhere
+  else off the rail's tiles puts it back.
+
 ## The royal feast
 
 - Its language is like a banquet's, with three more tiles: full, empty and an owner's ending, "-’s".
@@ -105,10 +112,10 @@ The rules are:
 - **Every feast has a request that no sentence meets without "-’s",** and another that none meets
   without full or empty. That's checked as each round is made, and a request that fails is drawn
   again.
-- **A sentence isn't changed on its way to the waiter.** The rack and "Borrow" hand the rail just
-  the tiles that were chosen, the rail takes any nine, and what's on it is what's sent to be saved.
-  Dragging loses no tile and adds none. That a tile lands where it's dropped, and that taking one
-  back leaves the others alone, is only tested.
+- **What's sent to the waiter is the page's own record of the rail.** The rack and "Borrow" hand it
+  just the tiles that were chosen, it takes any nine, and moving a tile loses none and adds none.
+  **That he hears what the rail shows is only tested,** since no proof says that the screen has the
+  record's order. So is that taking one tile back leaves the others alone.
 - **Experiments are limited, and each request gets one sentence.** Nothing said can be taken back,
   no request can be skipped, and there are no experiments once the host has asked. An answer is
   right just when it leaves the table looking as the host wanted it. A note costs no experiment,
@@ -150,6 +157,8 @@ The rules are:
   and with full or empty, and that its requests have the three verbs, in every order.
 - That the grammars put their words in the intended order, and that the interpreter's account of
   them is right.
+- That he hears what the rail shows, and that Backspace takes the last tile shown. Tiles are lifted
+  and dragged at random in Chromium, and read by where they stand on the screen.
 - Taking tiles off the rail, which is compared with a plain model, and that the page leaves a
   half-made sentence there until its turn has gone.
 - That the page asks before the player gives up experiments to face the host.

@@ -32,7 +32,8 @@ claim before game.save_removal(asked_about) {
   dialog.confirm(title: tables.question(asked_about)) returned true
 }
 
-// What's recorded is what was on the rail, and it's meant for the round that's on show.
+// What's recorded is what was on the rail, with any lifted tile in its new place, and it's meant
+// for the round that's on show.
 claim before game.save_turn(meant_for, turn) {
   meant_for == game.progress.invitation and if turn is :speak(spoken) { spoken == draft.sentence }
 }

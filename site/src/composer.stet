@@ -1,6 +1,7 @@
 // The rack of tiles, and the rail where they're strung into a sentence.
+import browser
 import icons { Icon }
-import extra/sortable { Sortable }
+import extra/sortable
 import ./draft
 import ./game
 import ./grammar { Tile }
@@ -33,6 +34,7 @@ pub view Composer() {
           "Clear"
         </button>
         <button
+          id="say-it"
           class="primary"
           disabled={draft.sentence.is_empty() or not game.progress.may_speak()}
           on.click={speak()}
@@ -96,17 +98,33 @@ view TileButton(tile: Tile) {
 }
 
 view Rail() {
-  <Sortable
-    class="sentence"
-    items={draft.slots}
-    id={slot => slot.id}
-    name={slot => slot.tile.map(tile => game.syllable(tile)) else "the gap"}
-    label="Sentence"
-    flow={:across}
-    on.move={draft.reorder(value)}
-  >
+  live board = sortable.board(
+    [draft.slots],
+    slot => slot.id,
+    slot => slot.tile.map(tile => game.syllable(tile)) else "the gap",
+    flow: :across,
+    on.move: draft.reorder(value),
+  )
+
+  // The list draws a lifted tile in its new place, but doesn't report the move until the drop.
+  task follow_lifted_tile {
+    restart on @board.planned
+
+    draft.lift(@board.planned)
+  }
+
+  // Any click outside the list sends a lifted tile back, before the button that was clicked hears
+  // of it. This listens ahead of the list, so that "Say it" gets the order that was shown.
+  task put_down_before_speaking {
+    window.on_click(
+      event => if event.target_element?.id == "say-it" { draft.put_down() },
+      capture: true,
+    )
+  }
+
+  <sortable.Column class="sentence" board={@board} index={0} label="Sentence">
     view row(slot) { <SlotButton slot={slot}/> }
-  </Sortable>
+  </sortable.Column>
 }
 
 // A tile that vanishes from under the pointer never hears it leave.

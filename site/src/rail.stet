@@ -64,8 +64,10 @@ pub fn Rail.remove(edit self, id: Int) {
   trim(edit @slots)
 }
 
-pub fn Rail.remove_last(edit self) {
-  _ = @slots.pop()
+// Takes back the tile that's shown last. If another is lifted, it can still be sent back.
+pub fn Rail.remove_last(edit self, lifted: sortable.Move<Int>?) {
+  last = @shown(lifted).slots.last()?.id else return
+  @slots.retain(slot => slot.id != last)
   trim(edit @slots)
 }
 
@@ -77,6 +79,18 @@ pub fn Rail.reorder(edit self, move: sortable.Move<Int>) {
 
   move.apply(edit @slots, slot => slot.id)
   trim(edit @slots)
+}
+
+// The rail as it looks while a tile is lifted, which is as it would be if that were put down.
+pub fn Rail.shown(self, lifted: sortable.Move<Int>?) -> Rail {
+  claim if lifted is none { result == self }
+  claim every tile: Tile {
+    result.slots.count(slot => slot.tile == tile) == @slots.count(slot => slot.tile == tile)
+  }
+
+  var shown = copy self
+  if lifted is some(move) { shown.reorder(move) }
+  shown
 }
 
 pub fn Rail.clear(edit self) {

@@ -1,3 +1,5 @@
+import extra/sortable/moves
+
 type Word = Int where 0 <= it < 3
 type Step = add(Word) | remove(place: u8) | remove_last | clear
 
@@ -21,7 +23,7 @@ test "the rail agrees with a plain row of tiles and gaps" (start: List<Word>, st
         if row[at] is none { _ = row.remove(at) } else { row[at] = none }
       }
       :remove_last => {
-        rail.remove_last()
+        rail.remove_last(none)
         _ = row.pop()
       }
       :clear => {
@@ -36,4 +38,32 @@ test "the rail agrees with a plain row of tiles and gaps" (start: List<Word>, st
     expect rail.is_full() == (row.size == 9 and not row.has(none))
     expect Set.of(rail.slots.map(slot => slot.id)).size == row.size
   }
+}
+
+type Position = Int where 0 <= it < 9
+
+test "a lifted tile is shown where it's held, and the last tile shown is the one taken back" (
+  start: List<Word>,
+  gaps: List<Position>,
+  from: Position,
+  to: Position,
+) {
+  var rail = Rail()
+  rail.replace_with(start.map(word => words[word]))
+  for gap in gaps {
+    if rail.slots.get(gap)?.id is some(id) { rail.remove(id) }
+  }
+
+  if rail.slots.is_empty() { return }
+  (held, place) = (from % rail.slots.size, to % rail.slots.size)
+  ids = rail.slots.map(slot => slot.id)
+  lifted = moves.plan([ids], ids[held], moves.Place { list: 0, index: place })
+  var row = rail.slots.map(slot => slot.tile)
+  moved = row.remove(held)
+  row.insert(place, moved)
+  var sentence = row.filter_map(tile => tile)
+  expect rail.shown(lifted).sentence() == sentence
+  rail.remove_last(lifted)
+  _ = sentence.pop()
+  expect rail.shown(lifted).sentence() == sentence
 }
