@@ -1,5 +1,8 @@
 // A tile is lit by what it means, so a light that strayed into another round would translate it.
+import json
 import test_tabs { BrowserTab, css, open_tab }
+import ./evening { Evening, Invitation }
+import ./guestbook { Guestbook }
 import ./playing { answer, compose, go_to, say, sit_down }
 
 with test_tabs
@@ -49,4 +52,68 @@ test "a tile that leaves the rail from under the pointer doesn't stay lit" {
   expect lit(tab).has("tam")
   tab.press("backspace")
   expect lit(tab) == []
+}
+
+// The page hears this as it would another tab's move to that table.
+fn move_to_supper(tab: BrowserTab, seed: Int, is_finished: Bool) {
+  var evening = Evening(Invitation { meal: :supper, seed })
+  if is_finished {
+    for _ in 0..3 {
+      evening.move_on()
+      expect evening.speak([:vessel(:cup)])
+    }
+
+    evening.move_on()
+  }
+
+  tab.store(:local, "guestbook-2", json.encode(Guestbook(evening)))
+}
+
+type Upheaval = fresh_table | finished_table | lobby | backspace | clear | borrow | say | fill_rail
+
+// Changes the page without moving the pointer.
+fn cause(upheaval: Upheaval, tab: BrowserTab) {
+  match upheaval {
+    :fresh_table | :finished_table => move_to_supper(tab, 2, upheaval == :finished_table)
+    :lobby => for label in ["New language", "Back to my table"] { tab.press_in(label, "enter") }
+    :backspace => tab.press("backspace")
+    :clear => tab.press_in("Clear", "enter")
+    :borrow => tab.press_in("Borrow remark 3", "enter")
+    :say => tab.press_in("Say it", "enter")
+    :fill_rail => for _ in 0..4 { tab.press("enter") }
+  }
+}
+
+// The browser itself says where the pointer and the focus are.
+const attended = ".glossed:hover .syllable, .rack li:is(:hover, :focus-within) .tile"
+
+test "a tile is only lit while the pointer or the focus is on it, whatever happens to the page" {
+  set_time_limit(3m)
+  (place, by_keyboard, is_finished) = each(
+    (".rack li:nth-child(11) .tile", true, false),
+    (".rack li:nth-child(11) .tile", false, false),
+    (".sentence li:last-child .glossed", false, false),
+    (".remarks li:first-child .word:first-child .glossed", false, false),
+    (".answers li:last-child .glossed", false, true),
+    (".report li:first-child .glossed:first-child", false, true),
+    (".words li:first-child .glossed", false, true),
+  )
+  tab = open_tab("/")
+  tab.set_frame_rate(5)
+  for upheaval in Upheaval.all {
+    if is_finished and upheaval is not (:fresh_table | :finished_table | :lobby) { continue }
+    move_to_supper(tab, 1, is_finished)
+    if not is_finished { tab.click("Borrow remark 1") }
+    tab.hover(css("h1"))
+    if by_keyboard { tab.focus(css(place)) } else { tab.hover(css(place)) }
+    expect not lit(tab).is_empty()
+    cause(upheaval, tab)
+    expect lit(tab).all(syllable => tab.texts(css(attended)).has(syllable))
+    if upheaval is :fresh_table | :finished_table { expect tab.count(css(".rack :focus")) == 0 }
+
+    // It's no better if the light is only waiting for the tiles to come back.
+    tab.focus(css("#notebook"))
+    tab.hover(css("h1"))
+    expect lit(tab) == []
+  }
 }
