@@ -51,6 +51,8 @@ It's written in Stet, whose pages are experimental. It has only been tried in Ch
 - In one column, as on a phone, the rail has "See the notebook", and the notebook has "Back to the
   rail", which puts the page back where it was.
 - In two columns, a guess picker opens to the left of the notebook.
+- A tile is lit in every sentence only while the pointer or the focus is on it. Neither a light nor
+  the keyboard's place in the rack carries over to another round, where it would give a word away.
 
 ## Leaving and coming back
 
@@ -167,6 +169,7 @@ The rules are:
 - That a yes in a dialog doesn't act on an evening that another tab has changed since.
 - That each round shows just what was done in it, while two tabs wander between rounds, and that
   sitting down is saved even over a save that can't be read.
+- That a lit tile goes out when it vanishes or the round changes.
 - That a removed row stays gone in every tab and after a reload, that sitting down there brings it
   back, and where the keyboard carries on.
 - All that the page shows: the drawings, the animation, the English, the notes, saving, invitations,

@@ -44,7 +44,8 @@ pub view Composer() {
       </div>
     </div>
     <ul class="rack" class.long={game.progress.invitation.meal == :feast} aria-label="Tiles">
-      for tile in game.current.language.rack() key tile {
+      // Were a tile kept from one round to the next, the focus would stay on the same meaning.
+      for tile in game.current.language.rack() key (game.progress.invitation, tile) {
         <RackTile tile={tile}/>
       }
     </ul>
@@ -59,12 +60,13 @@ fn speak() {
 
 view RackTile(tile: Tile) {
   live guess = game.guess(tile)
+  live light = spotlight(tile)
 
   <li
-    on.pointerenter={spotlight(tile)}
-    on.pointerleave={spotlight(none)}
-    on.focusin={spotlight(tile)}
-    on.focusout={spotlight(none)}
+    on.pointerenter={@light.turn_on()}
+    on.pointerleave={@light.turn_off()}
+    on.focusin={@light.turn_on()}
+    on.focusout={@light.turn_off()}
   >
     <TileButton tile={tile}/>
     <GuessPicker
@@ -127,16 +129,10 @@ view Rail() {
   </sortable.Column>
 }
 
-// A tile that vanishes from under the pointer never hears it leave.
-fn take_back(slot: Slot) {
-  draft.remove(slot.id)
-  spotlight(none)
-}
-
 view SlotButton(slot: Slot) {
   live label = slot.tile.map(tile => "Remove {game.syllable(tile)}") else "Close the gap"
 
-  <button class="plain strung" aria-label={@label} on.click={take_back(slot)}>
+  <button class="plain strung" aria-label={@label} on.click={draft.remove(slot.id)}>
     if slot.tile is some(tile) {
       <Glossed tile={tile} meaning={game.guess(tile)}/>
     } else {

@@ -1,5 +1,6 @@
 // The player's guesses at what the tiles mean. A guess shows wherever its tile does.
 import icons { Icon }
+import runs
 import widgets/floating
 import widgets/menus
 import ./crockery { Crockery, Gauge, Swatch }
@@ -12,7 +13,29 @@ import ./narration { gloss }
 // Resting the pointer or the focus on a tile lights it up in every sentence.
 var spotlit: Tile? = none
 
-pub fn spotlight(tile: Tile?) { @spotlit = tile }
+// Each place where a tile is drawn has one of these, and nothing else can light a tile.
+pub helper spotlight(tile: Tile) {
+  var is_on = false
+
+  pub fn turn_on() {
+    @is_on = true
+    @spotlit = tile
+  }
+
+  pub fn turn_off() {
+    @is_on = false
+    @spotlit = none
+  }
+
+  // A tile that vanishes never hears the pointer or the focus leave. If its light outlasted the
+  // round, it would pick out the next language's word for the same thing.
+  task go_out_with_the_tile {
+    restart on game.progress.invitation
+
+    _exit = runs.on_exit(() => if @is_on { turn_off() })
+    await until false
+  }
+}
 
 pub table kind_of(meaning: Tile?) -> Literal {
   some(:verb(_))      => "verb"
@@ -27,11 +50,13 @@ pub table kind_of(meaning: Tile?) -> Literal {
 
 // A tile's syllable, over its meaning if it's given one.
 pub view Glossed(tile: Tile, meaning: Tile?) {
+  live light = spotlight(tile)
+
   <span
     class="glossed kind-{kind_of(meaning)}"
     class.spotlit={@spotlit == tile}
-    on.pointerenter={spotlight(tile)}
-    on.pointerleave={spotlight(none)}
+    on.pointerenter={@light.turn_on()}
+    on.pointerleave={@light.turn_off()}
   >
     <span class="syllable">{game.syllable(tile)}</span>
     if meaning is some(known) { <span class="gloss">{gloss(known)}</span> }
