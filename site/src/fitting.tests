@@ -1,6 +1,12 @@
 // On a laptop or a phone, all that the page has for the player can be read and reached.
-import test_tabs { BoundingBox, BrowserTab, css }
+import json
+import random
+import test_tabs { BoundingBox, BrowserTab, css, open_tab }
+import ./evening { Evening, Invitation }
+import ./guestbook { Guestbook }
+import ./meal { Meal }
 import ./playing { answer, sit_down }
+import ./round { Round, request_count, seed_limit }
 
 with test_tabs
 
@@ -42,4 +48,56 @@ test "after a lost round on a laptop, the notebook can be read beside the report
   scroll_window(tab, 5000.0)
   expect is_inside(tab.bounding_box(css("#notebook")), window)
   expect is_inside(tab.bounding_box(css(".primer li:last-child")), window)
+}
+
+// One evening at each of its stages, with as much as it can have to show: every tile has a long
+// guess, every experiment is used, and every answer is nine tiles long and wrong.
+fn stages_of(meal: Meal, edit rng: random.Rng) -> List<Evening> {
+  var evening = Evening(Invitation { meal, seed: rng.below(seed_limit) })
+  round = Round(meal, evening.invitation.seed)
+  var stages: List<Evening> = [evening]
+  for tile in round.language.rack() { evening.note(tile, :ending(:goal, :first)) }
+  for i in 0..meal.experiments {
+    expect evening.speak(round.requests[i % request_count].solution)
+  }
+
+  stages.push(evening)
+  for _ in 0..request_count {
+    evening.move_on()
+    stages.push(evening)
+    expect evening.speak(rng.sample(round.language.rack(), 9))
+    stages.push(evening)
+  }
+
+  evening.move_on()
+  stages + [evening]
+}
+
+fn show(tab: BrowserTab, evening: Evening) {
+  tab.store(:local, "guestbook-2", json.encode(Guestbook(evening)))
+}
+
+test "at every stage, the notebook has room, and the window scrolls to the ends of both columns" {
+  set_time_limit(3m)
+  meal = each(Meal.all)
+  var rng = random.new(Int(meal))
+  tab = open_tab("/")
+  for evening in stages_of(meal, edit rng) {
+    show(tab, evening)
+    for (width, height) in [(1366, 650), (1060 + rng.below(900), 400 + rng.below(700))] {
+      window = resize(tab, width, height)
+      scroll_window(tab, -5000.0)
+      card = tab.bounding_box(css(".host, .report"))
+      expect card.y >= 0.0 and not card.overlaps(tab.bounding_box(css("#binder")))
+      tab.click("Latest")
+      latest = tab.bounding_boxes(css(".entry")).last() else panic("there are always remarks")
+      expect is_inside(latest, tab.bounding_box(css("#notebook"))) and is_inside(latest, window)
+      scroll_window(tab, 5000.0)
+      pages = tab.bounding_box(css("#notebook"))
+      expect pages.height >= 240.0 and is_inside(pages, tab.bounding_box(css("#binder")))
+      for box in [pages, tab.bounding_box(css(".rack, .dictionary"))] {
+        expect box.y + box.height <= window.height
+      }
+    }
+  }
 }
