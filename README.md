@@ -48,6 +48,7 @@ It's written in Stet, whose pages are experimental. It has only been tried in Ch
 ## Looking back
 
 - "Remarks" and "Latest" stay at the top of the notebook, and go to its two ends.
+- The notebook's pages are always at least 240 pixels high. The window scrolls if they need it to.
 - In one column, as on a phone, the rail has "See the notebook", and the notebook has "Back to the
   rail", which puts the page back where it was.
 - In two columns, a guess picker opens to the left of the notebook.

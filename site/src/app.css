@@ -19,13 +19,17 @@ main {
 
 .dining-room { display: grid; gap: 0.9rem }
 
+/* The notebook takes what's left of this height. If that's too little, the column grows. */
 aside {
-  position: sticky;
-  top: 0.5rem;
   display: flex;
   flex-direction: column;
   gap: 0.9rem;
-  max-height: max(100dvh - 4.75rem, 38rem);
+  min-height: max(100dvh - 4.75rem, 38rem);
+}
+
+/* It only stays in sight when it's sure to fit, or else "Latest" couldn't scroll to its foot. */
+@media (min-height: 38.5rem) {
+  aside:not(:has(:global(.report))) { position: sticky; top: 0.5rem }
 }
 
 .sheet {

@@ -1,10 +1,10 @@
 .binder {
   display: flex;
+  flex: 1 0 auto;
   flex-direction: column;
-  min-height: 0;
   overflow: clip;
   border-radius: 12px;
-  background: var(--paper);
+  background: none;
   color: var(--ink);
 }
 
@@ -16,7 +16,15 @@
 }
 
 .to-rail { display: none; margin-left: auto }
-.notebook { min-height: 0; padding: 0 0.75rem; overflow-y: auto; outline-offset: -2px }
+
+.notebook {
+  padding: 0 0.75rem;
+  overflow-y: auto;
+  border-radius: 0 0 12px 12px;
+  outline-offset: -2px;
+  background: var(--paper);
+}
+
 #overheard { scroll-margin-top: 0.6rem }
 #last-line { height: 0.75rem }
 
@@ -87,6 +95,12 @@ ol { margin: 0; padding: 0; list-style: none }
 }
 
 .mark.right { background: var(--right) }
+
+/* In two columns, the pages start at their least height, and grow to fit what's written if there's
+   room. */
+@media not (max-width: 66rem) {
+  .notebook { flex: 1 0 auto; height: max(15rem, 240px); max-height: max-content }
+}
 
 /* In one column, it's the whole page that scrolls. */
 @media (max-width: 66rem) {
