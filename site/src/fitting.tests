@@ -50,6 +50,26 @@ test "after a lost round on a laptop, the notebook can be read beside the report
   expect is_inside(tab.bounding_box(css(".primer li:last-child")), window)
 }
 
+test "the help opens at its heading every time, and hands the keyboard back" {
+  set_time_limit(2m)
+  (invitation, width, height) =
+    each(("feast-1", 390, 664), ("feast-1", 1366, 650), ("supper-1", 320, 640))
+  tab = sit_down(invitation: invitation)
+  window = resize(tab, width, height)
+  for _ in 0..2 {
+    tab.click("How to play")
+    heading = tab.bounding_box(css("dialog h2", text: "You did say you were fluent."))
+    expect is_inside(heading, window) and is_inside(heading, tab.bounding_box(css("dialog")))
+    tab.scroll_by(css("dialog"), 0.0, 5000.0)
+    expect is_inside(tab.bounding_box("Back to the table"), window)
+    tab.click("Back to the table")
+  }
+
+  tab.click("How to play")
+  tab.press("escape")
+  expect tab.count(css("dialog")) == 0 and tab.is_focused("How to play")
+}
+
 // One evening at each of its stages, with as much as it can have to show: every tile has a long
 // guess, every experiment is used, and every answer is nine tiles long and wrong.
 fn stages_of(meal: Meal, edit rng: random.Rng) -> List<Evening> {
