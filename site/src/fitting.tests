@@ -5,7 +5,7 @@ import test_tabs { BoundingBox, BrowserTab, css, open_tab }
 import ./evening { Evening, Invitation }
 import ./guestbook { Guestbook }
 import ./meal { Meal }
-import ./playing { answer, sit_down }
+import ./playing { answer, face_the_host, go_to, sit_down }
 import ./round { Round, request_count, seed_limit }
 
 with test_tabs
@@ -119,5 +119,34 @@ test "at every stage, the notebook has room, and the window scrolls to the ends 
         expect box.y + box.height <= window.height
       }
     }
+  }
+}
+
+// Clicks through to a dialog, and checks that it can be read from its first line to its last.
+fn read_dialog(tab: BrowserTab, opener: Str, window: BoundingBox) {
+  tab.click(opener)
+  frame = tab.bounding_box(css("dialog"))
+  expect is_inside(frame, window) and not tab.overflows_horizontally(css("dialog"))
+  expect is_inside(tab.bounding_box(css("dialog h2")), frame)
+  tab.scroll_by(css("dialog"), 0.0, 5000.0)
+  expect tab.bounding_boxes(css("dialog button")).all(button => is_inside(button, frame))
+  tab.press("escape")
+}
+
+test "every dialog opens at its heading and scrolls to its buttons, in a window of any size" {
+  set_time_limit(3m)
+  meal = each(Meal.all)
+  var rng = random.new(Int(meal))
+  tab = sit_down(invitation: "dinner-2")
+  face_the_host(tab)
+  go_to(tab, "{meal.name}-1")
+  tab.click("Skip")
+  for (width, height) in [(320, 480), (568, 260), (320 + rng.below(1100), 260 + rng.below(500))] {
+    window = resize(tab, width, height)
+    read_dialog(tab, "How to play", window)
+    read_dialog(tab, "Face the host", window)
+    tab.click("New language")
+    read_dialog(tab, css(".tables .remove"), window)
+    tab.click("Back to my table")
   }
 }
