@@ -91,7 +91,7 @@ view Toolbar() {
   </nav>
   if @shows_help {
     <dialog.Dialog class="sheet light" aria-label="How to play" on.close={@shows_help = false}>
-      <Rules/>
+      <Rules takes_focus={true}/>
       <p class="tonight"><b>"Tonight’s {@meal.title.lower_ascii()}. "</b>{blurb(@meal)}</p>
       if @meal == :feast { <div class="tonight"><FeastRules/></div> }
       <button class="primary" on.click={@shows_help = false}>"Back to the table"</button>

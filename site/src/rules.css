@@ -1,5 +1,5 @@
 .rules { display: grid; gap: 0.9rem; font: 1.1rem/1.4 var(--font-heading) }
-h2 { margin: 0; font: italic 400 1.9rem/1.15 var(--font-heading) }
+h2 { margin: 0; outline: none; font: italic 400 1.9rem/1.15 var(--font-heading) }
 p, li { margin: 0 }
 
 ol {

@@ -8,9 +8,10 @@ pub table blurb(meal: Meal) -> Str {
   :feast   => "Like a banquet, but two dishes are twins. You’ll have to say whose, or whether it’s full."
 }
 
-pub view Rules() {
+// A dialog opens at whatever has the focus, which would otherwise be the button at its foot.
+pub view Rules(takes_focus: Bool = false) {
   <div class="rules">
-    <h2>"You did say you were fluent."</h2>
+    <h2 tabindex="-1" autofocus={takes_focus}>"You did say you were fluent."</h2>
     <p>
       "Now the interpreter is ill, you don’t know a word, and the host is looking your way. Luckily, the waiter is very patient."
     </p>
