@@ -70,6 +70,31 @@ test "the help opens at its heading every time, and hands the keyboard back" {
   expect tab.count(css("dialog")) == 0 and tab.is_focused("How to play")
 }
 
+fn expect_card_to_fit(tab: BrowserTab, candles: Int) {
+  card = tab.bounding_box(css(".host"))
+  parts = tab.bounding_boxes(css(".host :is(h2, p, button, .candle, span.aside, .sketch)"))
+  for i, part in parts {
+    expect is_inside(part, card) and not parts[..i].any(earlier => earlier.overlaps(part))
+  }
+
+  expect not tab.overflows_horizontally(css(".host, .host :is(h2, p, button)"))
+  expect tab.count(css(".candle")) == candles
+  if candles > 0 {
+    expect tab.bounding_boxes(css(".candle")).all(candle => candle.width >= 8.0)
+  }
+}
+
+test "the host's card fits a narrow phone, with all its candles" {
+  set_time_limit(2m)
+  (invitation, candles) = each(("feast-1", 12), ("banquet-1", 10), ("dinner-2", 8), ("supper-1", 6))
+  tab = sit_down(invitation: invitation)
+  for width in [320, 344] {
+    tab.resize(width, 640)
+    expect_card_to_fit(tab, candles)
+    expect not tab.overflows_horizontally(css("html"))
+  }
+}
+
 // One evening at each of its stages, with as much as it can have to show: every tile has a long
 // guess, every experiment is used, and every answer is nine tiles long and wrong.
 fn stages_of(meal: Meal, edit rng: random.Rng) -> List<Evening> {
