@@ -1,7 +1,7 @@
 // On a laptop or a phone, all that the page has for the player can be read and reached.
 import json
 import random
-import test_tabs { BoundingBox, BrowserTab, css, open_tab }
+import test_tabs { BoundingBox, BrowserTab, css, open_blank_tab, open_tab }
 import ./evening { Evening, Invitation }
 import ./guestbook { Guestbook }
 import ./meal { Meal }
@@ -78,9 +78,9 @@ fn expect_card_to_fit(tab: BrowserTab, candles: Int) {
   }
 
   expect not tab.overflows_horizontally(css(".host, .host :is(h2, p, button)"))
-  expect tab.count(css(".candle")) == candles
+  expect tab.count(css(".host .candle")) == candles
   if candles > 0 {
-    expect tab.bounding_boxes(css(".candle")).all(candle => candle.width >= 8.0)
+    expect tab.bounding_boxes(css(".host .candle")).all(candle => candle.width >= 8.0)
   }
 }
 
@@ -145,6 +145,33 @@ test "at every stage, the notebook has room, and the window scrolls to the ends 
       }
     }
   }
+}
+
+// The page, and each box in it that would scroll or cut off whatever was too wide.
+const frames =
+  "html, figure, #rail, .rack, #binder, #notebook, .report, .dictionary, .lobby, .sheet"
+
+test "at every stage, from 320 pixels up, the host's card holds its parts and nothing is too wide" {
+  set_time_limit(3m)
+  (meal, has_touch_screen) = (each(Meal.all), each(false, true))
+  var rng = random.new(2 * Int(meal) + if has_touch_screen { 1 } else { 0 })
+  tab = open_blank_tab()
+  if has_touch_screen { tab.add_touch_screen() }
+  tab.visit("/")
+  for evening in stages_of(meal, edit rng) {
+    show(tab, evening)
+    if evening.may_speak() { tab.click("Borrow remark 3") }
+    for width in [320, 321 + rng.below(80), 400 + rng.below(800)] {
+      tab.resize(width, 640)
+      expect not tab.overflows_horizontally(css(frames))
+      if evening.stage == :over { continue }
+      expect_card_to_fit(tab, if evening.stage == :experimenting { meal.experiments } else { 0 })
+    }
+  }
+
+  tab.resize(320, 640)
+  tab.click("New language")
+  expect not tab.overflows_horizontally(css(frames))
 }
 
 // Clicks through to a dialog, and checks that it can be read from its first line to its last.
