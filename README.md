@@ -55,6 +55,11 @@ It's written in Stet, whose pages are experimental. It has only been tried in Ch
 - A tile is lit in every sentence only while the pointer or the focus is on it. Neither a light nor
   the keyboard's place in the rack carries over to another round, where it would give a word away.
 
+## Fitting the window
+
+- From 320 pixels wide up, nothing scrolls sideways, and the host's card holds all its candles.
+- "How to play" opens at its heading, which has the keyboard's focus.
+
 ## Leaving and coming back
 
 - An evening is kept once the player has said something, noted a guess or faced the host. It stays
@@ -173,6 +178,8 @@ The rules are:
 - That a lit tile goes out when it vanishes or the round changes.
 - That a removed row stays gone in every tab and after a reload, that sitting down there brings it
   back, and where the keyboard carries on.
+- That the notebook has room and nothing is too wide, at each stage of each meal, and that each
+  dialog opens at its heading. Those are measured in Chromium, at some fixed sizes and some random.
 - All that the page shows: the drawings, the animation, the English, the notes, saving, invitations,
   "Your tables", looking back and fitting a phone. Rounds of each meal are played to the end on the
   page.

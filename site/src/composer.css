@@ -65,7 +65,7 @@
 /* A feast's twenty tiles make two rows of ten, if there's room. */
 .rack.long { grid-template-columns: repeat(auto-fill, minmax(max(4.1rem, 9%), 1fr)) }
 
-.rack li { display: grid; margin: 0 }
+.rack li { container-type: inline-size; display: grid; margin: 0 }
 
 .tile {
   display: grid;
@@ -105,6 +105,11 @@
 .guess::after { content: none }
 .guess:hover { background: #24494a }
 .guess.noted { color: var(--paper) }
+
+/* A long guess has to fit under a narrow tile. */
+@container (max-width: 4rem) {
+  .guess { --pictogram-size: 1rem; gap: 0.1rem; font-size: 0.72rem }
+}
 
 /* In one column, the notebook is out of sight. Its button shares a line with the others. */
 @media (max-width: 66rem) {

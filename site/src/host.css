@@ -15,7 +15,14 @@ h2 { margin: 0; outline: none; font: 700 1.2rem/1.2 var(--font-heading) }
 p { margin: 0 }
 .aside { color: var(--faint-ink); font: italic 0.97rem/1.25 var(--font-heading) }
 
-.candles { display: flex; align-items: end; gap: 0.55rem; height: 1.8rem }
+/* The candles close up when there's little room. */
+.candles {
+  display: grid;
+  grid-auto-columns: minmax(0.6rem, 1.05rem);
+  grid-auto-flow: column;
+  align-items: end;
+  height: 1.8rem;
+}
 
 .candle {
   position: relative;

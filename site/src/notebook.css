@@ -109,3 +109,8 @@ ol { margin: 0; padding: 0; list-style: none }
   .to-rail { display: inline-flex }
   #overheard { scroll-margin-top: 3.5rem }
 }
+
+/* A touch screen has larger buttons, and three have to fit. */
+@media (max-width: 23rem) {
+  .bookmarks button { gap: 0.25rem; padding-inline: 0.3rem }
+}
