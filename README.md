@@ -22,10 +22,9 @@ It's written in Stet, whose pages are experimental. It has only been tried in Ch
 
 ## Moving a tile
 
-- A tile is moved by dragging, or by its dots and the arrow keys. It stays lifted until it's put down,
-  and Escape puts it back.
-- "Say it" and Backspace go by the order that's shown, even while a tile is lifted. A click anywhere
-  else off the rail's tiles puts it back.
+- A tile is moved by dragging, or by its dots and the arrow keys. Enter puts it down. Escape, Tab
+  or a click elsewhere on the page puts it back.
+- "Say it" and Backspace go by the order that's shown, even while a tile is lifted.
 
 ## The royal feast
 
@@ -200,13 +199,20 @@ The rules are:
 ## Limits
 
 - The answers are in the browser, so anyone who wants to cheat can.
+- A language's name is drawn from its syllables, and may by chance be a real one, as supper-154's
+  "Sudanese" is.
+- Two rows of "Your tables" can look the same, since two rounds of a meal can share a name.
+- A yes to facing the host is dropped without a word if another tab has changed the evening.
+- A tab that was opened by an invitation offers that table again when another tab moves on.
 - A half-made sentence doesn't outlast a reload. It costs no turn.
 - If two tabs save within a few milliseconds, one's turn may be lost.
 - A browser gives the page about 5 MB, which holds over 1,300 of the longest banquets. When it's
   full or refused, the page says so and plays on, but what wasn't saved doesn't outlast a reload.
-  Evenings from before there were feasts count twice, since their old save is left in place.
+  The warning doesn't come straight back once it's dismissed. Evenings from before there were
+  feasts count twice, since their old save is left in place.
 - All the evenings are in one save. If that's damaged from outside, the page starts again from
-  whatever an earlier release saved, and sets the text aside under "guestbook-2.unread".
+  whatever an earlier release saved, and sets the text aside under "guestbook-2.unread". The player
+  gets no message.
 - Removing a table frees no room, and doesn't hide the evening from anyone who has its invitation.
   What's been removed is saved apart, under "listing". If that's damaged, the rows come back.
 - Once a release that has feasts has saved anything, what's played in a tab from before them isn't
