@@ -127,3 +127,17 @@ test "keys reach the rail only once whatever was open over the page has closed" 
   tab.press("backspace")
   expect on_rail(tab) == "jom pim"
 }
+
+test "the empty rail says what's expected at each stage" {
+  tab = sit_down()
+  expect tab.texts(css(".prompt"))
+    == ["Pick tiles below. Here you can drag them into order, or click one to take it back."]
+  for _ in 0..6 { say(tab, "pim") }
+  expect tab.texts(css(".prompt"))
+    == ["That was your last experiment. Finish your notes, and face the host."]
+  tab.click("Face the host")
+  expect tab.texts(css(".prompt")) == ["Choose your words. You have one sentence for this request."]
+  expect caption(tab) == "The table has been laid afresh. Everyone is looking at you."
+  say(tab, "pim")
+  expect tab.texts(css(".prompt")) == ["You’ve had your say on this request."]
+}

@@ -1,8 +1,8 @@
 import json
-import test_tabs { css, open_tab }
+import test_tabs { BrowserTab, css, open_tab }
 import ./evening { Evening, Invitation }
 import ./meal { Meal }
-import ./playing { answer, note, say, sit_down }
+import ./playing { answer, caption, face_the_host, note, say, sit_down }
 
 with test_tabs
 
@@ -20,6 +20,47 @@ test "three right answers win, and another language starts without a question" {
   tab.click("Try another language")
   tab.click("Sit down to dinner")
   expect tab.is_visible("8 experiments left")
+}
+
+// Answers the three requests, and returns what the host said to each.
+fn verdicts_on(tab: BrowserTab, sentences: [Str]) -> List<Text> {
+  face_the_host(tab)
+  var verdicts = List<Text>()
+  for course, sentence in sentences {
+    say(tab, sentence)
+    verdicts += tab.texts(css(".verdict"))
+    tab.click(if course == 2 { "Finish the meal" } else { "Next request" })
+  }
+
+  verdicts
+}
+
+test "the host praises each right answer, and the keyboard goes on to the interpreter's report" {
+  tab = sit_down()
+  right = ["wum ruk gul tam nok yub", "jom ruk gul sib fip ruk yub", "fip ruk gul mub jom pim yub"]
+  expect verdicts_on(tab, right) == [
+    "Right. “Splendid. And such an accent!”",
+    "Right. “Exactly so. Where did you study?”",
+    "Right. “Like a native!”",
+  ]
+  expect tab.is_focused(css(".report h2", showing: "The interpreter returns"))
+  expect tab.texts(css(".judgment"))
+    == ["“Nobody even noticed that I was gone. I may go back to bed.”"]
+  expect caption(tab) == "A flutter at the window. The interpreter is feeling better."
+}
+
+test "the host regrets each wrong answer, and a friend can be challenged to do better" {
+  tab = sit_down()
+  expect verdicts_on(tab, ["pim", "pim", "pim"]) == [
+    "Wrong. “Ah. That isn’t what I asked for.”",
+    "Wrong. “A regional dialect, perhaps?”",
+    "Wrong. “How very… original.”",
+  ]
+  expect tab.texts(css(".judgment"))
+    == ["“I hear you’ve invented a language of your own. Allow me to explain ours.”"]
+  tab.click("Challenge a friend")
+  expect tab.copied() is some(link) and link.ends_with("/?invitation=supper-1")
+  expect tab.is_visible("Link copied. Whoever opens it gets this same language.")
 }
 
 test "a missed request is shown with a sentence that would have met it" {

@@ -1,7 +1,7 @@
 // A tile that's lifted by its dots is shown in a new place before it has been put down.
 import random
-import test_tabs { BrowserTab, css }
-import ./playing { caption, compose, face_the_host, say, seen_on_rail, sit_down }
+import test_tabs { BrowserTab, css, open_tab }
+import ./playing { caption, compose, face_the_host, note, say, seen_on_rail, sit_down }
 
 with test_tabs
 
@@ -54,6 +54,29 @@ test "Backspace takes the last tile that's shown, and Escape still puts the lift
   expect seen_on_rail(tab) == shortened
   tab.press("escape")
   expect seen_on_rail(tab) == put_back
+}
+
+type Interruption = rack | guess_elsewhere | lobby
+
+test "he hears what the rail shows, after something has interrupted a lifted tile" {
+  (interruption, shown) = each(
+    (Interruption.rack, "pim gul tam nok"),
+    (Interruption.guess_elsewhere, "gul tam pim"),
+    (Interruption.lobby, "pim gul tam"),
+  )
+  (tab, other) = (sit_down(), open_tab("/"))
+  compose(tab, "pim gul tam")
+  nudge(tab, "pim", "end")
+  expect seen_on_rail(tab) == "gul tam pim"
+  match interruption {
+    :rack => compose(tab, "nok")
+    :guess_elsewhere => note(other, "ruk", "bowl")
+    :lobby => for label in ["New language", "Back to my table"] { tab.press_in(label, "enter") }
+  }
+
+  expect seen_on_rail(tab) == shown
+  say(tab, "")
+  expect tab.texts(css(".experiments .syllable")).join(" ") == shown
 }
 
 type Grip = dots | keyboard | dragging

@@ -62,6 +62,18 @@ test "accepting an invitation to one's own table doesn't win back an experiment"
   expect tab.is_visible("5 experiments left")
 }
 
+test "when another tab moves on, a tab that was opened by an invitation offers that table again" {
+  tab = sit_down()
+  say(tab, "pim")
+  tab.visit("/?invitation=supper-1")
+  expect tab.is_visible("5 experiments left") and tab.count(css(".lobby")) == 0
+  plain = open_tab("/")
+  third = open_tab("/?invitation=dinner-2")
+  third.click("Accept the invitation")
+  expect plain.is_visible("Overheard in Faeulanese") and plain.is_visible("8 experiments left")
+  expect tab.count(css(".lobby")) == 1 and tab.is_visible("Return to this table")
+}
+
 test "another invitation can be turned down" {
   tab = sit_down()
   say(tab, "pim")
@@ -95,6 +107,21 @@ test "after a broken save, supper-1 is still there after a reload without a move
   tab.click("Accept the invitation")
   tab.reload()
   expect tab.is_visible("6 experiments left")
+}
+
+test "a damaged guestbook opens as for a newcomer, and its text is set aside" {
+  tab = sit_down()
+  say(tab, "pim")
+  tab.click("New language")
+  expect tab.is_visible("Back to my table") and tab.is_visible("Your tables")
+  tab.store(:local, "guestbook-2", "[1, 2")
+  tab.reload()
+  expect tab.is_visible("Sit down to supper")
+  expect not tab.is_visible("Back to my table") and not tab.is_visible("Your tables")
+  tab.visit("/?invitation=dinner-2")
+  tab.click("Accept the invitation")
+  expect tab.is_visible("8 experiments left")
+  expect tab.stored(:local, "guestbook-2.unread") == "[1, 2"
 }
 
 test "whatever was saved before, every tab has the table that the player sat down to" {

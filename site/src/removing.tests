@@ -165,6 +165,28 @@ test "removing a table wins nothing back, and its invitation puts it on the list
   expect listed(tab) == [feast, supper, dinner]
 }
 
+test "of two tables with the same name, the one that goes is the one whose button was pressed" {
+  tab = after_a_tile_at(["supper-17", "supper-84"])
+  tab.click("Back to my table")
+  say(tab, tab.texts(css(".rack .tile"))[0])
+  go_to(tab, "dinner-2")
+  tab.click("New language")
+  (upper, lower) = ("Jomdakian supper 4 experiments left", "Jomdakian supper 5 experiments left")
+  expect listed(tab) == [upper, lower]
+  tab.click(css(".tables li:nth-child(2) .remove"))
+  say_yes(tab)
+  expect listed(tab) == [upper]
+}
+
+test "a removal is saved under \"listing\", and the rows come back if that's damaged" {
+  tab = three_tables()
+  remove(tab, "Tammubian supper")
+  expect tab.stored(:local, "listing") == `{"removed":[{"meal":"supper","seed":1}]}`
+  tab.store(:local, "listing", "[1, 2")
+  reopen_lobby(tab)
+  expect listed(tab) == [feast, dinner, supper]
+}
+
 test "on a phone, no row's words run into each other or into its button" {
   set_time_limit(2m)
   tab = three_tables()
