@@ -2,10 +2,10 @@
 import random { Rng }
 import ./dishes { Color, Guest, Vessel }
 import ./grammar { Family, Grammar, OwnerPlace, Role, Tile, VerbPlace }
-import ./meal { Meal }
+import ./meal { Recipe }
 
 // A language takes all its syllables from one accent, which gives it a sound of its own. Only a
-// feast needs the rare ones, and shuffling them in at another meal would change all its rounds.
+// meal with twins needs the rare ones, and shuffling them in at another would change its rounds.
 data Accent { common: Text, rare: Text = "" }
 
 const accents: List<Accent> = [
@@ -69,9 +69,9 @@ pub fn Language.rack(self) -> List<Tile> {
   tiles
 }
 
-pub fn Language.invent(meal: Meal, edit rng: Rng) -> Language {
+pub fn Language.invent(recipe: Recipe, edit rng: Rng) -> Language {
   accent = accents[rng.below(accents.size)]
-  var stock = if meal == :feast { accent.syllables() } else { accent.common.words().list() }
+  var stock = if recipe.has_twins { accent.syllables() } else { accent.common.words().list() }
   rng.shuffle(edit stock)
 
   var syllables = List<Text>()
@@ -81,7 +81,7 @@ pub fn Language.invent(meal: Meal, edit rng: Rng) -> Language {
 
   if syllables.size < all_tiles.size { panic("an accent has too few syllables") }
   name = name_from(rng.sample(stock, 2).join(""))
-  Language { name, grammar: invent_grammar(meal, edit rng), syllables }
+  Language { name, grammar: invent_grammar(recipe, edit rng), syllables }
 }
 
 fn name_from(sounds: Str) -> Text {
@@ -89,15 +89,15 @@ fn name_from(sounds: Str) -> Text {
   "{sounds[..1].upper_ascii()}{sounds[1..]}{suffix}"
 }
 
-fn invent_grammar(meal: Meal, edit rng: Rng) -> Grammar {
+fn invent_grammar(recipe: Recipe, edit rng: Rng) -> Grammar {
   verb_place = VerbPlace.all[rng.below(VerbPlace.all.size)]
   is_color_first = rng.below(2) == 0
   Grammar {
     verb_place,
     is_color_first,
-    do_colors_agree: meal != :supper,
-    second_family: if meal is :banquet | :feast { some_nouns(edit rng) } else { [] },
-    owner_place: if meal == :feast {
+    do_colors_agree: recipe.do_colors_agree,
+    second_family: if recipe.has_two_families { some_nouns(edit rng) } else { [] },
+    owner_place: if recipe.has_twins {
       some(OwnerPlace.all[rng.below(OwnerPlace.all.size)])
     } else {
       none

@@ -1,10 +1,11 @@
 import test_tabs { css }
+import ./meal { Meal }
 import ./playing { face_the_host, say, sit_down }
 import ./round { Round }
 
 fn invented(meal: Meal, seed: Int) -> Language {
   var rng = random.new(seed)
-  Language.invent(meal, edit rng)
+  Language.invent(meal.recipe(), edit rng)
 }
 
 test "every accent has enough syllables, with none twice" {

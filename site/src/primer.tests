@@ -4,7 +4,7 @@ import ./samples { owned, the }
 
 fn invented(meal: Meal, seed: Int) -> Language {
   var rng = random.new(seed)
-  Language.invent(meal, edit rng)
+  Language.invent(meal.recipe(), edit rng)
 }
 
 test "the primer agrees with a sentence of its language" (meal: Meal, seed: Int) {

@@ -6,7 +6,7 @@ import ./dishes { Color, Deed, Dish, Guest, Table, Vessel, has_no_twins }
 import ./feast { feast_command, feast_requests, has_both_needs, lay_twins }
 import ./grammar { Grammar, Role, Tile, longest_sentence }
 import ./language { Language }
-import ./meal { Cue, Meal, cues }
+import ./meal { Cue, Meal, Recipe }
 import ./waiter { Exchange, can_ask_for, command_for, hear }
 
 pub const request_count = 3
@@ -43,10 +43,11 @@ pub fn Round.new(meal: Meal, seed: Int) -> Round {
   claim if meal == :feast { has_both_needs(result.requests, result.language.grammar) }
 
   var rng = random.stream(seed, Int(meal))
-  language = Language.invent(meal, edit rng)
-  remarks = overhear(meal, language.grammar, edit rng)
+  recipe = meal.recipe()
+  language = Language.invent(recipe, edit rng)
+  remarks = overhear(recipe, language.grammar, edit rng)
   laid = (remarks.last() else panic("every meal has cues")).exchange.after
-  if meal == :feast {
+  if recipe.has_twins {
     return Round { language, remarks, laid, requests: feast_requests(language, remarks, edit rng) }
   }
 
@@ -99,9 +100,9 @@ pub fn possible_deeds(verb: Verb, laid: Table) -> List<Deed> {
   deeds.filter(deed => laid.allows(deed))
 }
 
-fn overhear(meal: Meal, grammar: Grammar, edit rng: Rng) -> List<Remark> {
+fn overhear(recipe: Recipe, grammar: Grammar, edit rng: Rng) -> List<Remark> {
   var conversations = List<List<Remark>>()
-  for _ in 0..conversations_tried { conversations.push(converse(meal, grammar, edit rng)) }
+  for _ in 0..conversations_tried { conversations.push(converse(recipe, grammar, edit rng)) }
   conversations.max_by(remarks => variety(remarks)) else panic("no conversation was tried")
 }
 
@@ -111,14 +112,13 @@ fn variety(remarks: [Remark]) -> Int {
   Set.of(obeyed.flat_map(remark => remark.exchange.sentence)).size
 }
 
-fn converse(meal: Meal, grammar: Grammar, edit rng: Rng) -> List<Remark> {
-  var laid = if meal == :feast { lay_twins(edit rng) } else { lay_table(edit rng) }
+fn converse(recipe: Recipe, grammar: Grammar, edit rng: Rng) -> List<Remark> {
+  var laid = if recipe.has_twins { lay_twins(edit rng) } else { lay_table(edit rng) }
   var remarks = List<Remark>()
   speakers = rng.sample(Guest.all, 4)
   habit = pick(Role.all, edit rng)
-  for i, cue in cues(meal) {
-    // At supper the same phrase always leads. Elsewhere only the endings can be trusted.
-    leading = if meal == :supper { habit } else { pick(Role.all, edit rng) }
+  for i, cue in recipe.cues {
+    leading = if recipe.do_phrases_vary { pick(Role.all, edit rng) } else { habit }
     command = command_on(cue, laid, remarks, edit rng)
     exchange = hear(grammar, laid, grammar.say(command, leading))
     laid = exchange.after

@@ -8,7 +8,7 @@ test "the remarks follow on from each other, and the waiter obeys all but the va
 ) {
   round = Round(meal, seed)
   var laid = round.remarks[0].exchange.before
-  for i, cue in cues(meal) {
+  for i, cue in meal.recipe().cues {
     exchange = round.remarks[i].exchange
     expect exchange.before == laid
     expect if cue == :vague {
