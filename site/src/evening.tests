@@ -1,4 +1,4 @@
-import ./waiter { command_for }
+import ./asking { ask_by_color }
 
 const supper = Invitation { meal: :supper, seed: 7 }
 
@@ -30,7 +30,7 @@ test "each request takes one sentence, and can't be skipped" {
 
 test "an experiment starts from the table that the last one left" {
   round = Round(supper.meal, supper.seed)
-  there = round.language.grammar.say(command_for(:swap(0, 1), round.laid), :what)
+  there = round.language.grammar.say(ask_by_color(:swap(0, 1), round.laid), :what)
   var evening = Evening(supper)
   expect evening.speak(there)
   expect evening.table_now(round) == round.laid.after(:swap(0, 1))

@@ -1,23 +1,15 @@
 // What a royal feast adds to a round: twins on the table, and remarks and requests that take more
 // than a color.
 import random { Rng }
-import ./commands { Command, Description, Qualifier, Verb }
-import ./dishes { Deed, Dish, Table, are_alike }
+import ./asking { Means, possible_deeds, ways_to_ask }
+import ./chance { pick }
+import ./commands { Command, Verb }
+import ./dishes { Table }
 import ./grammar { Grammar, Role, Tile }
 import ./language { Language }
-import ./round { Remark, Request, can_be_met, lay_table, pick, possible_deeds, request_count }
+import ./laying { can_be_parted, lay_twins }
+import ./round { Remark, Request, can_be_met, request_count }
 import ./waiter { hear, respond }
-
-// The two ways to tell twins apart.
-pub type Means = owner | fullness
-
-fn Means.is_in(self, description: Description) -> Bool {
-  (self, description.qualifier) is (:owner, some(:owner(_))) | (:fullness, some(:fullness(_)))
-}
-
-fn Means.is_used_by(self, command: Command) -> Bool {
-  command.descriptions().any(named => @is_in(named))
-}
 
 // No sentence at all meets the request without the tile for these means.
 spec fn needs(request: Request, means: Means, grammar: Grammar) -> Bool {
@@ -43,42 +35,6 @@ pub spec fn has_both_needs(requests: [Request], grammar: Grammar) -> Bool {
       i != j and needs(requests[i], :owner, grammar) and needs(requests[j], :fullness, grammar)
     }
   }
-}
-
-// Lays a table as for any meal, and then repaints one dish to match another of its vessel. Every
-// color is still there.
-pub fn lay_twins(edit rng: Rng) -> Table {
-  loop {
-    var dishes = copy lay_table(edit rng).dishes
-    [model, painted] =
-      rng.sample(List.filled_by(dishes.size, i => i), 2) else panic("the table is bare")
-    is_color_spare = dishes.count(dish => dish.color == dishes[painted].color) > 1
-    dishes[painted].color = dishes[model].color
-    laid = Table(dishes, allows_twins: true)
-    if is_color_spare and are_alike(dishes[model], dishes[painted]) and can_be_parted(laid) {
-      return laid
-    }
-  }
-}
-
-// Twins that stand together, equally full, would stay so for good.
-fn can_be_parted(laid: Table) -> Bool { laid.dishes.all(dish => laid.copies_of(dish) == 1) }
-
-// The descriptions that single a dish out, with its color first if that will do.
-fn names_for(dish: Dish, laid: Table) -> List<Description> {
-  qualifiers: List<Qualifier> = [:color(dish.color), :owner(dish.guest), :fullness(dish.fullness())]
-  qualifiers
-    .map(qualifier => Description { vessel: dish.vessel, qualifier })
-    .filter(named => laid.dishes.count(other => named.fits(other)) == 1)
-}
-
-fn ways_to_ask(deed: Deed, laid: Table) -> List<Command> {
-  names = deed.dishes().map(i => names_for(laid.dishes[i], laid))
-  names[0].flat_map(what => match deed {
-    :bring(_, guest) => [Command.bring(what, guest)]
-    :swap(_, _) => names[1].map(goal => Command.swap(what, goal))
-    :pour(_, _) => names[1].map(goal => Command.pour(what, goal))
-  })
 }
 
 // A remark that he'll obey. If it can, it uses the means on a twin, which shows what they're for.

@@ -2,18 +2,6 @@ import ./round { Round }
 
 fn feasts(count: Int) -> List<Round> { List.filled_by(count, seed => Round(:feast, seed)) }
 
-test "every table of a feast has six dishes, of which just two are twins" (seed: Int) {
-  round = Round(:feast, seed)
-  tables = round.remarks.map(remark => remark.exchange.before)
-    + [round.laid]
-    + round.requests.map(request => request.laid)
-  for laid in tables {
-    expect laid.dishes.size == 6 and Set.of(laid.dishes).size == 6
-    expect Set.of(laid.dishes.map(dish => (dish.vessel, dish.color))).size == 5
-    expect Set.of(laid.dishes.map(dish => dish.color)).size == 3
-  }
-}
-
 test "he obeys a remark with an owner, and one with full or empty" (seed: Int) {
   obeyed = Round(:feast, seed).remarks
     .filter(remark => remark.exchange.response is :does(_))

@@ -1,13 +1,16 @@
 // All that's fixed before the player says a word: the language, what's overheard, and what the host
 // will ask for. A meal and a seed always give the same round.
 import random { Rng }
+import ./asking { ask_by_color, can_ask_for, possible_deeds }
+import ./chance { pick }
 import ./commands { Command, Description, Verb }
-import ./dishes { Color, Deed, Dish, Guest, Table, Vessel, has_no_twins }
-import ./feast { feast_command, feast_requests, has_both_needs, lay_twins }
+import ./dishes { Deed, Guest, Table, Vessel }
+import ./feast { feast_command, feast_requests, has_both_needs }
 import ./grammar { Grammar, Role, Tile, longest_sentence }
 import ./language { Language }
+import ./laying { lay_table, lay_twins }
 import ./meal { Cue, Meal, Recipe }
-import ./waiter { Exchange, can_ask_for, command_for, hear }
+import ./waiter { Exchange, hear }
 
 pub const request_count = 3
 
@@ -59,47 +62,6 @@ pub fn Round.new(meal: Meal, seed: Int) -> Round {
   Round { language, remarks, laid, requests }
 }
 
-pub fn pick<T: Copy>(options: [T], edit rng: Rng) -> T {
-  claim options.has(result)
-
-  if options.is_empty() { panic("there's nothing to pick from") }
-  options[rng.below(options.size)]
-}
-
-// Lays three of one vessel, two of another and one of the last, so that some need a color to single
-// them out and one doesn't. Half are full, and every guest has room for one more.
-pub fn lay_table(edit rng: Rng) -> Table {
-  claim has_no_twins(result.dishes)
-
-  var kinds = List<(Vessel, Color)>()
-  for i, vessel in rng.sample(Vessel.all, 3) {
-    for color in rng.sample(Color.all, i + 1) { kinds.push((vessel, color)) }
-  }
-
-  rng.shuffle(edit kinds)
-  guests = rng.sample(Guest.all, 4)
-  full = rng.sample([0, 1, 2, 3, 4, 5], 3)
-  Table(List.filled_by(kinds.size, i => Dish {
-    vessel: kinds[i].0,
-    color: kinds[i].1,
-    guest: guests[i % guests.size],
-    is_full: full.has(i),
-  }))
-}
-
-pub fn possible_deeds(verb: Verb, laid: Table) -> List<Deed> {
-  claim every deed in result { laid.allows(deed) }
-
-  places = List.filled_by(laid.dishes.size, i => i)
-  deeds = places.flat_map(a => match verb {
-    :bring => Guest.all.map(guest => Deed.bring(a, guest))
-    :swap => places.map(b => Deed.swap(a, b))
-    :pour => places.map(b => Deed.pour(a, b))
-  })
-
-  deeds.filter(deed => laid.allows(deed))
-}
-
 fn overhear(recipe: Recipe, grammar: Grammar, edit rng: Rng) -> List<Remark> {
   var conversations = List<List<Remark>>()
   for _ in 0..conversations_tried { conversations.push(converse(recipe, grammar, edit rng)) }
@@ -141,7 +103,7 @@ fn command_on(cue: Cue, laid: Table, earlier: [Remark], edit rng: Rng) -> Comman
 
   // A color doesn't single a twin out.
   clear = deeds.filter(deed => not deed.dishes().any(i => laid.is_twin(laid.dishes[i])))
-  command_for(pick(clear, edit rng), laid)
+  ask_by_color(pick(clear, edit rng), laid)
 }
 
 fn brings_again(deed: Deed, earlier: [Remark]) -> Bool {
@@ -159,13 +121,13 @@ fn make_request(verb: Verb, language: Language, remarks: [Remark], edit rng: Rng
 
   laid = lay_table(edit rng)
   deeds = possible_deeds(verb, laid)
-    .filter(deed => is_new(command_for(deed, laid), language.grammar, remarks))
+    .filter(deed => is_new(ask_by_color(deed, laid), language.grammar, remarks))
   deed = pick(deeds, edit rng)
   proof can_ask_for(deed, laid, language.grammar, :what)
   Request {
     laid,
     wanted: laid.after(deed),
-    solution: language.grammar.say(command_for(deed, laid), :what),
+    solution: language.grammar.say(ask_by_color(deed, laid), :what),
   }
 }
 

@@ -34,14 +34,6 @@ test "supper opens with two remarks that differ by one tile" (seed: Int) {
   expect differences == 1 and first.size == second.size
 }
 
-test "every table has six dishes, half of them full, with every vessel and color" (seed: Int) {
-  var rng = random.new(seed)
-  dishes = lay_table(edit rng).dishes
-  expect dishes.size == 6 and dishes.count(dish => dish.is_full) == 3
-  expect Set.of(dishes.map(dish => dish.vessel)).size == 3
-  expect Set.of(dishes.map(dish => dish.color)).size == 3
-}
-
 test "no request is met by repeating a remark" {
   set_time_limit(2m)
   for meal in Meal.all {

@@ -1,9 +1,7 @@
 // What the waiter does when he's spoken to.
 import ./commands { Command, Description }
-import ./dishes {
-  Deed, Dish, Obstacle, Table, has_no_twins, is_same_deed, meets_same_obstacle, still_look_alike,
-}
-import ./grammar { Grammar, Role, Tile }
+import ./dishes { Deed, Dish, Obstacle, Table, is_same_deed, meets_same_obstacle, still_look_alike }
+import ./grammar { Grammar, Tile }
 
 pub type Response =
   | does(Deed)
@@ -125,50 +123,6 @@ fn deed_for(command: Command, laid: Table) -> Deed? {
 
 fn find(description: Description, laid: Table) -> Size? {
   laid.dishes.find_where(dish => description.fits(dish))
-}
-
-// Asks for a deed, and names each dish by its color and its vessel.
-pub fn command_for(deed: Deed, laid: Table) -> Command {
-  require laid.has_dishes_for(deed)
-
-  match deed {
-    :bring(dish, guest) => :bring(in_full(laid.dishes[dish]), guest)
-    :swap(a, b) => :swap(in_full(laid.dishes[a]), in_full(laid.dishes[b]))
-    :pour(a, b) => :pour(in_full(laid.dishes[a]), in_full(laid.dishes[b]))
-  }
-}
-
-fn in_full(dish: Dish) -> Description {
-  Description { vessel: dish.vessel, qualifier: :color(dish.color) }
-}
-
-proof fn singles_out(laid: Table, at: Size) {
-  require at < laid.dishes.size and has_no_twins(laid.dishes)
-
-  spec description = in_full(laid.dishes[at])
-  claim find(description, laid) == at
-  claim laid.dishes.count(dish => description.fits(dish)) == 1
-}
-
-proof fn is_obeyed(deed: Deed, laid: Table) {
-  require laid.allows(deed) and has_no_twins(laid.dishes)
-  claim respond(command_for(deed, laid), laid) == :does(deed)
-
-  match deed {
-    :bring(dish, _) => singles_out(laid, dish)
-    :swap(a, b) | :pour(a, b) => {
-      singles_out(laid, a)
-      singles_out(laid, b)
-    }
-  }
-}
-
-// Whatever can be done to a table without twins can be asked for in one sentence, in any grammar.
-pub proof fn can_ask_for(deed: Deed, laid: Table, grammar: Grammar, leading: Role) {
-  require laid.allows(deed) and has_no_twins(laid.dishes)
-  claim hear(grammar, laid, grammar.say(command_for(deed, laid), leading)).after == laid.after(deed)
-
-  is_obeyed(deed, laid)
 }
 
 // Whether he's seen to do the same at two tables, whichever indexes their dishes have.
