@@ -7,7 +7,7 @@ import ./narration { describe_wish, gloss, standing }
 import ./notebook { Mark }
 import ./notes { Glossed, Pictogram }
 import ./primer { primer }
-import ./round { Request, request_count }
+import ./requests { Request, request_count }
 import ./sharing
 
 table judgment(score: Int) -> Str {

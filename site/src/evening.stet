@@ -4,7 +4,8 @@ import json { Json }
 import ./dishes { Table }
 import ./grammar { Tile }
 import ./meal { Meal }
-import ./round { Round, request_count }
+import ./requests { request_count }
+import ./round { Round }
 import ./waiter { Exchange, hear }
 
 // An invitation is all that a friend needs to play the same round.

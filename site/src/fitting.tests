@@ -6,7 +6,8 @@ import ./evening { Evening, Invitation }
 import ./guestbook { Guestbook }
 import ./meal { Meal }
 import ./playing { answer, face_the_host, go_to, sit_down }
-import ./round { Round, request_count, seed_limit }
+import ./requests { request_count }
+import ./round { Round, seed_limit }
 
 with test_tabs
 

@@ -5,7 +5,7 @@ import ./game
 import ./guests { Portrait }
 import ./narration { describe_wish, standing }
 import ./performance
-import ./round { Request, request_count }
+import ./requests { Request, request_count }
 import ./scene { Sketch }
 
 const praise: List<Text> = [

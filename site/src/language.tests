@@ -32,6 +32,13 @@ test "languages differ in their words and in their order" {
   expect Set.of(orders).size == 6
 }
 
+test "at a feast, owners go on either side, whichever side colors go" {
+  set_time_limit(2m)
+  grammars = List.filled_by(30, seed => Round(:feast, seed).language.grammar)
+  expect Set.of(grammars.map(grammar => (grammar.is_color_first, grammar.owner_place))).size == 4
+  expect grammars.all(grammar => grammar.do_colors_agree and not grammar.second_family.is_empty())
+}
+
 expect name_from("kalu") == "Kalunese"
 expect name_from("drovek") == "Drovekian"
 

@@ -3,7 +3,8 @@ import ./commands { Description }
 import ./dishes { Deed, Dish, Guest, Obstacle, Table, are_alike }
 import ./evening { Evening }
 import ./grammar { Tile }
-import ./round { Round, request_count }
+import ./requests { request_count }
+import ./round { Round }
 import ./waiter { Exchange }
 
 pub table guest_name(guest: Guest) -> Str {

@@ -5,7 +5,7 @@ import ./game
 import ./narration { guest_name, narrate }
 import ./performance { Act }
 import ./pose { at_rest }
-import ./round { request_count }
+import ./requests { request_count }
 import ./scene { Scene }
 
 pub view Stage() {

@@ -1,15 +1,27 @@
-// What a royal feast adds to a round: twins on the table, and remarks and requests that take more
-// than a color.
+// The arrangements of the table that the host asks for, each with a sentence that meets it.
 import random { Rng }
-import ./asking { Means, possible_deeds, ways_to_ask }
+import ./asking { Means, ask_by_color, can_ask_for, possible_deeds, ways_to_ask }
 import ./chance { pick }
 import ./commands { Command, Verb }
 import ./dishes { Table }
-import ./grammar { Grammar, Role, Tile }
+import ./grammar { Grammar, Role, Tile, longest_sentence }
 import ./language { Language }
-import ./laying { can_be_parted, lay_twins }
-import ./round { Remark, Request, can_be_met, request_count }
+import ./laying { lay_table, lay_twins }
+import ./meal { Recipe }
+import ./remarks { Remark }
 import ./waiter { hear, respond }
+
+pub const request_count = 3
+
+// The table is laid afresh for each request, so one slip doesn't spoil the next.
+pub data Request { laid: Table, wanted: Table, solution: List<Tile> }
+
+pub spec fn can_be_met(request: Request, language: Language) -> Bool {
+  not request.wanted.looks_like(request.laid)
+    and hear(language.grammar, request.laid, request.solution).after == request.wanted
+    and request.solution.size <= longest_sentence
+    and every tile in request.solution { language.rack().has(tile) }
+}
 
 // No sentence at all meets the request without the tile for these means.
 spec fn needs(request: Request, means: Means, grammar: Grammar) -> Bool {
@@ -37,21 +49,56 @@ pub spec fn has_both_needs(requests: [Request], grammar: Grammar) -> Bool {
   }
 }
 
-// A remark that he'll obey. If it can, it uses the means on a twin, which shows what they're for.
-pub fn feast_command(verb: Verb, means: Means, laid: Table, edit rng: Rng) -> Command {
-  commands = possible_deeds(verb, laid)
-    .filter(deed => can_be_parted(laid.after(deed)))
-    .flat_map(deed => ways_to_ask(deed, laid))
-    .filter(command => means.is_used_by(command))
-  twins = laid.dishes.filter(dish => laid.is_twin(dish))
-  telling = commands.filter(command => {
-    command.descriptions().any(named => means.is_in(named) and twins.any(twin => named.fits(twin)))
-  })
+// Requests are made in two ways. `plain_request` sifts a table's deeds and then draws one, while
+// `twin_request` draws a table and a deed, and starts again if they won't do. One way could serve
+// every meal, but it would draw other numbers, so both have to stay for seeds to keep their rounds.
+pub fn make_requests(
+  recipe: Recipe,
+  language: Language,
+  remarks: [Remark],
+  edit rng: Rng,
+) -> List<Request> {
+  claim result.size == request_count and every request in result { can_be_met(request, language) }
+  claim if recipe.has_twins { has_both_needs(result, language.grammar) }
 
-  pick(if telling.is_empty() { commands } else { telling }, edit rng)
+  if recipe.has_twins {
+    twin_requests(language, remarks, edit rng)
+  } else {
+    [
+      plain_request(:bring, language, remarks, edit rng),
+      plain_request(:swap, language, remarks, edit rng),
+      plain_request(:pour, language, remarks, edit rng),
+    ]
+  }
 }
 
-pub fn feast_requests(language: Language, remarks: [Remark], edit rng: Rng) -> List<Request> {
+fn plain_request(verb: Verb, language: Language, remarks: [Remark], edit rng: Rng) -> Request {
+  claim can_be_met(result, language)
+
+  laid = lay_table(edit rng)
+  deeds = possible_deeds(verb, laid)
+    .filter(deed => is_new(ask_by_color(deed, laid), language.grammar, remarks))
+  deed = pick(deeds, edit rng)
+  proof can_ask_for(deed, laid, language.grammar, :what)
+  Request {
+    laid,
+    wanted: laid.after(deed),
+    solution: language.grammar.say(ask_by_color(deed, laid), :what),
+  }
+}
+
+// Repeating the guests is never enough. A dish always goes to someone whose name wasn't overheard.
+fn is_new(command: Command, grammar: Grammar, remarks: [Remark]) -> Bool {
+  not remarks.any(remark => match command {
+    :bring(_, guest) => remark.exchange.sentence.has(:guest(guest))
+    :swap(a, b) => grammar.can_mean(remark.exchange.sentence, command)
+      or grammar.can_mean(remark.exchange.sentence, :swap(b, a))
+    :pour(_, _) => grammar.can_mean(remark.exchange.sentence, command)
+  })
+}
+
+// The verbs come in any order. One request needs an owner, and another needs full or empty.
+fn twin_requests(language: Language, remarks: [Remark], edit rng: Rng) -> List<Request> {
   claim result.size == request_count and every request in result { can_be_met(request, language) }
   claim has_both_needs(result, language.grammar)
 
@@ -68,14 +115,14 @@ pub fn feast_requests(language: Language, remarks: [Remark], edit rng: Rng) -> L
       none
     }
 
-    requests.push(feast_request(verbs[course], needed, language, remarks, edit rng))
+    requests.push(twin_request(verbs[course], needed, language, remarks, edit rng))
   }
 
   requests
 }
 
 // Tries deeds on fresh tables, until one makes the request that's wanted.
-fn feast_request(
+fn twin_request(
   verb: Verb,
   needed: Means?,
   language: Language,
