@@ -13,28 +13,33 @@ import ./lobby { Lobby }
 import ./notebook { Notebook }
 import ./notes
 import ./rules { FeastRules, Rules, blurb }
+import ./saving
 import ./sharing
 import ./stage { Stage }
 import ./tables
 
 // These cover every handler, even one that's added later. What's saved only changes by way of
 // the methods of Guestbook and Listing, which have claims of their own.
-claim never uses Storage.set except [game.save_turn, game.save_seat, game.save_removal]
+claim never uses Storage.set except [saving.save_turn, saving.save_seat, saving.save_removal]
 
-// Only the lobby moves the player to another table.
-claim never uses Guestbook.sit_down except [game.save_seat]
-claim never uses game.save_seat except [lobby.attend]
+// Only the lobby moves the player to another table, and it does so by way of game.stet.
+claim never uses Guestbook.sit_down except [saving.save_seat]
+claim never uses saving.save_seat except [game.sit_down]
+claim never uses saving.save_seat except [lobby.attend]
+
+// A turn is only taken by way of game.stet.
+claim never uses saving.save_turn except [game.note, game.speak, game.move_on]
 
 // A row only leaves the list after a yes about that very table.
-claim never uses Listing.remove except [game.save_removal]
+claim never uses Listing.remove except [saving.save_removal]
 
-claim before game.save_removal(asked_about) {
+claim before saving.save_removal(asked_about) {
   dialog.confirm(title: tables.question(asked_about)) returned true
 }
 
 // What's recorded is what was on the rail, with any lifted tile in its new place, and it's meant
 // for the round that's on show.
-claim before game.save_turn(meant_for, turn) {
+claim before saving.save_turn(meant_for, turn) {
   meant_for == game.progress.invitation and if turn is :speak(spoken) { spoken == draft.sentence }
 }
 

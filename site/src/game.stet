@@ -1,42 +1,19 @@
-// The evening in progress, and those that are kept. They're saved at each change, so a reload can't
-// win back an experiment.
-import storage
+// The evening in progress: what the page shows of it, and the turns that the player takes in it.
 import ./draft
-import ./evening { Evening, Invitation, Turn }
+import ./evening { Evening, Invitation }
 import ./grammar { Tile }
-import ./guestbook { Guestbook }
-import ./listing { Listing }
 import ./performance { Act }
 import ./round { Round }
+import ./saving { is_kept, save_seat, save_turn }
 
 // This dresses the set until a first evening has begun.
 const rehearsal = Evening(Invitation { meal: :supper, seed: 1 })
 
-// The first release saved its one evening here, and the second its guestbook. A tab that still has
-// one of them would write over anything that it can't read, such as a feast. So this release has a
-// key of its own, and only reads theirs until it has saved something.
-live first_save = storage.slot("evening", rehearsal)
-
-live second_save =
-  storage.slot("guestbook", Guestbook(@first_save.found), on.outside_change: follow_older_tab())
-
-// A slot doesn't save its default over text that it can't read, so that mustn't be a new evening.
-live saved = storage.slot("guestbook-2", @second_save.value, on.outside_change: performance.stop())
-
-// This is saved apart, since a tab that has the third release would drop it from the guestbook.
-live listing = storage.slot("listing", Listing())
-
-fn follow_older_tab() {
-  if @saved.found is none { performance.stop() }
-}
-
-pub live has_begun = @saved.value.seat is not none
-pub live progress = @saved.value.current() else rehearsal
+pub live has_begun = saving.current_evening is not none
+pub live progress = saving.current_evening else rehearsal
 pub live is_over = @progress.stage == :over
 live invitation = @progress.invitation
 pub live current = Round(@invitation.meal, @invitation.seed)
-
-pub live listed = @listing.value.rows(@saved.value)
 
 pub live experiments = @progress.experiments_heard(@current)
 pub live answers = @progress.answers_heard(@current)
@@ -53,29 +30,6 @@ pub live latest = match @progress.stage {
 pub fn syllable(tile: Tile) -> Text { @current.language.syllable(tile) }
 
 pub fn guess(tile: Tile) -> Tile? { @progress.notes.get(tile) }
-
-pub fn is_kept(wanted: Invitation) -> Bool { @saved.value.kept.has(wanted) }
-
-// Only these three can change what's saved, as app.stet claims. Keep them to passing changes on,
-// since that is where the proof stops.
-fn save_seat(chosen: Invitation) {
-  @listing.change(it => it.put_back(chosen))
-  @saved.change(it => it.sit_down(chosen))
-}
-
-fn save_turn(meant_for: Invitation, turn: Turn) -> Bool {
-  @saved.change(it => it.play(meant_for, turn))
-}
-
-pub fn save_removal(asked_about: Evening) -> Bool {
-  claim never uses Guestbook.play
-  claim never uses Guestbook.sit_down
-
-  // This tab may not have heard yet that another has sat down there.
-  @saved.read_again()
-  book = @saved.value
-  @listing.change(it => it.remove(book, asked_about))
-}
 
 pub fn note(tile: Tile, meaning: Tile?) { _ = save_turn(@invitation, :note(tile, meaning)) }
 

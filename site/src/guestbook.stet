@@ -1,4 +1,4 @@
-// Every evening that the player has had, and where they're sitting now. This is all that's saved.
+// Every evening that the player has had, and where they're sitting now.
 import json { Json }
 import ./evening { Evening, Invitation, Turn }
 
@@ -37,7 +37,7 @@ spec fn after(was: Evening, turn: Turn) -> (Evening, Bool) {
   (now, is_taken)
 }
 
-// A guestbook begins with the one evening that the first release saved, if there is one.
+// A guestbook begins with an evening that was saved by itself, if there is one (see saving.stet).
 pub fn Guestbook.new(earlier: Evening?) -> Guestbook {
   claim result.current() == earlier
   claim if earlier is some(evening) and evening.is_touched() {

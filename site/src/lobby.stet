@@ -5,6 +5,7 @@ import ./game
 import ./meal { Meal }
 import ./round { seed_limit }
 import ./rules { blurb }
+import ./saving
 import ./tables { YourTables }
 
 var is_choosing = false
@@ -38,7 +39,7 @@ pub view Lobby() {
           "A friend has saved you a seat at their {offered.meal.title.lower_ascii()}. You’ll face the same language, and the same requests."
         </p>
         <button class="primary" on.click={attend(offered)}>
-          if game.is_kept(offered) { "Return to this table" } else { "Accept the invitation" }
+          if saving.is_kept(offered) { "Return to this table" } else { "Accept the invitation" }
         </button>
       </div>
     } else if @code is not none {
@@ -55,7 +56,7 @@ pub view Lobby() {
     <div class="meals">
       for meal in Meal.all { <MealCard meal={meal}/> }
     </div>
-    if not game.listed.is_empty() { <YourTables on.choose={attend(value)}/> }
+    if not saving.table_rows.is_empty() { <YourTables on.choose={attend(value)}/> }
   </section>
 }
 

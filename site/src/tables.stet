@@ -7,6 +7,7 @@ import ./game
 import ./meal { Meal }
 import ./narration { standing }
 import ./round { Round }
+import ./saving
 
 const shown_at_first = 5
 
@@ -21,19 +22,19 @@ pub fn question(evening: Evening) -> Text {
 }
 
 fn place_of(evening: Evening) -> Int? {
-  game.listed.find_where(row => row.invitation == evening.invitation)
+  saving.table_rows.find_where(row => row.invitation == evening.invitation)
 }
 
 pub view YourTables(on.choose: Invitation) {
   var room = shown_at_first
-  live shown = min(@room, game.listed.size)
+  live shown = min(@room, saving.table_rows.size)
 
   action show_the_rest() {
     skip if running
 
     // The button goes, so the keyboard carries on from the first row that it adds.
     Window.focus("table-{@room}")
-    while @room < game.listed.size {
+    while @room < saving.table_rows.size {
       @room += rows_per_frame
       _ = await Window.next_frame()
     }
@@ -53,7 +54,7 @@ pub view YourTables(on.choose: Invitation) {
 
     // Another tab may have moved the row meanwhile, or removed it.
     place = place_of(evening) else place_when_asked
-    if not game.save_removal(evening) and place_of(evening) is not none {
+    if not saving.save_removal(evening) and place_of(evening) is not none {
       toasts.show("You’ve been back to that table in another tab, so it wasn’t removed.")
     }
 
@@ -64,7 +65,7 @@ pub view YourTables(on.choose: Invitation) {
   <section class="tables" aria-label="Your tables">
     <h2>"Your tables"</h2>
     <ul class="light">
-      for i, evening in game.listed[..@shown] key evening.invitation {
+      for i, evening in saving.table_rows[..@shown] key evening.invitation {
         <KeptTable
           id="table-{i}"
           evening={evening}
@@ -73,9 +74,9 @@ pub view YourTables(on.choose: Invitation) {
         />
       }
     </ul>
-    if @shown < game.listed.size and not show_the_rest.running {
+    if @shown < saving.table_rows.size and not show_the_rest.running {
       <button class="ghost" on.click={show_the_rest()}>
-        "Show {game.listed.size - @shown} more"
+        "Show {saving.table_rows.size - @shown} more"
       </button>
     }
   </section>
