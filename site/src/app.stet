@@ -40,7 +40,8 @@ claim before saving.save_removal(asked_about) {
 // What's recorded is what was on the rail, with any lifted tile in its new place, and it's meant
 // for the round that's on show.
 claim before saving.save_turn(meant_for, turn) {
-  meant_for == game.progress.invitation and if turn is :speak(spoken) { spoken == draft.sentence }
+  meant_for == game.progress.invitation
+    and if turn is :speak(spoken) { spoken == draft.shown_sentence }
 }
 
 // A newcomer sees the waiter at work before choosing a meal.
@@ -50,7 +51,7 @@ task set_the_scene {
 
 // A dialog keeps its keys to itself, but the guess picker doesn't.
 fn take_back_a_tile() {
-  if not lobby.is_open and not notes.is_picker_open() { draft.remove_last() }
+  if not lobby.is_open and not notes.is_picker_open() { draft.remove_last_shown() }
 }
 
 view Page() {

@@ -1,14 +1,12 @@
 // The rack of tiles, and the rail where they're strung into a sentence.
-import browser
 import icons { Icon }
-import extra/sortable
-import ./draft
+import ./draft { SayButton, SortableSlots }
 import ./game
 import ./grammar { Tile }
 import ./narration { gloss }
 import ./notebook { turn_to_notebook }
 import ./notes { Glossed, GuessPicker, Pictogram, spotlight }
-import ./rail { Slot }
+import ./rail { Rail, Slot }
 
 pub view Composer() {
   live prompt = match game.progress.stage {
@@ -21,26 +19,25 @@ pub view Composer() {
 
   <section class="composer" aria-label="Your sentence">
     <div id="rail" class="rail">
-      if draft.sentence.is_empty() {
+      if draft.shown_sentence.is_empty() {
         <p class="prompt">{@prompt}</p>
       } else {
-        <Rail/>
+        <SortableSlots class="sentence" name={slot => name_of(slot)}>
+          view row(slot) { <SlotButton slot={slot}/> }
+        </SortableSlots>
       }
       <button id="to-notebook" class="ghost to-notebook" on.click={turn_to_notebook()}>
         <Icon name={icons.notebook_text}/>"See the notebook"
       </button>
       <div class="actions">
-        <button class="ghost" disabled={draft.sentence.is_empty()} on.click={draft.clear()}>
+        <button class="ghost" disabled={draft.shown_sentence.is_empty()} on.click={draft.clear()}>
           "Clear"
         </button>
-        <button
-          id="say-it"
+        <SayButton
           class="primary"
-          disabled={draft.sentence.is_empty() or not game.progress.may_speak()}
+          disabled={draft.shown_sentence.is_empty() or not game.progress.may_speak()}
           on.click={speak()}
-        >
-          "Say it"
-        </button>
+        />
       </div>
     </div>
     <ul class="rack" class.long={game.progress.invitation.meal == :feast} aria-label="Tiles">
@@ -88,7 +85,7 @@ view RackTile(tile: Tile) {
 
 view TileButton(tile: Tile) {
   // The tile that reaches the rail is the one that was clicked.
-  claim before rail.Rail.add(_, added) { added == tile }
+  claim before Rail.add(_, added) { added == tile }
 
   <button
     class="plain tile"
@@ -99,35 +96,7 @@ view TileButton(tile: Tile) {
   </button>
 }
 
-view Rail() {
-  live board = sortable.board(
-    [draft.slots],
-    slot => slot.id,
-    slot => slot.tile.map(tile => game.syllable(tile)) else "the gap",
-    flow: :across,
-    on.move: draft.reorder(value),
-  )
-
-  // The list draws a lifted tile in its new place, but doesn't report the move until the drop.
-  task follow_lifted_tile {
-    restart on @board.planned
-
-    draft.lift(@board.planned)
-  }
-
-  // Any click outside the list sends a lifted tile back, before the button that was clicked hears
-  // of it. This listens ahead of the list, so that "Say it" gets the order that was shown.
-  task put_down_before_speaking {
-    window.on_click(
-      event => if event.target_element?.id == "say-it" { draft.put_down() },
-      capture: true,
-    )
-  }
-
-  <sortable.Column class="sentence" board={@board} index={0} label="Sentence">
-    view row(slot) { <SlotButton slot={slot}/> }
-  </sortable.Column>
-}
+fn name_of(slot: Slot) -> Text { slot.tile.map(tile => game.syllable(tile)) else "the gap" }
 
 view SlotButton(slot: Slot) {
   live label = slot.tile.map(tile => "Remove {game.syllable(tile)}") else "Close the gap"

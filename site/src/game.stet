@@ -59,6 +59,6 @@ pub fn move_on() {
 }
 
 pub fn speak() {
-  if not save_turn(@invitation, :speak(draft.sentence)) { return }
+  if not save_turn(@invitation, :speak(draft.shown_sentence)) { return }
   if @latest is some(exchange) { performance.play([Act { exchange, is_replay: false }]) }
 }

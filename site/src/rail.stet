@@ -64,10 +64,8 @@ pub fn Rail.remove(edit self, id: Int) {
   trim(edit @slots)
 }
 
-// Takes back the tile that's shown last. If another is lifted, it can still be sent back.
-pub fn Rail.remove_last(edit self, lifted: sortable.Move<Int>?) {
-  last = @shown(lifted).slots.last()?.id else return
-  @slots.retain(slot => slot.id != last)
+pub fn Rail.remove_without_gap(edit self, id: Int) {
+  @slots.retain(slot => slot.id != id)
   trim(edit @slots)
 }
 
@@ -81,16 +79,16 @@ pub fn Rail.reorder(edit self, move: sortable.Move<Int>) {
   trim(edit @slots)
 }
 
-// The rail as it looks while a tile is lifted, which is as it would be if that were put down.
-pub fn Rail.shown(self, lifted: sortable.Move<Int>?) -> Rail {
-  claim if lifted is none { result == self }
+// The rail as it would be after the move, if there is one.
+pub fn Rail.after(self, planned: sortable.Move<Int>?) -> Rail {
+  claim if planned is none { result == self }
   claim every tile: Tile {
     result.slots.count(slot => slot.tile == tile) == @slots.count(slot => slot.tile == tile)
   }
 
-  var shown = copy self
-  if lifted is some(move) { shown.reorder(move) }
-  shown
+  var moved = copy self
+  if planned is some(move) { moved.reorder(move) }
+  moved
 }
 
 pub fn Rail.clear(edit self) {

@@ -23,7 +23,7 @@ test "the rail agrees with a plain row of tiles and gaps" (start: List<Word>, st
         if row[at] is none { _ = row.remove(at) } else { row[at] = none }
       }
       :remove_last => {
-        rail.remove_last(none)
+        if rail.slots.last()?.id is some(id) { rail.remove_without_gap(id) }
         _ = row.pop()
       }
       :clear => {
@@ -42,7 +42,7 @@ test "the rail agrees with a plain row of tiles and gaps" (start: List<Word>, st
 
 type Position = Int where 0 <= it < 9
 
-test "a lifted tile is shown where it's held, and the last tile shown is the one taken back" (
+test "a lifted tile is shown where it's held, and taking back the last one shown moves no other" (
   start: List<Word>,
   gaps: List<Position>,
   from: Position,
@@ -62,8 +62,8 @@ test "a lifted tile is shown where it's held, and the last tile shown is the one
   moved = row.remove(held)
   row.insert(place, moved)
   var sentence = row.filter_map(tile => tile)
-  expect rail.shown(lifted).sentence() == sentence
-  rail.remove_last(lifted)
+  expect rail.after(lifted).sentence() == sentence
+  rail.remove_without_gap(rail.after(lifted).slots.last()?.id else panic("it has a tile"))
   _ = sentence.pop()
-  expect rail.shown(lifted).sentence() == sentence
+  expect rail.after(lifted).sentence() == sentence
 }
