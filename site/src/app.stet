@@ -4,7 +4,6 @@ import widgets/toasts
 import widgets/tooltips
 import ./composer { Composer }
 import ./draft
-import ./ending { Dictionary, Report }
 import ./game
 import ./guestbook { Guestbook }
 import ./host { HostCard }
@@ -12,11 +11,12 @@ import ./listing { Listing }
 import ./lobby { Lobby }
 import ./notebook { Notebook }
 import ./notes
+import ./report { Dictionary, Report }
 import ./rules { FeastRules, Rules, blurb }
 import ./saving
 import ./sharing
 import ./stage { Stage }
-import ./tables
+import ./your_tables
 
 // These cover every handler, even one that's added later. What's saved only changes by way of
 // the methods of Guestbook and Listing, which have claims of their own.
@@ -34,7 +34,7 @@ claim never uses saving.save_turn except [game.note, game.speak, game.move_on]
 claim never uses Listing.remove except [saving.save_removal]
 
 claim before saving.save_removal(asked_about) {
-  dialog.confirm(title: tables.question(asked_about)) returned true
+  dialog.confirm(title: your_tables.question(asked_about)) returned true
 }
 
 // What's recorded is what was on the rail, with any lifted tile in its new place, and it's meant

@@ -20,6 +20,10 @@ const regrets: List<Text> = [
   "“How very… original.”",
 ]
 
+// Moving on takes away the button that was pressed, so the keyboard goes to the heading of the card
+// that comes next. That's a request's, or in the end the report's, so they both have this id.
+pub const card_heading_id = "card-heading"
+
 pub view HostCard() {
   <section class="host light" aria-label="The host">
     if game.progress.course() is some(course) {
@@ -32,7 +36,7 @@ pub view HostCard() {
 
 fn move_on() {
   game.move_on()
-  Window.focus("request")
+  Window.focus(card_heading_id)
 }
 
 action face_the_host() {
@@ -78,7 +82,7 @@ view RequestCard(course: Int, request: Request) {
 
   <div class="heading">
     <Portrait guest={:bear} label="The host"/>
-    <h2 id="request" tabindex="-1">{standing(game.progress, game.current)}</h2>
+    <h2 id={card_heading_id} tabindex="-1">{standing(game.progress, game.current)}</h2>
     <span class="aside">"One sentence only"</span>
   </div>
   <Sketch laid={request.laid} wanted={request.wanted}/>
@@ -102,7 +106,7 @@ view MoveOnButton(is_last: Bool) {
   // `autofocus` would turn their next key into a press of this one.
   task offer_focus {
     await next_draw()
-    is_busy = not Window.find(":focus:not(:disabled, .page, #request)", "id").is_empty()
+    is_busy = not Window.find(":focus:not(:disabled, .page, #{card_heading_id})", "id").is_empty()
     if not is_busy { Window.focus("move-on") }
   }
 

@@ -7,7 +7,9 @@ import ./guestbook { Guestbook }
 pub type Listing { removed: Set<Invitation> }
   // Nothing else takes a row off the list.
   claim every method except [remove] {
-    every table: Invitation { (old @removed).has(table) or not @removed.has(table) }
+    every invitation: Invitation {
+      (old @removed).has(invitation) or not @removed.has(invitation)
+    }
   }
 
 pub Listing is Json
@@ -29,15 +31,15 @@ pub fn Listing.rows(self, book: Guestbook) -> List<Evening> {
 
 // Returns false if the player is sitting at that table, or has played there since they were asked.
 pub fn Listing.remove(edit self, book: Guestbook, asked_about: Evening) -> Bool {
-  spec table = asked_about.invitation
-  claim result == (book.seat != table and book.kept.get(table) == asked_about)
+  spec unwanted = asked_about.invitation
+  claim result == (book.seat != unwanted and book.kept.get(unwanted) == asked_about)
   claim every other: Invitation {
-    @removed.has(other) == ((old @removed).has(other) or (result and other == table))
+    @removed.has(other) == ((old @removed).has(other) or (result and other == unwanted))
   }
 
   // The other rows are as they were, and in the same order.
   claim if result {
-    @rows(book) == (old self).rows(book).filter(row => row.invitation != table)
+    @rows(book) == (old self).rows(book).filter(row => row.invitation != unwanted)
   } else {
     identical(self, old self)
   }
@@ -54,19 +56,19 @@ proof fn one_fewer(
   evenings: [Evening],
   before: Set<Invitation>,
   after: Set<Invitation>,
-  table: Invitation,
+  unwanted: Invitation,
 ) {
-  require every other: Invitation { after.has(other) == (before.has(other) or other == table) }
+  require every other: Invitation { after.has(other) == (before.has(other) or other == unwanted) }
 
   claim identical(
     evenings.filter(evening => not after.has(evening.invitation)),
     evenings
       .filter(evening => not before.has(evening.invitation))
-      .filter(row => row.invitation != table),
+      .filter(row => row.invitation != unwanted),
   )
 
   if evenings.size > 0 {
-    one_fewer(evenings[..evenings.size - 1], before, after, table)
+    one_fewer(evenings[..evenings.size - 1], before, after, unwanted)
   }
 }
 

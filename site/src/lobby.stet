@@ -6,7 +6,7 @@ import ./meal { Meal }
 import ./round { seed_limit }
 import ./rules { blurb }
 import ./saving
-import ./tables { YourTables }
+import ./your_tables { YourTables }
 
 var is_choosing = false
 

@@ -27,7 +27,7 @@ pub fn gloss(tile: Tile) -> Text {
   }
 }
 
-pub fn listed(items: [Text]) -> Text {
+pub fn join_with_and(items: [Text]) -> Text {
   if items.size < 2 { return items.join("") }
   "{items[..items.size - 1].join(", ")} and {items[items.size - 1]}"
 }
@@ -43,7 +43,7 @@ pub fn describe_table(laid: Table) -> Text {
   in_order = laid.in_order().map(i => laid.dishes[i])
   places = Guest.all.map(guest => {
     dishes = in_order.filter(dish => dish.guest == guest).map(dish => with_contents(dish))
-    "The {guest_name(guest)} has {if dishes.is_empty() { "nothing" } else { listed(dishes) }}."
+    "The {guest_name(guest)} has {if dishes.is_empty() { "nothing" } else { join_with_and(dishes) }}."
   })
 
   places.join(" ")
@@ -66,7 +66,7 @@ fn names_of(indexes: [Size], laid: Table) -> Text {
     if indexes.has(i) and not names.has(name) { names.push(name) }
   }
 
-  listed(names)
+  join_with_and(names)
 }
 
 // Says how the wanted table differs from the one that's laid, and not how to get there.
@@ -81,7 +81,7 @@ pub fn describe_wish(laid: Table, wanted: Table) -> Text {
     }
   }
 
-  listed(changes)
+  join_with_and(changes)
 }
 
 pub fn narrate(exchange: Exchange) -> Text {
@@ -92,7 +92,7 @@ pub fn narrate(exchange: Exchange) -> Text {
       "He would {deed_verb(deed)} {deed_objects(deed, dishes)}, but {excuse(obstacle)}."
     :points(pointed) => "He points to {names_of(pointed, exchange.before)}, and moves nothing."
     :finds_nothing(sought) => {
-      names = listed(sought.map(description => in_english(description)))
+      names = join_with_and(sought.map(description => in_english(description)))
       "He looks for {names}, and finds {if sought.size == 1 { "none" } else { "neither" }}."
     }
     :is_puzzled(followed) => puzzlement(followed, exchange.sentence.size)

@@ -2,8 +2,8 @@ import json
 import test_tabs { BrowserTab, css, open_tab, wait }
 import ./evening { Evening, Invitation }
 import ./guestbook { Guestbook }
-import ./round { Round }
 import ./playing { caption, compose, drawn_in, first_table, on_rail, say, sit_down, x_of }
+import ./round { Round }
 
 with test_tabs
 

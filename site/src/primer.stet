@@ -1,7 +1,7 @@
 // The interpreter's account of a grammar, in English.
 import ./grammar { Family, OwnerPlace, Role, Tile, VerbPlace }
 import ./language { Language, all_tiles }
-import ./narration { gloss, listed }
+import ./narration { gloss, join_with_and }
 
 table verb_rule(place: VerbPlace) -> Str {
   :first  => "The verb comes first."
@@ -53,5 +53,5 @@ fn endings(language: Language, family: Family) -> Text {
 
 fn members(language: Language, family: Family) -> Text {
   nouns = all_tiles.filter(tile => tile is :vessel(_) | :guest(_))
-  "The {listed(nouns.filter(noun => language.grammar.family(noun) == family).map(noun => gloss(noun)))}"
+  "The {join_with_and(nouns.filter(noun => language.grammar.family(noun) == family).map(noun => gloss(noun)))}"
 }

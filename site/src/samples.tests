@@ -17,7 +17,7 @@ pub fn sample_table() -> Table {
   ])
 }
 
-// The table of the feast's ticket. The red cups are twins.
+// The red cups are twins. The Fox has the full one, and the Bear has the empty one.
 pub fn twins_table() -> Table {
   Table(
     [
@@ -47,7 +47,7 @@ pub fn plain_grammar() -> Grammar {
   Grammar { verb_place: :first, is_color_first: true, do_colors_agree: false }
 }
 
-// The language of the feast's ticket.
+// It has all that a feast's can: colors that agree, two families and owners.
 pub fn feast_grammar() -> Grammar {
   Grammar {
     verb_place: :last,

@@ -1,6 +1,7 @@
-// The interpreter returns, scores the evening, and explains the language.
+// What the interpreter brings on returning: a report that scores the evening, and a dictionary.
 import ./game
 import ./grammar { Tile }
+import ./host { card_heading_id }
 import ./language { all_tiles }
 import ./lobby
 import ./narration { describe_wish, gloss, standing }
@@ -19,7 +20,7 @@ table judgment(score: Int) -> Str {
 
 pub view Report() {
   <section class="report light" aria-label="Your score">
-    <h2 id="request" tabindex="-1">
+    <h2 id={card_heading_id} tabindex="-1">
       "The interpreter returns" <small>{standing(game.progress, game.current)}</small>
     </h2>
     <p class="judgment">{judgment(game.score)}</p>
