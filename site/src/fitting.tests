@@ -1,13 +1,14 @@
 // On a laptop or a phone, all that the page has for the player can be read and reached.
-import json
 import random
 import test_tabs { BoundingBox, BrowserTab, css, open_blank_tab, open_tab }
-import ./evening { Evening, Invitation }
+import ./evening { Invitation }
+import ./grammar { Tile }
 import ./guestbook { Guestbook }
 import ./meal { Meal }
-import ./playing { answer, face_the_host, go_to, sit_down }
+import ./playing { answer, face_the_host, go_to, sit_down, store_guestbook }
 import ./requests { request_count }
 import ./round { Round, seed_limit }
+import ./samples { guestbook_after, turns_of }
 
 with test_tabs
 
@@ -98,29 +99,23 @@ test "the host's card fits a narrow phone, with all its candles" {
 
 // One evening at each of its stages, with as much as it can have to show: every tile has a long
 // guess, every experiment is used, and every answer is nine tiles long and wrong.
-fn stages_of(meal: Meal, edit rng: random.Rng) -> List<Evening> {
-  var evening = Evening(Invitation { meal, seed: rng.below(seed_limit) })
-  round = Round(meal, evening.invitation.seed)
-  var stages: List<Evening> = [evening]
-  for tile in round.language.rack() { evening.note(tile, :ending(:goal, :first)) }
-  for i in 0..meal.experiments {
-    expect evening.speak(round.requests[i % request_count].solution)
+fn stages_of(meal: Meal, edit rng: random.Rng) -> List<Guestbook> {
+  invitation = Invitation { meal, seed: rng.below(seed_limit) }
+  round = Round(meal, invitation.seed)
+  rack = round.language.rack()
+  turns = turns_of(
+    guesses: rack.map(tile => (tile, Tile.ending(:goal, :first))),
+    experiments: List.filled_by(meal.experiments, i => round.requests[i % request_count].solution),
+    answers: List.filled_by(request_count, _ => rng.sample(rack, 9)),
+  )
+
+  // Each turn after the last experiment begins a stage.
+  var stages: List<Guestbook> = [guestbook_after([invitation], [])]
+  for taken in rack.size + meal.experiments..=turns.size {
+    stages.push(guestbook_after([invitation], turns[..taken]))
   }
 
-  stages.push(evening)
-  for _ in 0..request_count {
-    evening.move_on()
-    stages.push(evening)
-    expect evening.speak(rng.sample(round.language.rack(), 9))
-    stages.push(evening)
-  }
-
-  evening.move_on()
-  stages + [evening]
-}
-
-fn show(tab: BrowserTab, evening: Evening) {
-  tab.store(:local, "guestbook-2", json.encode(Guestbook(evening)))
+  stages
 }
 
 test "at every stage, the notebook has room, and the window scrolls to the ends of both columns" {
@@ -128,8 +123,8 @@ test "at every stage, the notebook has room, and the window scrolls to the ends 
   meal = each(Meal.all)
   var rng = random.new(Int(meal))
   tab = open_tab("/")
-  for evening in stages_of(meal, edit rng) {
-    show(tab, evening)
+  for book in stages_of(meal, edit rng) {
+    store_guestbook(tab, book)
     for (width, height) in [(1366, 650), (1060 + rng.below(900), 400 + rng.below(700))] {
       window = resize(tab, width, height)
       scroll_window(tab, -5000.0)
@@ -159,8 +154,9 @@ test "at every stage, from 320 pixels up, the host's card holds its parts and no
   tab = open_blank_tab()
   if has_touch_screen { tab.add_touch_screen() }
   tab.visit("/")
-  for evening in stages_of(meal, edit rng) {
-    show(tab, evening)
+  for book in stages_of(meal, edit rng) {
+    store_guestbook(tab, book)
+    evening = book.current() else panic("the player has sat down")
     if evening.may_speak() { tab.click("Borrow remark 3") }
     for width in [320, 321 + rng.below(80), 400 + rng.below(800)] {
       tab.resize(width, 640)

@@ -2,11 +2,7 @@ import test_tabs { css }
 import ./meal { Meal }
 import ./playing { face_the_host, say, sit_down }
 import ./round { Round }
-
-fn invented(meal: Meal, seed: Int) -> Language {
-  var rng = random.new(seed)
-  Language.invent(meal.recipe(), edit rng)
-}
+import ./samples { invented }
 
 test "every accent has enough syllables, with none twice" {
   for accent in accents {

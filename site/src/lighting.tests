@@ -1,9 +1,8 @@
 // A tile is lit by what it means, so a light that strayed into another round would translate it.
-import json
 import test_tabs { BrowserTab, css, open_tab }
-import ./evening { Evening, Invitation }
-import ./guestbook { Guestbook }
-import ./playing { answer, compose, go_to, say, sit_down }
+import ./evening { Invitation }
+import ./playing { answer, compose, go_to, say, sit_down, store_guestbook }
+import ./samples { guestbook_after, tiles, turns_of }
 
 with test_tabs
 
@@ -54,19 +53,9 @@ test "a tile that leaves the rail from under the pointer doesn't stay lit" {
   expect lit(tab) == []
 }
 
-// The page hears this as it would another tab's move to that table.
 fn move_to_supper(tab: BrowserTab, seed: Int, is_finished: Bool) {
-  var evening = Evening(Invitation { meal: :supper, seed })
-  if is_finished {
-    for _ in 0..3 {
-      evening.move_on()
-      expect evening.speak([:vessel(:cup)])
-    }
-
-    evening.move_on()
-  }
-
-  tab.store(:local, "guestbook-2", json.encode(Guestbook(evening)))
+  turns = turns_of(answers: List.filled(if is_finished { 3 } else { 0 }, tiles("cup")))
+  store_guestbook(tab, guestbook_after([Invitation { meal: :supper, seed }], turns))
 }
 
 type Upheaval = fresh_table | finished_table | lobby | backspace | clear | borrow | say | fill_rail

@@ -1,9 +1,10 @@
-import json
 import test_tabs { BrowserTab, css, open_tab, wait }
-import ./evening { Evening, Invitation }
-import ./guestbook { Guestbook }
-import ./playing { caption, compose, drawn_in, first_table, on_rail, say, sit_down, x_of }
+import ./evening { Invitation }
+import ./playing {
+  caption, compose, drawn_in, first_table, on_rail, say, sit_down, store_guestbook, x_of,
+}
 import ./round { Round }
+import ./samples { guestbook_after, turns_of }
 
 with test_tabs
 
@@ -54,15 +55,11 @@ test "a replay shows the table as it was, costs nothing, and then puts it back" 
 
 // A feast's second request, after twelve experiments of nine tiles each.
 fn late_in_a_feast(width: Int) -> BrowserTab {
-  var evening = Evening(Invitation { meal: :feast, seed: 1 })
   sentence = copy Round(:feast, 1).requests[0].solution
-  for _ in 0..12 { expect evening.speak(sentence) }
-  evening.move_on()
-  expect evening.speak(sentence)
-  evening.move_on()
+  turns = turns_of(experiments: List.filled(12, sentence), answers: [sentence])
   tab = open_tab("/")
   tab.resize(width, 800)
-  tab.store(:local, "guestbook-2", json.encode(Guestbook(evening)))
+  store_guestbook(tab, guestbook_after([Invitation { meal: :feast, seed: 1 }], turns))
   tab.reload()
   expect tab.is_visible("Request 2 of 3")
   tab

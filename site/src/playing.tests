@@ -4,7 +4,12 @@
 //   tam bring   pim cup    jom red      nok Fox    zeb Owl    gul what goes
 //   sib swap    ruk bowl   wum blue     teg Bear   bok Hare   yub where it goes
 //   mub pour    kel jug    fip yellow
+import json
 import test_tabs { BrowserTab, css, open_tab, role }
+import ./evening { Invitation }
+import ./guestbook { Guestbook }
+import ./language { all_tiles }
+import ./samples { guestbook_after, turns_of }
 
 pub fn sit_down(invitation: Str = "supper-1") -> BrowserTab {
   tab = open_tab("/?invitation={invitation}")
@@ -18,6 +23,11 @@ pub fn sit_down(invitation: Str = "supper-1") -> BrowserTab {
 pub fn go_to(tab: BrowserTab, invitation: Str) {
   tab.visit("/?invitation={invitation}")
   tab.click(css(".invitation button"))
+}
+
+// This is far quicker than playing by clicks. The page hears it as it would another tab's save.
+pub fn store_guestbook(tab: BrowserTab, book: Guestbook) {
+  tab.store(:local, "guestbook-2", json.encode(book))
 }
 
 // What each row of "Your tables" says, apart from its "Remove".
@@ -112,3 +122,16 @@ pub const feast_answers: List<Text> = [
   "bri yev pel yev mov zul osk",
   "stav yev tesh ket dro kra lod kra nur",
 ]
+
+// Each has every note, and every sentence is as long as the rail allows.
+pub fn with_finished_banquets(count: Int) -> BrowserTab {
+  turns = turns_of(
+    guesses: all_tiles[..17].map(tile => (tile, tile.gist())),
+    experiments: List.filled_by(10, _ => all_tiles[..9]),
+    answers: List.filled_by(3, _ => all_tiles[8..17]),
+  )
+  banquets = List.filled_by(count, seed => Invitation { meal: :banquet, seed })
+  tab = open_tab("/")
+  store_guestbook(tab, guestbook_after(banquets, turns))
+  tab
+}

@@ -1,11 +1,5 @@
-import random
 import ./meal { Meal }
-import ./samples { owned, the }
-
-fn invented(meal: Meal, seed: Int) -> Language {
-  var rng = random.new(seed)
-  Language.invent(meal.recipe(), edit rng)
-}
+import ./samples { invented, owned, the }
 
 test "the primer agrees with a sentence of its language" (meal: Meal, seed: Int) {
   language = invented(meal, seed)

@@ -1,8 +1,8 @@
-import json
 import test_tabs { BrowserTab, css, open_tab }
-import ./evening { Evening, Invitation }
+import ./evening { Invitation }
 import ./meal { Meal }
-import ./playing { answer, caption, face_the_host, note, say, sit_down }
+import ./playing { answer, caption, face_the_host, note, say, sit_down, store_guestbook }
+import ./samples { guestbook_after, turns_of }
 
 with test_tabs
 
@@ -123,26 +123,16 @@ test "a long wrong guess isn't hidden behind the dictionary's next picture" {
   expect not tab.bounding_boxes(css(".words .pictogram")).any(box => box.overlaps(correction))
 }
 
-// A finished evening, in which the player took every tile to mean the same thing.
-fn finished_with(guess: Tile, meal: Meal) -> Evening {
-  var evening = Evening(Invitation { meal, seed: 1 })
-  for tile in all_tiles { evening.note(tile, guess) }
-  for _ in 0..request_count {
-    evening.move_on()
-    expect evening.speak([guess])
-  }
-
-  evening.move_on()
-  evening
-}
-
 test "nothing in the dictionary overlaps, whatever was guessed and however wide the window" {
   set_time_limit(2m)
   tab = open_tab("/")
   tab.resize(each(320, 390, 660, 1100, 1440), 800)
   (meal, cards) = each((Meal.banquet, 17), (Meal.feast, 20))
   for guess in all_tiles[..cards] {
-    tab.store(:local, "evening", json.encode(finished_with(guess, meal)))
+    // The player took every tile to mean the same thing.
+    turns =
+      turns_of(guesses: all_tiles.map(tile => (tile, guess)), answers: List.filled(3, [guess]))
+    store_guestbook(tab, guestbook_after([Invitation { meal, seed: 1 }], turns))
     boxes = tab.bounding_boxes(css(".words li > *, .primer"))
     expect boxes.size == 3 * cards + 1
     for i, box in boxes { expect not boxes[..i].any(earlier => earlier.overlaps(box)) }

@@ -86,6 +86,14 @@ test "a tab that still has the first release can't spoil the guestbook" {
   expect tab.is_visible("5 experiments left")
 }
 
+test "a tab that still has the first release is followed until this one saves" {
+  tab = open_tab("/")
+  tab.store(:local, "evening", `{"invitation":{"meal":"dinner","seed":2}}`)
+  expect tab.is_visible("8 experiments left")
+  tab.store(:local, "evening", `{"invitation":{"meal":"supper","seed":1}}`)
+  expect tab.is_visible("6 experiments left")
+}
+
 test "the second release's evenings open as they were, and its save is left for it to read" {
   tab = open_tab("/")
   tab.store(:local, "guestbook", saved_before_feasts)

@@ -1,8 +1,12 @@
 // Values that several files of tests share.
+import random
 import ./commands { Description }
 import ./dishes { Color, Dish, Guest, Table, Vessel }
+import ./evening { Invitation, Turn }
 import ./grammar { Grammar, Tile }
-import ./language { all_tiles }
+import ./guestbook { Guestbook }
+import ./language { Language, all_tiles }
+import ./meal { Meal }
 import ./narration { gloss }
 
 // The Fox has no room for more, the Hare has nothing, and there's only one jug.
@@ -58,6 +62,11 @@ pub fn feast_grammar() -> Grammar {
   }
 }
 
+pub fn invented(meal: Meal, seed: Int) -> Language {
+  var rng = random.new(seed)
+  Language.invent(meal.recipe(), edit rng)
+}
+
 // Reads tiles by their meanings, where a 2 marks an ending of the second family.
 pub fn tiles(meanings: Str) -> List<Tile> {
   meanings.words().list().map(word => {
@@ -65,4 +74,28 @@ pub fn tiles(meanings: Str) -> List<Tile> {
       tile => word == "{gloss(tile)}{if tile == tile.gist() { "" } else { "2" }}"
     ) else panic("no tile means that")
   })
+}
+
+// An evening's turns, in the order that they're taken. The player moves on to the first request,
+// if there's an answer to it, and again after each answer, so three answers finish the meal.
+pub fn turns_of(
+  guesses: [(Tile, Tile)] = [],
+  experiments: [List<Tile>] = [],
+  answers: [List<Tile>] = [],
+) -> List<Turn> {
+  var turns = guesses.map(((tile, meaning)) => Turn.note(tile, meaning))
+  turns += experiments.map(sentence => Turn.speak(sentence))
+  if not answers.is_empty() { turns.push(:move_on) }
+  turns + answers.flat_map(sentence => [Turn.speak(sentence), Turn.move_on])
+}
+
+// A newcomer's guestbook, once they've sat at each of these tables and taken these turns there.
+pub fn guestbook_after(invitations: [Invitation], turns: [Turn]) -> Guestbook {
+  var book = Guestbook(none)
+  for invitation in invitations {
+    book.sit_down(invitation)
+    for turn in turns { expect book.play(invitation, turn) }
+  }
+
+  book
 }

@@ -1,8 +1,8 @@
-import json
 import test_tabs { BrowserTab, becomes_true, css, open_tab }
-import ./guestbook { Guestbook }
-import ./language { all_tiles }
-import ./playing { choose, compose, face_the_host, go_to, listed, note, on_rail, say, sit_down }
+import ./playing {
+  choose, compose, face_the_host, go_to, listed, note, on_rail, say, sit_down,
+  with_finished_banquets,
+}
 
 with test_tabs
 
@@ -113,26 +113,6 @@ test "when nothing can be saved, tables are still kept while the page is open" {
   for label in ["New language", "Sit down to dinner", "New language"] { tab.click(label) }
   choose(tab, "Tammubian")
   expect tab.is_visible("5 experiments left")
-}
-
-// Each has every note, and every sentence is as long as the rail allows.
-fn with_finished_banquets(count: Int) -> BrowserTab {
-  var book = Guestbook(none)
-  for seed in 0..count {
-    banquet = Invitation { meal: :banquet, seed }
-    book.sit_down(banquet)
-    for tile in all_tiles[..17] { expect book.play(banquet, :note(tile, tile.gist())) }
-    for _ in 0..10 { expect book.play(banquet, :speak(all_tiles[..9])) }
-    for _ in 0..3 {
-      expect book.play(banquet, :move_on) and book.play(banquet, :speak(all_tiles[8..17]))
-    }
-
-    expect book.play(banquet, :move_on)
-  }
-
-  tab = open_tab("/")
-  tab.store(:local, "guestbook-2", json.encode(book))
-  tab
 }
 
 test "the list fits the window, and no row's words run together" {
