@@ -5,27 +5,13 @@ import ./evening { Invitation }
 import ./grammar { Tile }
 import ./guestbook { Guestbook }
 import ./meal { Meal }
+import ./measuring { expect_no_overlaps, is_inside, resize }
 import ./playing { answer, face_the_host, go_to, sit_down, store_guestbook }
 import ./requests { request_count }
 import ./round { Round, seed_limit }
 import ./samples { guestbook_after, turns_of }
 
 with test_tabs
-
-// Resizes the window, and returns its box.
-fn resize(tab: BrowserTab, width: Int, height: Int) -> BoundingBox {
-  tab.resize(width, height)
-  BoundingBox { x: 0.0, y: 0.0, width: F64(width), height: F64(height) }
-}
-
-fn is_inside(inner: BoundingBox, outer: BoundingBox) -> Bool {
-  // Layout is in fractions of a pixel, but scrolling is in whole ones.
-  slack = 0.5
-  inner.x >= outer.x - slack
-    and inner.y >= outer.y - slack
-    and inner.x + inner.width <= outer.x + outer.width + slack
-    and inner.y + inner.height <= outer.y + outer.height + slack
-}
 
 // Turns the wheel over the picture, where it moves the whole window.
 fn scroll_window(tab: BrowserTab, distance: F64) { tab.scroll_by(css("#stage"), 0.0, distance) }
@@ -75,10 +61,8 @@ test "the help opens at its heading every time, and hands the keyboard back" {
 fn expect_card_to_fit(tab: BrowserTab, candles: Int) {
   card = tab.bounding_box(css(".host"))
   parts = tab.bounding_boxes(css(".host :is(h2, p, button, .candle, span.aside, .sketch)"))
-  for i, part in parts {
-    expect is_inside(part, card) and not parts[..i].any(earlier => earlier.overlaps(part))
-  }
-
+  expect parts.all(part => is_inside(part, card))
+  expect_no_overlaps(parts)
   expect not tab.overflows_horizontally(css(".host, .host :is(h2, p, button)"))
   expect tab.count(css(".host .candle")) == candles
   if candles > 0 {

@@ -1,5 +1,6 @@
-import test_tabs { BrowserTab, css, open_tab, wait }
+import test_tabs { BoundingBox, BrowserTab, css, open_tab, wait }
 import ./evening { Invitation }
+import ./measuring { is_inside, resize }
 import ./playing {
   caption, compose, drawn_in, first_table, on_rail, say, sit_down, store_guestbook, x_of,
 }
@@ -53,30 +54,23 @@ test "a replay shows the table as it was, costs nothing, and then puts it back" 
   expect tab.is_visible("6 experiments left")
 }
 
-// A feast's second request, after twelve experiments of nine tiles each.
-fn late_in_a_feast(width: Int) -> BrowserTab {
+// A feast's second request, after twelve experiments of nine tiles each, and its window.
+fn late_in_a_feast(width: Int) -> (BrowserTab, BoundingBox) {
   sentence = copy Round(:feast, 1).requests[0].solution
   turns = turns_of(experiments: List.filled(12, sentence), answers: [sentence])
   tab = open_tab("/")
-  tab.resize(width, 800)
+  window = resize(tab, width, 800)
   store_guestbook(tab, guestbook_after([Invitation { meal: :feast, seed: 1 }], turns))
   tab.reload()
   expect tab.is_visible("Request 2 of 3")
-  tab
-}
-
-fn is_in_window(tab: BrowserTab, target: Str) -> Bool {
-  box = tab.bounding_box(target)
-  box.y >= 0.0 and box.y + box.height <= 800.0
+  (tab, window)
 }
 
 // Whether all of an entry shows, clear of the bookmarks and of the notebook's edges.
-fn can_be_read(tab: BrowserTab, entry: Str) -> Bool {
-  (box, pages) = (tab.bounding_box(css(entry)), tab.bounding_box(css("#notebook")))
-  is_in_window(tab, css(entry))
+fn can_be_read(tab: BrowserTab, entry: Str, window: BoundingBox) -> Bool {
+  box = tab.bounding_box(css(entry))
+  [window, tab.bounding_box(css("#notebook"))].all(frame => is_inside(box, frame, slack: 0.0))
     and not box.overlaps(tab.bounding_box(css(".bookmarks")))
-    and box.y >= pages.y
-    and box.y + box.height <= pages.y + pages.height
 }
 
 const first_remark = ".remarks .entry:first-child"
@@ -84,13 +78,15 @@ const latest_sentence = ".answers .entry:last-child"
 
 test "on a phone, one tap shows the notebook, and another the rail as it was" {
   set_time_limit(2m)
-  tab = late_in_a_feast(each(320, 390, 820))
+  (tab, window) = late_in_a_feast(each(320, 390, 820))
   compose(tab, "bri dro fra")
   tab.scroll_by(css("#rail"), 0.0, each(0.0, 150.0))
   rail = tab.bounding_box(css("#rail"))
-  expect is_in_window(tab, "See the notebook") and not can_be_read(tab, first_remark)
+  expect is_inside(tab.bounding_box("See the notebook"), window, slack: 0.0)
+  expect not can_be_read(tab, first_remark, window)
   tab.tap("See the notebook")
-  expect can_be_read(tab, first_remark) and not is_in_window(tab, css("#rail"))
+  expect can_be_read(tab, first_remark, window)
+  expect not is_inside(tab.bounding_box(css("#rail")), window, slack: 0.0)
   expect not tab.overflows_horizontally(css(".bookmarks"))
   expect not tab.overflows_horizontally(css("html"))
   for (label, entry) in [
@@ -99,7 +95,8 @@ test "on a phone, one tap shows the notebook, and another the rail as it was" {
     ("Latest", latest_sentence),
   ] {
     tab.tap(label)
-    expect can_be_read(tab, entry) and is_in_window(tab, "Back to the rail")
+    expect can_be_read(tab, entry, window)
+    expect is_inside(tab.bounding_box("Back to the rail"), window, slack: 0.0)
   }
 
   tab.tap("Back to the rail")
@@ -108,25 +105,26 @@ test "on a phone, one tap shows the notebook, and another the rail as it was" {
 }
 
 test "on a desktop, one click shows the remarks, and another the latest sentence" {
-  tab = late_in_a_feast(1280)
+  (tab, window) = late_in_a_feast(1280)
   expect not tab.is_visible("See the notebook") and not tab.is_visible("Back to the rail")
-  expect not can_be_read(tab, first_remark) and is_in_window(tab, "Remarks")
+  expect not can_be_read(tab, first_remark, window)
+  expect is_inside(tab.bounding_box("Remarks"), window, slack: 0.0)
   tab.click("Remarks")
-  expect can_be_read(tab, first_remark) and not can_be_read(tab, latest_sentence)
+  expect can_be_read(tab, first_remark, window) and not can_be_read(tab, latest_sentence, window)
   tab.click("Latest")
-  expect can_be_read(tab, latest_sentence)
+  expect can_be_read(tab, latest_sentence, window)
 
   // The notebook still turns to each new sentence by itself.
   tab.click("Remarks")
   say(tab, "bri")
-  expect tab.count(css(".answers .entry")) == 2 and can_be_read(tab, latest_sentence)
+  expect tab.count(css(".answers .entry")) == 2 and can_be_read(tab, latest_sentence, window)
 }
 
 test "on a desktop, a guess picker covers none of the notebook, wherever it's opened from" {
   set_time_limit(2m)
-  tab = late_in_a_feast(1280)
+  (tab, _) = late_in_a_feast(1280)
   (width, height) = each((1280, 800), (1060, 600), (1920, 1080))
-  tab.resize(width, height)
+  window = resize(tab, width, height)
   openers = [8, 10, 16, 20].map(place => ".rack li:nth-child({place}) .guess")
     + [first_remark, ".experiments .entry:nth-child(10)", latest_sentence].flat_map(entry => [
       "{entry} .word:first-child .picker",
@@ -136,7 +134,7 @@ test "on a desktop, a guess picker covers none of the notebook, wherever it's op
     tab.click(css(opener))
     picker = tab.bounding_box(css(".guesses"))
     expect not picker.overlaps(tab.bounding_box(css("#binder")))
-    expect picker.x >= 0.0 and picker.y >= 0.0 and picker.y + picker.height <= F64(height)
+    expect is_inside(picker, window, slack: 0.0)
     tab.press("escape")
   }
 }

@@ -1,5 +1,6 @@
 // Taking a table off "Your tables".
 import test_tabs { BrowserTab, css, open_tab }
+import ./measuring { expect_no_overlaps }
 import ./playing {
   answer, choose, compose, go_to, listed, on_rail, saved_before_feasts, say, sit_down,
 }
@@ -193,7 +194,7 @@ test "on a phone, no row's words run into each other or into its button" {
   tab.resize(390, 800)
   boxes = tab.bounding_boxes(css(".tables :is(b, i, .standing, svg, .remove)"))
   expect boxes.size == 3 * 4 + 2
-  for i, box in boxes { expect not boxes[..i].any(earlier => earlier.overlaps(box)) }
+  expect_no_overlaps(boxes)
   for part in ["html", ".tables ul"] { expect not tab.overflows_horizontally(css(part)) }
 }
 

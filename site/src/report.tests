@@ -1,6 +1,7 @@
 import test_tabs { BrowserTab, css, open_tab }
 import ./evening { Invitation }
 import ./meal { Meal }
+import ./measuring { expect_no_overlaps }
 import ./playing { answer, caption, face_the_host, note, say, sit_down, store_guestbook }
 import ./samples { guestbook_after, turns_of }
 
@@ -135,7 +136,7 @@ test "nothing in the dictionary overlaps, whatever was guessed and however wide 
     store_guestbook(tab, guestbook_after([Invitation { meal, seed: 1 }], turns))
     boxes = tab.bounding_boxes(css(".words li > *, .primer"))
     expect boxes.size == 3 * cards + 1
-    for i, box in boxes { expect not boxes[..i].any(earlier => earlier.overlaps(box)) }
+    expect_no_overlaps(boxes)
     expect not tab.overflows_horizontally(css(".words .noted"))
   }
 }

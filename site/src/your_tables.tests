@@ -1,4 +1,5 @@
 import test_tabs { BrowserTab, becomes_true, css, open_tab }
+import ./measuring { expect_no_overlaps }
 import ./playing {
   choose, compose, face_the_host, go_to, listed, note, on_rail, say, sit_down,
   with_finished_banquets,
@@ -123,7 +124,7 @@ test "the list fits the window, and no row's words run together" {
   parts = ".meals, .tables :is(h2, b, i, .standing, svg, .remove), .tables > button"
   boxes = tab.bounding_boxes(css(parts))
   expect boxes.size == 5 * 4 + 4 + 3
-  for i, box in boxes { expect not boxes[..i].any(earlier => earlier.overlaps(box)) }
+  expect_no_overlaps(boxes)
   expect not tab.overflows_horizontally(css("html"))
   expect not tab.overflows_horizontally(css(".tables ul"))
 }
