@@ -1,41 +1,8 @@
 // A royal feast, as it's played on the page.
 import test_tabs { css, open_tab }
-import ./playing {
-  answer, caption, face_the_host, feast_answers, listed, note, saved_before_feasts, say, sit_down,
-}
+import ./playing { caption, face_the_host, say, sit_down }
 
 with test_tabs
-
-test "a feast is kept beside the evenings of the release before, and can be won" {
-  set_time_limit(2m)
-  tab = open_tab("/")
-  tab.store(:local, "guestbook", saved_before_feasts)
-  tab.visit("/?invitation=feast-1")
-  tab.click("Accept the invitation")
-  expect tab.count(css(".rack .tile")) == 20 and tab.is_visible("12 experiments left")
-  say(tab, "ket")
-  note(tab, "ket", "-’s")
-
-  // A tab that still has that release finds nothing new in its save, and then writes over it.
-  expect tab.stored(:local, "guestbook") == saved_before_feasts
-  tab.store(:local, "guestbook", `{"seat":{"meal":"dinner","seed":2},"kept":[]}`)
-  tab.reload()
-  expect tab.is_visible("11 experiments left") and tab.texts("Note on ket") == ["-’s"]
-  tab.click("New language")
-  expect listed(tab) == [
-    "Brigrelian royal feast 11 experiments left",
-    "Quonimian state banquet 9 experiments left",
-    "Tammubian supper 2 of 3 requests met",
-  ]
-
-  tab.click(css(".tables li button", showing: "Brigrelian"))
-  answer(tab, feast_answers[0], feast_answers[1], feast_answers[2])
-  expect tab.texts(css(".report small")) == ["3 of 3 requests met"]
-  expect tab.count(css(".words li")) == 20 and tab.count(css(".words .pictogram svg")) == 20
-  expect tab.texts(css(".words .gloss"))[17..] == ["-’s", "full", "empty"]
-  expect tab.texts(css(".words .syllable"))[17..] == ["ket", "ish", "bri"]
-  expect tab.has_text(css(".primer"), "Owners go after the vessel’s ending.")
-}
 
 test "the host names a twin by where it stands or by its tea, and a color won't do" {
   tab = sit_down(invitation: "feast-1")

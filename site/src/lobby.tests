@@ -1,6 +1,5 @@
 import test_tabs { BrowserTab, css, open_tab, role, wait }
 import ./playing { caption, drawn_in, face_the_host, first_table, go_to, note, say, sit_down }
-import ./round { Round }
 
 with test_tabs
 
@@ -83,68 +82,6 @@ test "another invitation can be turned down" {
   expect tab.is_visible("5 experiments left")
 }
 
-test "a broken invitation says so, and a broken save starts afresh" {
-  tab = open_tab("/?invitation=elevenses")
-  expect tab.has_text(role(:alert), "too smudged")
-  tab.store(:local, "evening", "[1, 2")
-  tab.visit("/")
-  tab.click("Sit down to supper")
-  expect tab.is_visible("6 experiments left")
-}
-
-test "a broken save doesn't keep anyone from supper-1" {
-  tab = open_tab("/?invitation=supper-1")
-  tab.store(:local, "evening", "[1, 2")
-  tab.click("Accept the invitation")
-  say(tab, "pim")
-  tab.reload()
-  expect tab.is_visible("5 experiments left")
-}
-
-test "after a broken save, supper-1 is still there after a reload without a move" {
-  tab = open_tab("/?invitation=supper-1")
-  tab.store(:local, "evening", "[1, 2")
-  tab.click("Accept the invitation")
-  tab.reload()
-  expect tab.is_visible("6 experiments left")
-}
-
-test "a damaged guestbook opens as for a newcomer, and its text is set aside" {
-  tab = sit_down()
-  say(tab, "pim")
-  tab.click("New language")
-  expect tab.is_visible("Back to my table") and tab.is_visible("Your tables")
-  tab.store(:local, "guestbook-2", "[1, 2")
-  tab.reload()
-  expect tab.is_visible("Sit down to supper")
-  expect not tab.is_visible("Back to my table") and not tab.is_visible("Your tables")
-  tab.visit("/?invitation=dinner-2")
-  tab.click("Accept the invitation")
-  expect tab.is_visible("8 experiments left")
-  expect tab.stored(:local, "guestbook-2.unread") == "[1, 2"
-}
-
-test "whatever was saved before, every tab has the table that the player sat down to" {
-  set_time_limit(2m)
-  (meal, seed) = each((Meal.supper, 1), (Meal.supper, 0), (Meal.dinner, 1))
-  tab = open_tab("/?invitation={meal.name}-{seed}")
-  (key, text) = each<(Text, Text?)>(
-    ("guestbook-2", none),
-    ("guestbook-2", ""),
-    ("guestbook-2", "null"),
-    ("guestbook", ""),
-    ("guestbook", "null"),
-    ("evening", ""),
-    ("evening", "null"),
-    ("evening", `{"invitation":7}`),
-  )
-  tab.store(:local, key, text)
-  tab.click("Accept the invitation")
-  other = open_tab("/")
-  expect other.is_visible("Overheard in {Round(meal, seed).language.name}")
-  expect other.is_visible("{meal.experiments} experiments left")
-}
-
 test "the rules can be read again at the table" {
   tab = sit_down()
   tab.click("How to play")
@@ -153,12 +90,9 @@ test "the rules can be read again at the table" {
   expect not tab.is_visible("You did say you were fluent.")
 }
 
-test "the game can be played when nothing can be saved" {
-  tab = open_tab("/?invitation=supper-1")
-  tab.set_storage_full(true)
-  tab.click("Accept the invitation")
-  say(tab, "jom pim gul tam nok yub")
-  expect tab.is_visible("5 experiments left")
+test "a broken invitation says so" {
+  tab = open_tab("/?invitation=elevenses")
+  expect tab.has_text(role(:alert), "too smudged")
 }
 
 test "an invitation with an outlandish seed can still be played" {

@@ -31,9 +31,33 @@ pub fn store_guestbook(tab: BrowserTab, book: Guestbook) {
 }
 
 // What each row of "Your tables" says, apart from its "Remove".
-pub fn listed(tab: BrowserTab) -> List<Text> { tab.texts(css(".tables li > .plain")) }
+pub fn table_rows(tab: BrowserTab) -> List<Text> { tab.texts(css(".tables li > .plain")) }
 
 pub fn choose(tab: BrowserTab, name: Str) { tab.click(css(".tables li button", showing: name)) }
+
+// Says one tile at each table, and opens the lobby.
+pub fn after_a_tile_at(invitations: [Str]) -> BrowserTab {
+  tab = open_tab("/")
+  for invitation in invitations {
+    go_to(tab, invitation)
+    say(tab, tab.texts(css(".rack .tile"))[0])
+  }
+
+  tab.click("New language")
+  tab
+}
+
+pub fn say_yes(tab: BrowserTab) { tab.click(css("dialog button", text: "Remove")) }
+
+pub fn remove_table(tab: BrowserTab, title: Str) {
+  tab.click("Remove the {title}")
+  say_yes(tab)
+}
+
+pub fn reopen_lobby(tab: BrowserTab) {
+  tab.reload()
+  tab.click("New language")
+}
 
 pub fn compose(tab: BrowserTab, sentence: Str) {
   for syllable in sentence.words() { tab.click(css(".rack .tile", text: syllable)) }
@@ -61,6 +85,13 @@ pub fn seen_on_rail(tab: BrowserTab) -> Text {
   var places = List.filled_by(boxes.size, i => i)
   places.sort_with((a, b) => boxes[a].x < boxes[b].x)
   places.map(place => syllables[place]).join(" ")
+}
+
+// The sentences in one part of the notebook.
+pub fn written(tab: BrowserTab, part: Str) -> List<Text> {
+  List.filled_by(tab.count(css("{part} .entry")), i => {
+    tab.texts(css("{part} .entry:nth-child({i + 1}) .syllable")).join(" ")
+  })
 }
 
 pub fn caption(tab: BrowserTab) -> Text { tab.texts(css("figcaption p")).join("") }
@@ -106,10 +137,6 @@ pub fn answer(tab: BrowserTab, first: Str, second: Str, third: Str) {
   say(tab, third)
   tab.click("Finish the meal")
 }
-
-// The second release wrote this, after a finished supper-1, and an experiment and a note in
-// banquet-1.
-pub const saved_before_feasts = `{"seat":{"meal":"banquet","seed":1},"kept":[[{"meal":"supper","seed":1},{"invitation":{"meal":"supper","seed":1},"stage":"over","experiments":[[{"color":"red"},{"vessel":"jug"},{"ending":["what","first"]},{"verb":"bring"},{"guest":"fox"},{"ending":["goal","first"]}]],"answers":[[{"color":"blue"},{"vessel":"bowl"},{"ending":["what","first"]},{"verb":"bring"},{"guest":"fox"},{"ending":["goal","first"]}],[{"vessel":"cup"}],[{"color":"yellow"},{"vessel":"bowl"},{"ending":["what","first"]},{"verb":"pour"},{"color":"red"},{"vessel":"cup"},{"ending":["goal","first"]}]],"notes":[]}],[{"meal":"banquet","seed":1},{"invitation":{"meal":"banquet","seed":1},"stage":"experimenting","experiments":[[{"vessel":"cup"},{"ending":["what","second"]},{"color":"yellow"},{"ending":["what","second"]},{"verb":"bring"},{"guest":"hare"},{"ending":["goal","second"]}]],"answers":[],"notes":[[{"ending":["what","second"]},{"ending":["what","first"]}]]}]]}`
 
 // Feast-1 puts the verb last, colors before the vessel and owners after. The jug and the Bear take
 // the second pair of endings, and these are its words:

@@ -115,6 +115,15 @@ test "a banquet's dictionary has both families, and a note on either ending can 
   ]
 }
 
+test "a feast's dictionary has the three more tiles, and says where owners go" {
+  tab = sit_down(invitation: "feast-1")
+  answer(tab, "ket", "ket", "ket")
+  expect tab.count(css(".words li")) == 20 and tab.count(css(".words .pictogram svg")) == 20
+  expect tab.texts(css(".words .gloss"))[17..] == ["-’s", "full", "empty"]
+  expect tab.texts(css(".words .syllable"))[17..] == ["ket", "ish", "bri"]
+  expect tab.has_text(css(".primer"), "Owners go after the vessel’s ending.")
+}
+
 test "a long wrong guess isn't hidden behind the dictionary's next picture" {
   tab = sit_down()
   tab.resize(360, 740)

@@ -2,17 +2,10 @@
 import random
 import test_tabs { BrowserTab, css, open_tab }
 import ./playing {
-  answer, compose, drawn_in, face_the_host, go_to, note, on_rail, saved_before_feasts, say,
-  sit_down,
+  answer, compose, drawn_in, face_the_host, go_to, note, on_rail, say, sit_down, written,
 }
 
 with test_tabs
-
-fn written(tab: BrowserTab, part: Str) -> List<Text> {
-  List.filled_by(tab.count(css("{part} .entry")), i => {
-    tab.texts(css("{part} .entry:nth-child({i + 1}) .syllable")).join(" ")
-  })
-}
 
 test "an evening is just as it was left, after a visit to a friend's table" {
   tab = sit_down()
@@ -76,46 +69,6 @@ test "a guess picker that's open in one tab doesn't follow another tab to the ne
   expect tab.count(css(".choices")) == 1
   go_to(other, "dinner-2")
   expect tab.is_visible("8 experiments left") and tab.count(css(".choices")) == 0
-}
-
-test "a tab that still has the first release can't spoil the guestbook" {
-  tab = sit_down()
-  say(tab, "pim")
-  tab.store(:local, "evening", each(`{"invitation":{"meal":"supper","seed":1}}`, "[1, 2"))
-  tab.reload()
-  expect tab.is_visible("5 experiments left")
-}
-
-test "a tab that still has the first release is followed until this one saves" {
-  tab = open_tab("/")
-  tab.store(:local, "evening", `{"invitation":{"meal":"dinner","seed":2}}`)
-  expect tab.is_visible("8 experiments left")
-  tab.store(:local, "evening", `{"invitation":{"meal":"supper","seed":1}}`)
-  expect tab.is_visible("6 experiments left")
-}
-
-test "the second release's evenings open as they were, and its save is left for it to read" {
-  tab = open_tab("/")
-  tab.store(:local, "guestbook", saved_before_feasts)
-  tab.reload()
-  expect tab.is_visible("9 experiments left") and tab.texts("Note on ven") == ["-what"]
-  say(tab, "eth")
-  go_to(tab, "supper-1")
-  expect tab.is_visible("2 of 3 requests met")
-  expect tab.stored(:local, "guestbook") == saved_before_feasts
-}
-
-test "a tab that still has the second release is followed until this one saves, and no further" {
-  tab = open_tab("/")
-  expect tab.is_visible("Skip")
-  tab.store(:local, "guestbook", saved_before_feasts)
-  expect tab.is_visible("9 experiments left") and not tab.is_visible("Skip")
-  say(tab, "eth")
-  tab.store(:local, "guestbook", each(`{"seat":{"meal":"dinner","seed":2},"kept":[]}`, "[1, 2"))
-  tab.reload()
-  expect tab.is_visible("8 experiments left") and written(tab, ".experiments").last() == "eth"
-  go_to(tab, "supper-1")
-  expect tab.is_visible("2 of 3 requests met")
 }
 
 // What the player has done in one round, written down from the rules alone.

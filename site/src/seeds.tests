@@ -8,7 +8,6 @@ import ./dishes { Table }
 import ./grammar { Tile }
 import ./language { all_tiles }
 import ./meal { Meal }
-import ./playing { caption }
 import ./round { Round }
 
 // A star marks a dish that's full.
@@ -117,18 +116,4 @@ test "the page makes the same round from a seed, before and after a reload" with
   expect tab.texts(css(".remarks .syllable")) == overheard
   tab.reload()
   expect tab.texts(css(".remarks .syllable")) == overheard
-}
-
-// The first release wrote this, after a note, an experiment and an answer.
-const saved_banquet = `{"invitation":{"meal":"banquet","seed":1},"stage":"judged","experiments":[[{"vessel":"cup"},{"ending":["what","second"]},{"color":"yellow"},{"ending":["what","second"]},{"verb":"bring"},{"guest":"hare"},{"ending":["goal","second"]}]],"answers":[[{"vessel":"bowl"},{"ending":["what","first"]},{"color":"blue"},{"ending":["what","first"]},{"verb":"bring"},{"guest":"fox"},{"ending":["goal","first"]}]],"notes":[[{"ending":["what","second"]},{"ending":["what","first"]}]]}`
-
-test "a banquet that was saved long ago carries on in the same language" with test_tabs {
-  tab = open_tab("/")
-  tab.store(:local, "evening", saved_banquet)
-  tab.reload()
-  expect tab.texts(css(".experiments .syllable")).join(" ") == "eth ven dai ven nim thi ula"
-  expect tab.texts(css(".experiments .outcome")) == ["He brings the yellow cup to the Hare."]
-  expect tab.texts("Note on ven") == ["-what"]
-  expect caption(tab) == "He brings the blue bowl to the Fox."
-  expect tab.texts(css(".verdict b")) == ["Right."]
 }

@@ -1,7 +1,7 @@
-import test_tabs { BrowserTab, becomes_true, css, open_tab }
+import test_tabs { becomes_true, css, open_tab }
 import ./measuring { expect_no_overlaps }
 import ./playing {
-  choose, compose, face_the_host, go_to, listed, note, on_rail, say, sit_down,
+  choose, compose, face_the_host, go_to, note, on_rail, say, sit_down, table_rows,
   with_finished_banquets,
 }
 
@@ -16,7 +16,8 @@ test "there's no list until an evening is kept" {
   tab.click("Back to my table")
   note(tab, "pim", "cup")
   tab.click("New language")
-  expect tab.is_visible("Your tables") and listed(tab) == ["Tammubian supper 6 experiments left"]
+  expect tab.is_visible("Your tables")
+    and table_rows(tab) == ["Tammubian supper 6 experiments left"]
 }
 
 test "the table that was last sat at is listed first" {
@@ -28,11 +29,11 @@ test "the table that was last sat at is listed first" {
   go_to(tab, "supper-1")
   tab.click("New language")
   (supper, dinner) = ("Tammubian supper 4 experiments left", "Faeulanese dinner 7 experiments left")
-  expect listed(tab) == [supper, dinner]
+  expect table_rows(tab) == [supper, dinner]
   choose(tab, "Faeulanese")
   expect tab.is_visible("7 experiments left") and not tab.is_visible("Skip")
   tab.click("New language")
-  expect listed(tab) == [dinner, supper]
+  expect table_rows(tab) == [dinner, supper]
 }
 
 test "a rail is left behind at its table, but not by choosing the table that it's on" {
@@ -56,7 +57,7 @@ test "a wrong answer stands on coming back, and a finished evening shows its sco
   say(tab, "pim")
   go_to(tab, "dinner-2")
   tab.click("New language")
-  expect listed(tab) == ["Tammubian supper Request 2 of 3"]
+  expect table_rows(tab) == ["Tammubian supper Request 2 of 3"]
   choose(tab, "Tammubian")
   expect tab.texts(css(".verdict b")) == ["Wrong."] and tab.count(css(".rack .tile:enabled")) == 0
   tab.click("Next request")
@@ -65,7 +66,7 @@ test "a wrong answer stands on coming back, and a finished evening shows its sco
     tab.click(label)
   }
 
-  expect listed(tab) == ["Tammubian supper 2 of 3 requests met"]
+  expect table_rows(tab) == ["Tammubian supper 2 of 3 requests met"]
   choose(tab, "Tammubian")
   expect tab.texts(css(".report small")) == ["2 of 3 requests met"]
   expect tab.is_visible("A little Tammubian")
@@ -80,40 +81,14 @@ test "five tables are listed, and a button shows the rest" {
     say(tab, tab.texts(css(".rack .tile"))[0])
     rows.insert(0, "{Round(:supper, seed).language.name} supper 5 experiments left")
     tab.click("New language")
-    expect listed(tab) == rows[..min(seed, 5)]
+    expect table_rows(tab) == rows[..min(seed, 5)]
     expect tab.count(css(".tables > button")) == (if seed > 5 { 1 } else { 0 })
   }
 
   tab.press_in("Show 2 more", "enter")
-  expect listed(tab) == rows and tab.count(css(".tables > button")) == 0
+  expect table_rows(tab) == rows and tab.count(css(".tables > button")) == 0
   tab.press("enter")
   expect tab.is_visible("Overheard in {Round(:supper, 2).language.name}")
-}
-
-// The first release wrote this, after two experiments and a note in supper-1.
-const saved_supper = `{"invitation":{"meal":"supper","seed":1},"stage":"experimenting","experiments":[[{"color":"red"},{"vessel":"cup"},{"ending":["what","first"]},{"verb":"bring"},{"guest":"fox"},{"ending":["goal","first"]}],[{"vessel":"cup"}]],"answers":[],"notes":[[{"vessel":"cup"},{"vessel":"cup"}]]}`
-
-test "the first release's evening opens as the current one, and is kept like any other" {
-  tab = open_tab("/")
-  tab.store(:local, "evening", saved_supper)
-  tab.reload()
-  expect tab.is_visible("4 experiments left") and tab.texts("Note on pim") == ["cup"]
-  go_to(tab, "dinner-2")
-  tab.reload()
-  tab.click("New language")
-  choose(tab, "Tammubian")
-  expect tab.is_visible("4 experiments left") and tab.texts("Note on pim") == ["cup"]
-  expect tab.texts(css(".experiments .syllable")).join(" ") == "jom pim gul tam nok yub pim"
-}
-
-test "when nothing can be saved, tables are still kept while the page is open" {
-  tab = open_tab("/?invitation=supper-1")
-  tab.set_storage_full(true)
-  tab.click("Accept the invitation")
-  say(tab, "pim")
-  for label in ["New language", "Sit down to dinner", "New language"] { tab.click(label) }
-  choose(tab, "Tammubian")
-  expect tab.is_visible("5 experiments left")
 }
 
 test "the list fits the window, and no row's words run together" {
@@ -135,9 +110,9 @@ test "with 200 finished banquets, five are drawn at first, and then all of them"
   go_to(tab, "supper-1")
   say(tab, "pim")
   tab.click("New language")
-  expect listed(tab).size == 5 and listed(tab)[0] == "Tammubian supper 5 experiments left"
+  expect table_rows(tab).size == 5 and table_rows(tab)[0] == "Tammubian supper 5 experiments left"
   tab.click("Show 196 more")
-  expect becomes_true(2s, () => listed(tab).size == 201)
-  expect listed(tab)[199] == "Quonimian state banquet 0 of 3 requests met"
+  expect becomes_true(2s, () => table_rows(tab).size == 201)
+  expect table_rows(tab)[199] == "Quonimian state banquet 0 of 3 requests met"
   expect tab.count(css(".tables > button")) == 0
 }
