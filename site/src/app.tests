@@ -141,17 +141,6 @@ test "two tabs share one allowance" {
   expect other.is_visible("0 experiments left") and on_rail(other) == ""
 }
 
-test "the page fits the window, and a full rail doesn't push the rack down" {
-  (width, height) = each((360, 740), (820, 1100), (1100, 700))
-  tab = sit_down()
-  tab.resize(width, height)
-  rail_height = tab.bounding_box(css("#rail")).height
-  compose(tab, "mub wum mub wum mub wum mub wum mub")
-  expect tab.bounding_box(css("#rail")).height == rail_height
-  expect not tab.overflows_horizontally(css("html"))
-  expect not tab.overflows_horizontally(css("#rail"))
-}
-
 test "with reduced motion, the table changes in one step" {
   tab = sit_down()
   tab.set_reduced_motion(true)

@@ -1,7 +1,9 @@
 // The rules prove that every request has a sentence. These tests see that the page can say it.
 import test_tabs { BrowserTab, css, open_tab }
 import ./meal { Meal }
-import ./playing { answer, caption, compose, face_the_host, note, on_rail, say, sit_down }
+import ./playing {
+  answer, caption, choose, compose, face_the_host, go_to, note, on_rail, say, sit_down,
+}
 import ./round { Round }
 
 with test_tabs
@@ -103,6 +105,19 @@ test "the rail is cleared once its turn has gone, whichever tab moved on" {
   }
 
   expect tab.count(css(".prompt")) == 1 and on_rail(tab) == ""
+}
+
+test "a rail is left behind at its table, but not by choosing the table that it's on" {
+  tab = sit_down()
+  say(tab, "pim")
+  go_to(tab, "dinner-2")
+  say(tab, "thi")
+  compose(tab, "sho rho")
+  for (name, rail) in [("Faeulanese", "sho rho"), ("Tammubian", ""), ("Faeulanese", "")] {
+    tab.click("New language")
+    choose(tab, name)
+    expect on_rail(tab) == rail
+  }
 }
 
 test "keys reach the rail only once whatever was open over the page has closed" {

@@ -1,5 +1,5 @@
 // A royal feast, as it's played on the page.
-import test_tabs { css, open_tab }
+import test_tabs { css }
 import ./playing { caption, face_the_host, say, sit_down }
 
 with test_tabs
@@ -41,14 +41,4 @@ test "only a feast's picker and help have the new meanings" {
   tab.click(css(".rack li:first-child .guess"))
   extras: List<Text> = if meal == "feast" { ["-’s", "full", "empty"] } else { [] }
   expect tab.texts(css(".choice:has(.pictogram svg)"))[14..] == ["-where"] + extras
-}
-
-test "the lobby's four meals fit the window" {
-  tab = open_tab("/")
-  tab.resize(each(320, 390, 660, 1100, 1280), 800)
-  expect tab.count(css(".meal")) == 4
-  expect not tab.overflows_horizontally(css("html"))
-  for card in 1..=4 {
-    expect not tab.overflows_horizontally(css(".meal:nth-child({card})"))
-  }
 }

@@ -4,9 +4,13 @@ import test_tabs { BoundingBox, BrowserTab, css, open_blank_tab, open_tab }
 import ./evening { Invitation }
 import ./grammar { Tile }
 import ./guestbook { Guestbook }
+import ./language { all_tiles }
 import ./meal { Meal }
 import ./measuring { expect_no_overlaps, is_inside, resize }
-import ./playing { answer, face_the_host, go_to, sit_down, store_guestbook }
+import ./playing {
+  after_a_tile_at, answer, compose, face_the_host, go_to, note, sit_down, store_guestbook,
+  with_finished_banquets,
+}
 import ./requests { request_count }
 import ./round { Round, seed_limit }
 import ./samples { guestbook_after, turns_of }
@@ -181,5 +185,75 @@ test "every dialog opens at its heading and scrolls to its buttons, in a window 
     tab.click("New language")
     read_dialog(tab, css(".tables .remove"), window)
     tab.click("Back to my table")
+  }
+}
+
+test "the page fits the window, and a full rail doesn't push the rack down" {
+  (width, height) = each((360, 740), (820, 1100), (1100, 700))
+  tab = sit_down()
+  tab.resize(width, height)
+  rail_height = tab.bounding_box(css("#rail")).height
+  compose(tab, "mub wum mub wum mub wum mub wum mub")
+  expect tab.bounding_box(css("#rail")).height == rail_height
+  expect not tab.overflows_horizontally(css("html"))
+  expect not tab.overflows_horizontally(css("#rail"))
+}
+
+test "the lobby's four meals fit the window" {
+  tab = open_tab("/")
+  tab.resize(each(320, 390, 660, 1100, 1280), 800)
+  expect tab.count(css(".meal")) == 4
+  expect not tab.overflows_horizontally(css("html"))
+  for card in 1..=4 {
+    expect not tab.overflows_horizontally(css(".meal:nth-child({card})"))
+  }
+}
+
+test "the list of tables fits the window, and no row's words run together" {
+  set_time_limit(2m)
+  tab = with_finished_banquets(6)
+  tab.resize(each(320, 660, 1100), 800)
+  tab.click("New language")
+  parts = ".meals, .tables :is(h2, b, i, .standing, svg, .remove), .tables > button"
+  boxes = tab.bounding_boxes(css(parts))
+  expect boxes.size == 5 * 4 + 4 + 3
+  expect_no_overlaps(boxes)
+  expect not tab.overflows_horizontally(css("html"))
+  expect not tab.overflows_horizontally(css(".tables ul"))
+}
+
+test "on a phone, no table's words run into each other or into its button" {
+  set_time_limit(2m)
+  tab = after_a_tile_at(["supper-1", "dinner-2", "feast-1"])
+  tab.resize(390, 800)
+  boxes = tab.bounding_boxes(css(".tables :is(b, i, .standing, svg, .remove)"))
+  expect boxes.size == 3 * 4 + 2
+  expect_no_overlaps(boxes)
+  for part in ["html", ".tables ul"] { expect not tab.overflows_horizontally(css(part)) }
+}
+
+test "a long wrong guess isn't hidden behind the dictionary's next picture" {
+  tab = sit_down()
+  tab.resize(360, 740)
+  note(tab, "pim", "yellow")
+  answer(tab, "nok", "pim", "pim")
+  correction = tab.bounding_box(css(".words .noted"))
+  expect not tab.bounding_boxes(css(".words .pictogram")).any(box => box.overlaps(correction))
+}
+
+test "nothing in the dictionary overlaps, whatever was guessed and however wide the window" {
+  set_time_limit(2m)
+  tab = open_tab("/")
+  tab.resize(each(320, 390, 660, 1100, 1440), 800)
+  (meal, cards) = each((Meal.banquet, 17), (Meal.feast, 20))
+  for guess in all_tiles[..cards] {
+    // The player took every tile to mean the same thing.
+    turns =
+      turns_of(guesses: all_tiles.map(tile => (tile, guess)), answers: List.filled(3, [guess]))
+    store_guestbook(tab, guestbook_after([Invitation { meal, seed: 1 }], turns))
+    boxes = tab.bounding_boxes(css(".words li > *, .primer"))
+    expect boxes.size == 3 * cards + 1
+    expect_no_overlaps(boxes)
+    expect not tab.overflows_horizontally(css(".words .noted"))
   }
 }

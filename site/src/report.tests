@@ -1,9 +1,5 @@
-import test_tabs { BrowserTab, css, open_tab }
-import ./evening { Invitation }
-import ./meal { Meal }
-import ./measuring { expect_no_overlaps }
-import ./playing { answer, caption, face_the_host, note, say, sit_down, store_guestbook }
-import ./samples { guestbook_after, turns_of }
+import test_tabs { BrowserTab, css }
+import ./playing { answer, caption, face_the_host, note, say, sit_down }
 
 with test_tabs
 
@@ -122,30 +118,4 @@ test "a feast's dictionary has the three more tiles, and says where owners go" {
   expect tab.texts(css(".words .gloss"))[17..] == ["-’s", "full", "empty"]
   expect tab.texts(css(".words .syllable"))[17..] == ["ket", "ish", "bri"]
   expect tab.has_text(css(".primer"), "Owners go after the vessel’s ending.")
-}
-
-test "a long wrong guess isn't hidden behind the dictionary's next picture" {
-  tab = sit_down()
-  tab.resize(360, 740)
-  note(tab, "pim", "yellow")
-  answer(tab, "nok", "pim", "pim")
-  correction = tab.bounding_box(css(".words .noted"))
-  expect not tab.bounding_boxes(css(".words .pictogram")).any(box => box.overlaps(correction))
-}
-
-test "nothing in the dictionary overlaps, whatever was guessed and however wide the window" {
-  set_time_limit(2m)
-  tab = open_tab("/")
-  tab.resize(each(320, 390, 660, 1100, 1440), 800)
-  (meal, cards) = each((Meal.banquet, 17), (Meal.feast, 20))
-  for guess in all_tiles[..cards] {
-    // The player took every tile to mean the same thing.
-    turns =
-      turns_of(guesses: all_tiles.map(tile => (tile, guess)), answers: List.filled(3, [guess]))
-    store_guestbook(tab, guestbook_after([Invitation { meal, seed: 1 }], turns))
-    boxes = tab.bounding_boxes(css(".words li > *, .primer"))
-    expect boxes.size == 3 * cards + 1
-    expect_no_overlaps(boxes)
-    expect not tab.overflows_horizontally(css(".words .noted"))
-  }
 }
