@@ -3,7 +3,7 @@
 // A tile that's been lifted is drawn in a new place, but the sortable list only reports the move
 // when it's put down. Until then the rail has two orders: `resting`, which Escape goes back to, and
 // `shown`. Whatever the player does by sight goes by `shown`, and two tasks in `SortableSlots` keep
-// that true to the screen. No proof covers the screen, so lifting.tests reads it in Chromium.
+// that true to the screen. No proof covers the screen, so composer.tests reads it in Chromium.
 import browser
 import extra/sortable
 import ./grammar { Tile }

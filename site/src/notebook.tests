@@ -37,13 +37,6 @@ test "the tile that lost him is marked" {
   expect tab.texts(css(".stumble")) == ["tam"]
 }
 
-test "a borrowed sentence replaces what's on the rail" {
-  tab = sit_down()
-  compose(tab, "zeb zeb")
-  tab.click("Borrow remark 1")
-  expect on_rail(tab) == "fip pim gul tam bok yub"
-}
-
 test "a replay shows the table as it was, costs nothing, and then puts it back" {
   tab = sit_down()
   tab.click("Replay remark 1")

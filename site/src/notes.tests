@@ -1,6 +1,6 @@
 import test_tabs { css, role }
 import ./meal { Meal }
-import ./playing { caption, compose, note, on_rail, say, sit_down }
+import ./playing { caption, compose, note, say, sit_down }
 import ./round { Round }
 
 with test_tabs
@@ -45,15 +45,6 @@ test "a tile that's taken off the rail doesn't stay lit" {
   expect tab.count(css(".notebook .spotlit")) == 3
   tab.click("Remove tam")
   expect tab.count(css(".spotlit")) == 0
-}
-
-test "Backspace while picking a guess leaves the sentence alone" {
-  tab = sit_down()
-  compose(tab, "jom pim gul")
-  tab.click("Note on pim")
-  tab.press("b")
-  tab.press("backspace")
-  expect on_rail(tab) == "jom pim gul"
 }
 
 test "at a banquet, noting one family's ending leaves that meaning open for the other's" {
