@@ -1,5 +1,5 @@
-import test_tabs { css, open_tab, role, wait }
-import ./playing { compose, drawn_in, face_the_host, go_to, on_rail, say, sit_down }
+import test_tabs { BrowserTab, css, open_tab, role, wait }
+import ./playing { caption, compose, drawn_in, face_the_host, go_to, note, on_rail, say, sit_down }
 
 with test_tabs
 
@@ -32,6 +32,43 @@ test "a late yes doesn't sweep away a verdict from another tab" {
   say(other, "pim")
   tab.click("I’m ready")
   expect other.is_visible("Request 1 of 3") and other.texts(css(".verdict b")) == ["Wrong."]
+}
+
+type Meanwhile = notes | experiments | faces_the_host | leaves | plays_another
+
+fn act_out(meanwhile: Meanwhile, tab: BrowserTab) {
+  match meanwhile {
+    :notes => note(tab, "pim", "cup")
+    :experiments => say(tab, "ruk")
+    :faces_the_host => face_the_host(tab)
+    :leaves => for label in ["New language", "Sit down to dinner"] { tab.click(label) }
+    :plays_another => {
+      go_to(tab, "dinner-2")
+      say(tab, "thi")
+    }
+  }
+}
+
+test "no yes acts on an evening that has changed since the question was asked" {
+  set_time_limit(2m)
+  (tab, other) = (sit_down(), open_tab("/"))
+  say(tab, "pim")
+  tab.click("Face the host")
+  act_out(each(Meanwhile.all), other)
+  saved = other.stored(:local, "guestbook-2")
+  tab.click("I’m ready")
+  expect saved is not none and tab.stored(:local, "guestbook-2") == saved
+}
+
+test "a yes to giving up one experiment gives up just that, after a trip to another table" {
+  (tab, other) = (sit_down(), open_tab("/"))
+  for _ in 0..5 { say(tab, "pim") }
+  tab.click("Face the host")
+  go_to(other, "dinner-2")
+  go_to(other, "supper-1")
+  expect other.is_visible("1 experiment left")
+  tab.click("I’m ready")
+  expect other.is_visible("Request 1 of 3") and other.count(css(".experiments .entry")) == 5
 }
 
 test "after the last experiment, the tiles rest until the host asks" {
@@ -102,6 +139,34 @@ test "a swap may be asked for either way round, but tea poured the wrong way is 
   expect marks == [some("Wrong"), some("Right"), some("Wrong")]
 }
 
+test "the host names a twin by where it stands or by its tea, and a color won't do" {
+  tab = sit_down(invitation: "feast-1")
+  face_the_host(tab)
+  expect tab.texts(css(".wish"))
+    == ["“I should like the red jug full and the Bear’s blue bowl empty.”"]
+  say(tab, "fra yev pel yev dro kra lod kra gan")
+  expect caption(tab)
+    == "He points to the Fox’s blue bowl and the Bear’s blue bowl, and moves nothing."
+  expect tab.texts(css(".verdict b")) == ["Wrong."] and tab.count(css(".marker")) == 2
+  tab.click("Next request")
+  expect tab.texts(css(".wish")) == ["“I should like the empty blue bowl in front of the Hare.”"]
+}
+
+test "an answer is right whichever twin ends up where, and the table is then drawn as it was wanted" {
+  tab = sit_down(invitation: "feast-30")
+  face_the_host(tab)
+  expect tab.texts(css(".wish"))
+    == ["“I should like the Fox’s red jug empty and the Owl’s red jug full.”"]
+  (sentence, deed) = each(
+    ("dak zeb hup ruk fip zog hup ruk pim", "He pours the Fox’s red jug into the Owl’s red jug."),
+    ("tam kel fip ruk fip zeb hup ruk pim", "He swaps the Owl’s red jug with the Fox’s red jug."),
+  )
+  say(tab, sentence)
+  expect caption(tab) == deed and tab.texts(css(".verdict b")) == ["Right."]
+  expect tab.attribute(css(".sketch"), "aria-label")
+    == "Wanted: {tab.attribute(css(".scene"), "aria-label") else ""}"
+}
+
 test "a guess that's being picked as the verdict comes is noted, and the verdict stays" {
   tab = sit_down()
   face_the_host(tab)
@@ -134,15 +199,4 @@ test "a player who waits for the verdict, or skips to it, can go on with Enter" 
   if each(true, false) { wait(5s) } else { tab.press_in("Skip", "enter") }
   tab.press("enter")
   expect tab.is_visible("Request 2 of 3")
-}
-
-test "a yes to giving up one experiment gives up just that, after a trip to another table" {
-  (tab, other) = (sit_down(), open_tab("/"))
-  for _ in 0..5 { say(tab, "pim") }
-  tab.click("Face the host")
-  go_to(other, "dinner-2")
-  go_to(other, "supper-1")
-  expect other.is_visible("1 experiment left")
-  tab.click("I’m ready")
-  expect other.is_visible("Request 1 of 3") and other.count(css(".experiments .entry")) == 5
 }

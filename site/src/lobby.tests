@@ -1,5 +1,5 @@
-import test_tabs { BrowserTab, css, open_tab, role, wait }
-import ./playing { caption, drawn_in, face_the_host, first_table, go_to, note, say, sit_down }
+import test_tabs { css, open_tab, role, wait }
+import ./playing { caption, drawn_in, first_table, say, sit_down }
 
 with test_tabs
 
@@ -26,16 +26,6 @@ test "the guests' remarks play one after another, and leave the table for the pl
   expect caption(tab) == "Earlier, the Owl said fip pim gul tam zeb yub"
   wait(30s)
   expect caption(tab) == "The waiter is listening." and drawn_in(tab, ".scene") == first_table
-}
-
-test "a note, or having faced the host, is also worth keeping" {
-  tab = sit_down()
-  if each(true, false) { note(tab, "pim", "cup") } else { face_the_host(tab) }
-  tab.click("New language")
-  tab.click("Sit down to dinner")
-  expect tab.is_visible("8 experiments left") and tab.count(css(".experiments .entry")) == 0
-  tab.visit("/?invitation=supper-1")
-  expect tab.is_visible("Return to this table")
 }
 
 test "an invitation gives a friend the same language, and doesn't restart it for its sender" {
@@ -82,14 +72,6 @@ test "another invitation can be turned down" {
   expect tab.is_visible("5 experiments left")
 }
 
-test "the rules can be read again at the table" {
-  tab = sit_down()
-  tab.click("How to play")
-  expect tab.is_visible("You did say you were fluent.")
-  tab.click("Back to the table")
-  expect not tab.is_visible("You did say you were fluent.")
-}
-
 test "a broken invitation says so" {
   tab = open_tab("/?invitation=elevenses")
   expect tab.has_text(role(:alert), "too smudged")
@@ -100,30 +82,4 @@ test "an invitation with an outlandish seed can still be played" {
   tab.click("Accept the invitation")
   tab.reload()
   expect tab.is_visible("8 experiments left")
-}
-
-type Meanwhile = notes | experiments | faces_the_host | leaves | plays_another
-
-fn act_out(meanwhile: Meanwhile, tab: BrowserTab) {
-  match meanwhile {
-    :notes => note(tab, "pim", "cup")
-    :experiments => say(tab, "ruk")
-    :faces_the_host => face_the_host(tab)
-    :leaves => for label in ["New language", "Sit down to dinner"] { tab.click(label) }
-    :plays_another => {
-      go_to(tab, "dinner-2")
-      say(tab, "thi")
-    }
-  }
-}
-
-test "no yes acts on an evening that has changed since the question was asked" {
-  set_time_limit(2m)
-  (tab, other) = (sit_down(), open_tab("/"))
-  say(tab, "pim")
-  tab.click("Face the host")
-  act_out(each(Meanwhile.all), other)
-  saved = other.stored(:local, "guestbook-2")
-  tab.click("I’m ready")
-  expect saved is not none and tab.stored(:local, "guestbook-2") == saved
 }

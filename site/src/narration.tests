@@ -1,5 +1,5 @@
-import ./samples { just, sample_table, the, twins_table }
-import ./waiter { Response }
+import ./samples { feast_grammar, just, sample_table, the, twins_table }
+import ./waiter { Response, hear }
 
 test "a table is described guest by guest" {
   expect describe_table(sample_table())
@@ -52,4 +52,17 @@ test "a request names a twin as it stands, and not as it's wanted" {
   expect describe_wish(apart, together) == "the Bear’s red cup in front of the Fox"
   expect describe_wish(together, together.after(:pour(5, 2)))
     == "the empty red cup full and the blue jug empty"
+}
+
+test "no caption shows which twin is which" {
+  set_time_limit(2m)
+  laid = each(twins_table(), twins_table().after(:bring(2, :fox)), twins_table().after(:pour(5, 2)))
+  var dishes = copy laid.dishes
+  dishes.swap(0, 2)
+  traded = Table(dishes, allows_twins: true)
+  grammar = feast_grammar()
+  for command in grammar.commands() {
+    sentence = grammar.say(command, :what)
+    expect narrate(hear(grammar, traded, sentence)) == narrate(hear(grammar, laid, sentence))
+  }
 }

@@ -32,21 +32,6 @@ test "a wrong guess is kept as it is, and doesn't change what the tile means" {
   expect tab.texts(css(".experiments .gloss")) == ["Bear"]
 }
 
-test "resting on a tile lights it up in each sentence" {
-  tab = sit_down()
-  tab.hover(css(".rack .tile", text: "tam"))
-  expect tab.texts(css(".notebook .spotlit")) == ["tam", "tam", "tam"]
-}
-
-test "a tile that's taken off the rail doesn't stay lit" {
-  tab = sit_down()
-  compose(tab, "tam pim")
-  tab.hover(css(".sentence .glossed", text: "tam"))
-  expect tab.count(css(".notebook .spotlit")) == 3
-  tab.click("Remove tam")
-  expect tab.count(css(".spotlit")) == 0
-}
-
 test "at a banquet, noting one family's ending leaves that meaning open for the other's" {
   tab = sit_down(invitation: "banquet-1")
   note(tab, "ven", "-what")
@@ -69,24 +54,10 @@ test "right notes never gray out a right guess, and in the end they gray out all
   }
 }
 
-test "tabbing to a tile lights it up too" {
-  tab = sit_down()
-  tab.press_in("Note on sib", "tab")
-  expect tab.is_focused(css(".rack .tile", text: "tam"))
-  expect tab.texts(css(".notebook .spotlit")) == ["tam", "tam", "tam"]
-}
-
-test "Tab lights up each tile of the rack in turn, and none once it has left" {
-  tab = sit_down()
-  overheard = tab.texts(css(".notebook .syllable"))
-  tab.focus(css(".rack li:first-child .tile"))
-  for syllable in tab.texts(css(".rack .tile")) {
-    // Each tile has two stops: itself, and its note.
-    for _ in 0..2 {
-      expect tab.texts(css(".notebook .spotlit")) == overheard.filter(word => word == syllable)
-      tab.press("tab")
-    }
-  }
-
-  expect tab.is_focused("Face the host") and tab.count(css(".spotlit")) == 0
+test "only a feast's picker has an owner, full and empty" {
+  meal = each("supper", "banquet", "feast")
+  tab = sit_down(invitation: "{meal}-1")
+  tab.click(css(".rack li:first-child .guess"))
+  extras: List<Text> = if meal == "feast" { ["-’s", "full", "empty"] } else { [] }
+  expect tab.texts(css(".choice:has(.pictogram svg)"))[14..] == ["-where"] + extras
 }

@@ -28,6 +28,16 @@ test "an evening is just as it was left, after a visit to a friend's table" {
   }
 }
 
+test "a note, or having faced the host, is also worth keeping" {
+  tab = sit_down()
+  if each(true, false) { note(tab, "pim", "cup") } else { face_the_host(tab) }
+  tab.click("New language")
+  tab.click("Sit down to dinner")
+  expect tab.is_visible("8 experiments left") and tab.count(css(".experiments .entry")) == 0
+  tab.visit("/?invitation=supper-1")
+  expect tab.is_visible("Return to this table")
+}
+
 test "a finished evening isn't lost, and can't be played again" {
   tab = sit_down()
   answer(tab, "wum ruk gul tam nok yub", "pim", "pim")

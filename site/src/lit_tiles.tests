@@ -1,4 +1,5 @@
-// A tile is lit by what it means, so a light that strayed into another round would translate it.
+// Which tiles are lit up, by the `spotlight` of notes.stet. A tile is lit by what it means, so a
+// light that strayed into another round would translate it.
 import test_tabs { BrowserTab, css, open_tab }
 import ./evening { Invitation }
 import ./playing { answer, compose, go_to, say, sit_down, store_guestbook }
@@ -7,6 +8,43 @@ import ./samples { guestbook_after, tiles, turns_of }
 with test_tabs
 
 fn lit(tab: BrowserTab) -> List<Text> { tab.texts(css(".spotlit .syllable")) }
+
+test "resting on a tile lights it up in each sentence" {
+  tab = sit_down()
+  tab.hover(css(".rack .tile", text: "tam"))
+  expect tab.texts(css(".notebook .spotlit")) == ["tam", "tam", "tam"]
+}
+
+test "tabbing to a tile lights it up too" {
+  tab = sit_down()
+  tab.press_in("Note on sib", "tab")
+  expect tab.is_focused(css(".rack .tile", text: "tam"))
+  expect tab.texts(css(".notebook .spotlit")) == ["tam", "tam", "tam"]
+}
+
+test "Tab lights up each tile of the rack in turn, and none once it has left" {
+  tab = sit_down()
+  overheard = tab.texts(css(".notebook .syllable"))
+  tab.focus(css(".rack li:first-child .tile"))
+  for syllable in tab.texts(css(".rack .tile")) {
+    // Each tile has two stops: itself, and its note.
+    for _ in 0..2 {
+      expect tab.texts(css(".notebook .spotlit")) == overheard.filter(word => word == syllable)
+      tab.press("tab")
+    }
+  }
+
+  expect tab.is_focused("Face the host") and tab.count(css(".spotlit")) == 0
+}
+
+test "a tile that's taken off the rail doesn't stay lit" {
+  tab = sit_down()
+  compose(tab, "tam pim")
+  tab.hover(css(".sentence .glossed", text: "tam"))
+  expect tab.count(css(".notebook .spotlit")) == 3
+  tab.click("Remove tam")
+  expect tab.count(css(".spotlit")) == 0
+}
 
 // In dinner-2, "thi" is the cup and "rho" is to bring.
 fn with_a_dinner_kept() -> BrowserTab {
