@@ -1,244 +1,276 @@
 # Until the Interpreter Returns
 
-You claimed to be fluent, and now the interpreter is ill. This is a puzzle in which you work out an
-invented language by speaking it to a patient waiter, and watching what he does to the table.
+You claimed to be fluent, and now the interpreter is ill. This is a puzzle for a web browser, in
+which you work out an invented language by speaking it to a patient waiter, and watching what he
+does to the dishes on the table. Then the host finds out how much you've learned.
 
-1. **Choose a meal.** Supper, dinner, the state banquet and the royal feast get harder in that order.
-   Each round has new words, a word order, and endings that mark what goes where.
-2. **Listen.** The notebook has a few remarks that you overheard. Click a tile there, or under the
-   rack, to note a guess at its meaning.
-3. **Experiment.** String tiles together and say them. You get 6, 8, 10 or 12 tries.
-4. **Face the host,** who asks for three arrangements of the table, with one sentence for each.
+## Running and playing
 
-Then the interpreter returns and explains the language. Each round keeps its own evening in your
-browser, and "Invite a friend" copies a link to the same one.
-
-It's written in Stet, whose pages are experimental. It has only been tried in Chromium.
+The game is written in Stet, and is a page with no server.
 
     stet run --watch    # serves it at http://127.0.0.1:8080
     stet test           # runs the tests, some of them in Chromium
     stet prove          # proves the claims
     stet release        # writes the site to site/dist, to be served at the top of a site
 
-## Moving a tile
+To try one sentence, run the first of those, and then:
 
-- A tile is moved by dragging, or by its dots and the arrow keys. Enter puts it down. Escape, Tab
-  or a click elsewhere on the page puts it back.
-- "Say it" and Backspace go by the order that's shown, even while a tile is lifted.
+1. Open <http://127.0.0.1:8080/?invitation=supper-1>, and press "Accept the invitation". The guests
+   begin to give the waiter orders. Watch them, or press "Skip".
+2. Under the picture is the **rack**, which has a **tile** for each syllable of the language. Click
+   `jom`, `pim`, `gul`, `tam`, `nok` and `yub`. They line up on the **rail**, above the rack.
+3. Press "Say it". The waiter moves a dish, and the caption reads "He brings the red cup to the
+   Fox." You said "red cup -what bring Fox -where", and have 5 experiments left.
 
-## The royal feast
+A whole game goes like this:
 
-- Its language is like a banquet's, with three more tiles: full, empty and an owner's ending, "-’s".
-  A vessel takes one qualifier at most: a color, full, empty or an owner.
+1. **Choose a meal** in the **lobby**, which is the first screen. That deals a **round**: a new
+   language, what's overheard in it, and what the host will ask for.
+2. **Listen.** The **notebook** has the **remarks** that you overheard, and later your own
+   sentences. Click a tile there, or "guess" under one in the rack, to note what you think it means.
+3. **Experiment** by saying sentences of your own.
+4. **Face the host,** who makes three **requests**, each for an arrangement of the table. Then the
+   interpreter returns, gives your score and explains the language.
+
+A meal and a number, its **seed**, name a round. "Invite a friend" copies an **invitation**, which
+is a link with that name in it. What you've done in a round is your **evening** there, and your
+browser keeps it. The meals get harder in this order:
+
+| Meal | Experiments | Remarks | Tiles | What it adds |
+|-|-|-|-|-|
+| Supper | 6 | 5 | 15 | |
+| Dinner | 8 | 3 | 15 | Colors take endings too, and the guests vary their word order. |
+| State banquet | 10 | 4 | 17 | Nouns fall into two families, each with its own endings. |
+| Royal feast | 12 | 4 | 20 | Two dishes are **twins**, with the same color and **vessel** (cup, bowl or jug). |
+
+## The rules
+
+A proved rule holds for every language, table and sentence. The proofs about the page rest on Stet's
+experimental model of one, and three things are only ever tested:
+
+- **What the page shows** is only tested. That includes the drawings, the animation, the English,
+  the score and the lobby's list.
+- **So is what each button does,** except where a rule says otherwise. No proof stops the page from
+  speaking, changing a guess, facing the host or changing rounds without being asked.
+- **So is saving.** The proofs stop at `save_turn`, `save_seat` and `save_removal` in saving.stet,
+  which hand each change to the browser. It can be lost there, and an experiment won back, as
+  "Limits" says.
+
+### Sentences
+
+A sentence brings a dish to a guest, swaps two dishes, or pours one into another, which fills it. It
+has a verb and two phrases, and an **ending** marks each phrase as what goes or where it goes.
+
+These rules are proved:
+
+- A grammatical sentence has one meaning, and the waiter understands it as that. Of any other
+  sentence, he follows just as much as could begin a good one.
+- No two tiles have the same syllable.
+- Nothing that the player does in a round changes the meal and seed that its language is made from.
+
+These are only tested:
+
+- The page makes its round from that seed, and a seed names the round that it always has. The tests
+  pin 104 rounds of each meal.
+- Each language fixes the verb's place and the color's. The two phrases may come in either order.
+- A feast has three more tiles: full, empty and an owner's ending, "-’s". A vessel takes one
+  qualifier at most, which is a color, full, empty or an owner.
 - Full and empty stand where colors do, and take the vessel's ending. An owner is a guest and then
   "-’s", in either family. It goes before the vessel or after its ending, and which of those has
-  nothing to do with where colors go. All three go by the table as it is at that moment.
-- Its table has six dishes, and two are twins, with the same vessel and color. Only how the table
-  looks counts, so an answer is right whichever twin ends up where.
+  nothing to do with where colors go.
+- The interpreter's account of the grammar is right.
+- No language's name, and no two of its tiles read together, begin with a word from a short list of
+  offensive ones.
+
+### The waiter
+
+These rules are proved:
+
+- A description goes by the table as it is at that moment. A dish's owner is whoever it's in front
+  of.
+- If a description fits several dishes, he points to just those, and moves nothing. If both
+  descriptions do, he points to both sets.
+- Failing that, if a description fits nothing, he says that he looked for it. If two different ones
+  do, he names what goes and then where.
+- Otherwise he does just what he's told, to the dishes described. He only refuses if the table would
+  look no different, a guest would have more than three dishes, or the pouring isn't from a full
+  dish into an empty one. The obstacle that he names is a real one. No dish or tea is ever lost.
+- Only how a table looks counts, and not which twin is which. Given one sentence at two tables that
+  look the same, he moves, points to or looks for the same at both, or refuses for the same reason,
+  and they still look the same afterward. The host judges them alike too.
+
+These are only tested:
+
+- After a broken sentence, the first tile that he couldn't follow is marked.
 - Swapping twins that are equally full "would change nothing". So would pouring one twin into the
   other while they stand together, since that guest would still have a full one and an empty one.
-- A twin is "the Fox’s red cup", or "the full red cup" if they stood together. Twins that stand
-  together, equally full, are "both red cups", and no sentence can part them.
-- He obeys a remark with an owner, and one with full or empty. The requests are a bring, a swap and
-  a pour, in any order. One needs an owner, and another needs full or empty.
-- It has four remarks, as a banquet does. No table starts with twins that can't be parted, though
-  the player's experiments can leave them so. Twins that stand together are drawn full one first.
+- The picture and the captions don't show which twin is which. Twins that stand together are drawn
+  full one first. A twin is "the Fox’s red cup", or "the full red cup" if they stood together.
+- Twins that stand together, equally full, are "both red cups", and no sentence can part them. No
+  table starts with such a pair, though experiments can leave one.
 
-## Looking back
+### Experiments and requests
 
-- "Remarks" and "Latest" stay at the top of the notebook, and go to its two ends.
-- The notebook's pages are always at least 240 pixels high. The window scrolls if they need it to.
-- In one column, as on a phone, the rail has "See the notebook", and the notebook has "Back to the
-  rail", which puts the page back where it was.
-- In two columns, a guess picker opens to the left of the notebook.
-- A tile is lit in every sentence only while the pointer or the focus is on it. Neither a light nor
-  the keyboard's place in the rack carries over to another round, where it would give a word away.
+These rules are proved:
 
-## Fitting the window
-
-- From 320 pixels wide up, nothing scrolls sideways, and the host's card holds all its candles.
-- "How to play" opens at its heading, which has the keyboard's focus.
-
-## Leaving and coming back
-
-- An evening is kept once the player has said something, noted a guess or faced the host. It stays
-  kept, even if that guess is rubbed out. There's no limit on how many, and no way to restart one.
-- Coming back by any route carries on where it was left, with an empty rail and no opening remarks.
-  An invitation to a kept round says "Return to this table".
-- "Your tables" lists the kept evenings that haven't been removed, the one last sat at first, each
-  with its language, its meal and where it stands. It shows five, and a button shows the rest.
-- The page opens at the current evening, and every tab follows that one. An invitation to it just
-  carries on. Looking at the lobby isn't leaving, so the rail stays until another round is chosen.
-- The one evening that the first release saved opens as the current one, and is kept like any other.
-- The evenings that were kept before there were feasts open as they were. A tab that still has an
-  earlier release can't harm them, or a kept feast.
-
-## Taking a table off the list
-
-- Every row of "Your tables" but the current table's has a "Remove" button, which asks first. The
-  row then goes in every tab, the others keep their order, and the heading goes with the last one.
-- Only the row goes. The evening is still kept, since erasing it would win back its experiments. An
-  invitation to it says "Return to this table", and sitting down there puts it back on the list.
-- A yes removes nothing if another tab has sat down at that table and is still there, or has played
-  at it, since the question was asked. The page says so.
-- The keyboard carries on at the row that took its place, or else the one above, or else at "Back to
-  my table".
-
-## The rules, and what's proved
-
-The rules below are proved for every language, table and sentence. Those about the page rest on
-Stet's experimental model of one. They share three gaps:
-
-- **What the page shows is only tested.** That includes the score and the rows of "Your tables".
-- **So is what each button does,** except where a rule says otherwise. No proof stops the page from
-  speaking, changing a guess, facing the host or changing tables without being asked.
-- **So is saving.** The proofs stop at `save_turn`, `save_seat` and `save_removal` in game.stet,
-  which hand each change to the browser. If its storage is full or damaged, or two tabs save at
-  once, turns can be lost, and so won back. See "Limits".
-
-The rules are:
-
-- **A grammatical sentence has one meaning,** and the waiter understands it as that. No two tiles
-  have the same syllable. Of any other sentence, he follows just as much as could begin a good one.
-- **The rules stay fixed for the round.** Nothing that the player does in a round changes the meal
-  and seed that its language is made from. Each experiment is heard on the table that the last one
-  left. That the page makes its round from that seed is only tested.
-- **If a description fits several dishes, he points to just those, and moves nothing.** If both
-  descriptions do, he points to both sets.
-- **Otherwise he does just what he's told,** to the dishes described. He only refuses if a dish
-  isn't there, the table would look no different, a guest would have more than three dishes, or the
-  pouring isn't from a full dish into an empty one. The obstacle that he names is a real one, and
-  what he says he looked for is just what fits nothing. No dish or tea is ever lost.
-- **Two tables that look the same are the same to the waiter and the host.** Given one sentence, he
-  moves, points to or looks for the same at both, or refuses for the same reason, and they still
-  look the same afterward. The host judges them alike. That the picture and the captions don't show
-  which twin is which is only tested.
-- **Every request can be met** by a sentence that fits the rail, uses only tiles from the rack, and
-  is judged right. None is met already. That holds for any round that's made. That every seed makes
-  one is only tested.
-- **Every feast has a request that no sentence meets without "-’s",** and another that none meets
+- Experiments are limited, and there are none once the host has asked. Each request gets one
+  sentence, and none can be skipped.
+- Any sentence uses up an experiment or an answer, even one that's vague, broken or can't be carried
+  out. A guess costs nothing, and only a new guess at the same tile changes it.
+- Each experiment is heard on the table that the last one left, but the table is laid afresh for
+  each request. An answer is right just when it leaves the table looking as the host wanted it.
+- In any round that's made, every request can be met by a sentence that fits the rail, uses only
+  tiles from the rack, and is judged right. None is met already.
+- Every feast has a request that no sentence meets without "-’s", and another that none meets
   without full or empty. That's checked as each round is made, and a request that fails is drawn
   again.
-- **What's sent to the waiter is the page's own record of the rail.** The rack and "Borrow" hand it
-  just the tiles that were chosen, it takes any nine, and moving a tile loses none and adds none.
-  **That he hears what the rail shows is only tested,** since no proof says that the screen has the
-  record's order. So is that taking one tile back leaves the others alone.
-- **Experiments are limited, and each request gets one sentence.** Nothing said can be taken back,
-  no request can be skipped, and there are no experiments once the host has asked. An answer is
-  right just when it leaves the table looking as the host wanted it. A note costs no experiment,
-  and nothing but a new note on that tile changes a guess.
-- **Nothing wins back an experiment or an answer, in any round.** An evening is kept from its
-  first sentence, guess or meeting with the host. From then on its sentences are only added to, and
-  sitting down to it again gives it back just as it was.
-- **Playing one round, or moving between rounds, never changes or loses another's evening.** A turn
-  only counts in the round that was on show when it was taken, and only if that's still current.
-- **A table is only removed after a yes about that very one,** and never while the player is sitting
-  there. It's proved that the yes was to the question for that language and meal, but two tables can
-  share those. That each "Remove" asks about its own row, in the right words, is only tested. So is
-  keeping a table that another tab has played at since the question was asked.
-- **Removing a table takes just that row.** The others keep their order, and saving the removal
-  takes no turn and doesn't move the player.
-- **What's saved only changes by a turn, a removal, or the lobby seating the player.** That holds
-  for handlers that are added later, too.
 
-## What's only tested
+These are only tested:
 
-- That a round can be won without luck. A solver that knows what kinds of grammar there are, and
-  sees only the syllables and the waiter's responses, has played all the million suppers, dinners
-  and banquets that the lobby can deal. It always learned the whole language, in at most 2 of
-  supper's 6 experiments, 6 of dinner's 8 and 7 of the banquet's 10. In twenty minutes on four cores
-  it played feast-0 to feast-86999, and learned every one in at most 8 of the 12:
+- The page asks before the player gives up experiments to face the host. If another tab has changed
+  the evening since, a yes is dropped without a word.
+- A feast's tables have six dishes, with one pair of twins. He obeys one of its remarks with an
+  owner, and one with full or empty. Its requests are a bring, a swap and a pour, in any order.
+- Every seed makes a round, and repeating a remark never meets a request.
+- A round can be won without luck.
 
-  | Experiments | 2 | 3 | 4 | 5 | 6 | 7 | 8 |
-  |-|-|-|-|-|-|-|-|
-  | Feasts | 3,982 | 32,192 | 33,866 | 14,400 | 2,250 | 293 | 17 |
+The last two rest on slow/every_round.stet, which is run by hand. Its solver knows what kinds of
+grammar there are, and sees only the syllables and the waiter's responses. It has learned the whole
+language of all the million suppers, dinners and banquets that the lobby can deal, in at most 2, 6
+and 7 experiments, and of feast-0 to feast-86999 in at most 8. `stet test` has it play 40 feasts,
+300 of each other meal, and the hardest.
 
-  That's slow/every_round.stet, which is run by hand. `stet test` plays 40 feasts, 300 of each other
-  meal, and the hardest. People may need more experiments. The lobby's other 913,000 feasts weren't
-  played, and a hand-written invitation can name any seed.
-- That each of those rounds can be made, and that repeating a remark never meets a request. The
-  same script tries them all.
-- That a seed still names the round that it used to. The tests pin 104 rounds of each meal, and
-  open what each earlier release saved.
-- That a feast's tables have six dishes with one pair of twins, that he obeys remarks with an owner
-  and with full or empty, and that its requests have the three verbs, in every order.
-- That the grammars put their words in the intended order, and that the interpreter's account of
-  them is right.
-- That he hears what the rail shows, and that Backspace takes the last tile shown. Tiles are lifted
-  and dragged at random in Chromium, and read by where they stand on the screen.
-- Taking tiles off the rail, which is compared with a plain model, and that the page leaves a
-  half-made sentence there until its turn has gone.
-- That the page asks before the player gives up experiments to face the host.
-- That no language's name, and no two of its tiles read together, begin with a word from a short
-  list of offensive ones.
-- That a yes in a dialog doesn't act on an evening that another tab has changed since.
-- That each round shows just what was done in it, while two tabs wander between rounds, and that
-  sitting down is saved even over a save that can't be read.
-- That a lit tile goes out when it vanishes or the round changes.
-- That a removed row stays gone in every tab and after a reload, that sitting down there brings it
-  back, and where the keyboard carries on.
-- That the notebook has room and nothing is too wide, at each stage of each meal, and that each
-  dialog opens at its heading. Those are measured in Chromium, at some fixed sizes and some random.
-- All that the page shows: the drawings, the animation, the English, the notes, saving, invitations,
-  "Your tables", looking back and fitting a phone. Rounds of each meal are played to the end on the
-  page.
+### The rail
 
-## Where the brief was silent
+It's proved that what's sent to the waiter is the page's own record of the rail. The rack and the
+notebook's "Borrow" hand it just the tiles that were chosen, it takes any nine, and moving a tile
+loses none and adds none. No proof says that the screen has the record's order, so these rules are
+only tested:
 
-- A sentence brings a dish to a guest, swaps two dishes, or pours one into another, which fills it.
-- The verb's place and the color's place are fixed. The two phrases may come in either order, so
-  the endings matter.
-- Any sentence uses up a turn, even one that's vague, broken or can't be carried out. For a broken
-  one, the waiter shows the first tile that he couldn't follow.
-- If a description fits nothing, he says what he looked for. If two different ones do, he names what
-  goes and then where. Pointing comes first.
-- Experiments build on each other, but the table is laid afresh for each request. Repeating a
-  remark never meets one.
-- The guess picker grays out a meaning that other tiles have used up, but it can still be chosen.
+- A tile is moved by dragging, or lifted by the dots under it and moved by the arrow keys. Enter
+  puts it down. Escape, Tab or a click elsewhere on the page puts it back.
+- He hears what the rail shows, and Backspace takes the last tile shown, even while a tile is
+  lifted.
+- Taking one tile back leaves the others alone.
+- A half-made sentence costs nothing. It stays until a sentence is said, the meal moves on, another
+  round is chosen or the page is reloaded. Looking at the lobby doesn't clear it.
+
+### The notebook and the window
+
+These rules are only tested, in windows of some fixed sizes and some random ones:
+
+- "Remarks" and "Latest" stay at the top of the notebook, and go to its two ends. Its pages are
+  always at least 240 pixels high, and the window scrolls if they need it to.
+- In one column, as on a phone, the rail has "See the notebook", and the notebook has "Back to the
+  rail", which puts the page back where it was.
+- The picker in which a guess is chosen grays out a meaning that other tiles have used up, but that
+  can still be chosen. In two columns, it opens to the left of the notebook.
+- A tile is lit in every sentence only while the pointer or the focus is on it, so the light goes
+  out if the tile vanishes. Neither a light nor the keyboard's place in the rack carries over to
+  another round, where it would give a word away.
+- From 320 pixels wide up, nothing scrolls sideways, and the host's card holds all its candles,
+  which count the experiments.
+- Each dialog opens at its heading. In "How to play", that has the keyboard's focus.
+
+### Leaving and coming back
+
+A **turn** is a sentence, a guess, or moving on to a request or to the end. The **current** evening
+is the one that the player last sat down to. These rules are proved:
+
+- An evening is kept from its first sentence, guess or meeting with the host, even if that guess is
+  then rubbed out. There's no limit on how many are kept.
+- Nothing takes back a sentence or restarts an evening. Its sentences are only added to, and sitting
+  down to it again gives it back just as it was.
+- Playing one round, or moving between rounds, never changes or loses another's evening. A turn only
+  counts in the round that was on show when it was taken, and only if that's still current.
+- What's saved only changes by a turn, a removal from the lobby's list, or the lobby seating the
+  player. That holds for handlers that are added later, too.
+
+These are only tested:
+
+- The page opens at the current evening, and every tab follows that one. Each round shows just what
+  was done in it, however two tabs wander between rounds.
+- An invitation to the current evening just carries on, and one to another kept evening says "Return
+  to this table". Coming back by any route gives an empty rail, and doesn't replay the remarks.
+- Sitting down is saved even over a save that can't be read.
+- Evenings that older versions of the page saved open as they were. The oldest saved just one, which
+  opens as the current evening and is kept like any other. A tab from before there were feasts can't
+  harm what's been saved since.
+
+### "Your tables"
+
+"Your tables" is the lobby's list of kept evenings, and a row can be removed from it. These rules
+are proved:
+
+- A row is only removed after a yes to the question for its language and meal, and never while its
+  evening is current.
+- Removing takes just that row, and the others keep their order. It takes no turn and doesn't move
+  the player. The evening is still kept, since erasing it would win back its experiments.
+
+These are only tested:
+
+- Each row gives its language, its meal and where it stands, and the one last sat at comes first.
+  Five are shown, and a button shows the rest. The heading goes with the last row.
+- Every row but the current evening's has a "Remove" button, which asks about its own row in the
+  right words. The row then goes in every tab, and stays gone after a reload.
+- A yes also removes nothing if another tab has played at that evening since the question. Whenever
+  a yes leaves the row in place, the page says so.
+- After a removal, the keyboard carries on at the row that took its place, or else the one above, or
+  else at "Back to my table".
+- A removed evening's invitation still leads back to it, and sitting down puts it back on the list.
 
 ## Limits
 
+- Stet's pages are experimental, and the game has only been tried in Chromium.
 - The answers are in the browser, so anyone who wants to cheat can.
+- People may need more experiments than the solver. It hasn't played the lobby's other 913,000
+  feasts, and a hand-written invitation can name any seed.
 - A language's name is drawn from its syllables, and may by chance be a real one, as supper-154's
-  "Sudanese" is.
-- Two rows of "Your tables" can look the same, since two rounds of a meal can share a name.
-- A yes to facing the host is dropped without a word if another tab has changed the evening.
-- A tab that was opened by an invitation offers that table again when another tab moves on.
-- A half-made sentence doesn't outlast a reload. It costs no turn.
+  "Sudanese" is. Two rounds of a meal can share a name, so their rows can look the same.
+- A tab that was opened by an invitation offers that round again when another tab moves on.
 - If two tabs save within a few milliseconds, one's turn may be lost.
 - A browser gives the page about 5 MB, which holds over 1,300 of the longest banquets. When it's
   full or refused, the page says so and plays on, but what wasn't saved doesn't outlast a reload.
-  The warning doesn't come straight back once it's dismissed. Evenings from before there were
-  feasts count twice, since their old save is left in place.
+  The warning doesn't come straight back once it's dismissed. Removing a row frees no room, and
+  evenings from before there were feasts count twice, since their old save is left in place.
 - All the evenings are in one save. If that's damaged from outside, the page starts again from
-  whatever an earlier release saved, and sets the text aside under "guestbook-2.unread". The player
-  gets no message.
-- Removing a table frees no room, and doesn't hide the evening from anyone who has its invitation.
-  What's been removed is saved apart, under "listing". If that's damaged, the rows come back.
-- Once a release that has feasts has saved anything, what's played in a tab from before them isn't
+  whatever an older version saved, and sets the text aside under "guestbook-2.unread". The player
+  gets no message. What's been removed is saved apart, and if that's damaged, the rows come back.
+- Once a version that has feasts has saved anything, what's played in a tab from before them isn't
   carried over.
-- A tab from before there was "Remove" lists every table. Sitting down in that tab doesn't put a
+- A tab from before there was "Remove" lists every evening. Sitting down in that tab doesn't put a
   removed one back on the list in the others.
 
 ## The code
 
-It's all in site/src, with each file's tests and styles beside it.
+It's all in site/src, and its imports run one way: no file imports one from a later row here.
 
 | Files | What they have |
 |-|-|
 | dishes, commands, grammar, waiter | The table, what can be said, and what comes of saying it |
-| meal, language, round, feast, evening, guestbook, listing, rail | Inventing a round, and the player's progress through each |
+| meal | What each meal has |
+| chance, language, laying, asking, remarks, requests, round | Making a round from a meal and a seed |
+| evening, guestbook, listing, rail | One evening, all the kept ones, the removed rows, and the rail's slots |
 | pose, choreography, narration, primer | Turning those into movement and English |
-| game, draft, performance, sharing | The page's state |
+| performance, saving, draft, game, sharing | The page's state: the animation, the saves, the sentence on the rail, the current evening and its link |
 | scene, crockery, guests, penguin, finale | The SVG drawings |
-| app, lobby, tables, rules, stage, composer, notebook, notes, host, ending | The rest of the views |
+| app, lobby, your_tables, rules, stage, composer, notebook, notes, host, report | The rest of the views, with the claims about who may save in app |
 | linguist | The solver, which only the tests and slow/ use |
 
-Saves and invitations name a round by its seed, so a change to how rounds are made changes them too.
-If seeds.tests fails, that's what has happened.
+A file's styles and tests are beside it, as host.css and host.tests are beside host.stet. The rack
+and the rail on the page are tested in composer.tests, and listing.stet in your_tables.tests. These
+test files stand alone:
+
+| Files | What they have |
+|-|-|
+| turns, returning | Taking turns on the page, and moving between rounds |
+| lit_tiles, fitting | Which tiles light up, and whether the page fits its window |
+| fairness | The solver's sample of rounds |
+| seeds | The pinned rounds. If these fail, a change has altered the rounds that saves and invitations name |
+| samples, playing, measuring | Shared values, steps on the page, and questions about layout |
 
 The page uses Stet's look, icons, sortable list, dialogs, menus, toasts and tooltips. It leaves out
-data_table, since the dictionary is a few picture cards and "Your tables" is a list of buttons in a
-fixed order, and neither has anything to sort or filter. It leaves out combobox, since a guess is
-picked from 15 or 18 pictures and not typed, and shortcuts, since its only one is Backspace, which takes
-back the last tile.
+data_table, since the interpreter's dictionary is a few picture cards and "Your tables" is a list of
+buttons in a fixed order, and neither has anything to sort or filter. It leaves out combobox, since
+a guess is picked from 15 or 18 pictures and not typed. It leaves out shortcuts, since Backspace is
+its only one.
